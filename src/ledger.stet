@@ -1,0 +1,232 @@
+// Follows each portion of leave until it's used or expires. This is the only module that changes a
+// balance. It knows nothing of policies or working hours.
+
+import time { Date }
+import ./statement { Line, LineKind, Period, Portion, Shortfall, Statement, Term, Totals }
+
+// Leave that's left from before a statement begins.
+pub data Held { term: Term, minutes: Int } where minutes >= 0
+
+// Leave that's newly earned. It never expires if `expires` is none.
+pub data Grant { minutes: Int, expires: Date? } where minutes > 0
+
+// What happens to the balance on one day, in the order of these fields.
+pub data Day {
+  date: Date,
+  grant: Grant? = none,
+  vacation: Size = 0,
+  carry_over_limit: Size? = none,
+} where not is_over(grant?.expires, date)
+
+// Applies `days` to the leave that was `held` when the period began. Quiet days may be left out,
+// except for the last, since no leave expires after that one.
+pub fn replay(period: Period, held: [Held], days: [Day]) -> Statement {
+  require held.all(each => each.term.earned_on < period.first)
+  require days.all(day => period.has(day.date))
+  require every i in 1..days.size { days[i - 1].date < days[i].date }
+
+  claim result.adds_up() and result.lines_explain_totals()
+  claim result.keeps_to_terms() and result.spends_soonest_first()
+
+  // Nothing that was passed in is left out.
+  claim result.period == period
+  claim result.totals.opening == held.sum(each => each.minutes)
+  claim result.totals.earned == days.sum(day => day.grant?.minutes else 0)
+  claim vacation_in(result) == days.sum(day => day.vacation)
+
+  var ledger = Ledger.open(period, held)
+  for at, day in days {
+    invariant every line in ledger.statement.lines { at > 0 and line.date <= days[at - 1].date }
+    invariant ledger.today == if at == 0 { period.first } else { days[at - 1].date }
+    invariant ledger.statement.period == period
+    invariant ledger.statement.totals.opening == held.sum(each => each.minutes)
+    invariant ledger.statement.totals.earned == days[..at].sum(each => each.grant?.minutes else 0)
+    invariant vacation_in(ledger.statement) == days[..at].sum(each => each.vacation)
+
+    ledger.pass(day)
+  }
+
+  ledger.statement
+}
+
+pub spec fn vacation_in(statement: Statement) -> Int {
+  statement.totals.used + statement.shortfalls.sum(shortfall => shortfall.minutes)
+}
+
+fn is_over(expires: Date?, date: Date) -> Bool { expires is some(last) and last < date }
+
+fn expires_before(a: Term, b: Term) -> Bool {
+  if b.expires is some(last) { is_over(a.expires, last) } else { a.expires is not none }
+}
+
+// A statement that's being written.
+type Ledger { statement: Statement, today: Date, next: Size = 0 }
+  claim @statement.adds_up()
+  claim @statement.lines_explain_totals()
+  claim @statement.keeps_to_terms()
+  claim @statement.spends_soonest_first()
+  // The portions before `next` are empty, and the rest are in order of expiry.
+  claim @next <= @statement.portions.size
+  claim every i, portion in @statement.portions { (portion.totals.remaining > 0) == (i >= @next) }
+  claim every j, later in @statement.portions {
+    every i in @next..j { not expires_before(later.term, @statement.portions[i].term) }
+  }
+  claim every portion in @statement.portions { portion.term.earned_on <= @today }
+  claim every line in @statement.lines { line.date <= @today }
+
+// Whether this has just so much more earned leave and vacation than `before`.
+spec fn Ledger.has_added(self, before: Ledger, earned: Int, vacation: Int) -> Bool {
+  @statement.period == before.statement.period
+    and @statement.totals.opening == before.statement.totals.opening
+    and @statement.totals.earned == before.statement.totals.earned + earned
+    and vacation_in(@statement) == vacation_in(before.statement) + vacation
+}
+
+fn Ledger.open(period: Period, held: [Held]) -> Ledger {
+  proved require held.all(each => each.term.earned_on < period.first)
+
+  claim result.today == period.first and result.statement.period == period
+  claim result.statement.lines.is_empty() and result.statement.shortfalls.is_empty()
+  claim result.statement.totals.opening == held.sum(each => each.minutes)
+
+  portions = in_spending_order(held)
+    .map(each => Portion { term: each.term, totals: untouched(each.minutes) })
+  totals = untouched(held.sum(each => each.minutes))
+  prove portions.sum(portion => portion.totals.opening) == totals.opening
+  prove portions.sum(portion => portion.totals.earned) == 0
+  prove portions.sum(portion => portion.totals.used) == 0
+  prove portions.sum(portion => portion.totals.expired) == 0
+  prove portions.sum(portion => portion.totals.remaining) == totals.remaining
+  Ledger { statement: Statement { period, totals, portions }, today: period.first }
+}
+
+fn in_spending_order(held: [Held]) -> List<Held> {
+  claim result.sum(each => each.minutes) == held.sum(each => each.minutes)
+  claim every each in result { each.minutes > 0 and held.has(each) }
+  claim every j, later in result {
+    every i in 0..j { not expires_before(later.term, result[i].term) }
+  }
+
+  var sorted = held.filter(each => each.minutes > 0)
+  sorted.sort_by(each => each.term.earned_on)
+  sorted.sort_with((a, b) => expires_before(a.term, b.term))
+  sorted
+}
+
+fn untouched(minutes: Int) -> Totals { Totals { opening: minutes, remaining: minutes } }
+
+fn Ledger.pass(edit self, day: Day) {
+  proved require @today <= day.date and every line in @statement.lines { line.date < day.date }
+
+  claim @today == day.date and @has_added(old self, day.grant?.minutes else 0, day.vacation)
+
+  @today = day.date
+  while @next_expiry() is some(last) and last < @today { @expire_next(last) }
+  if day.grant is some(grant) { @earn(grant) }
+  @spend(day.vacation)
+  while @next_expiry() == @today { @expire_next(@today) }
+
+  // The excess comes out of what would expire soonest, so the employee keeps what lasts longest.
+  if day.carry_over_limit is some(limit) and @balance() > limit {
+    @draw(:forfeited, @balance() - limit)
+  }
+}
+
+fn Ledger.balance(self) -> Int { @statement.totals.remaining }
+
+fn Ledger.next_expiry(self) -> Date? { (try @statement.portions.get(@next)).term.expires }
+
+// The new portion is spent after any older ones that expire on the same day.
+fn Ledger.earn(edit self, grant: Grant) {
+  proved require not is_over(grant.expires, @today)
+  proved require every line in @statement.lines { line.date < @today }
+
+  claim @today == old @today and @has_added(old self, grant.minutes, 0)
+  claim if is_over(@next_expiry(), @today) { is_over(old @next_expiry(), @today) }
+
+  minutes = grant.minutes
+  term = Term { earned_on: @today, expires: grant.expires }
+  edit portions = @statement.portions
+  var at = portions.size
+  while at > @next and expires_before(term, portions[at - 1].term) { at -= 1 }
+  portions.insert(at, Portion { term, totals: Totals { earned: minutes, remaining: minutes } })
+
+  edit totals = @statement.totals
+  totals.earned += minutes
+  totals.remaining += minutes
+  @statement.lines.push(Line {
+    date: @today,
+    kind: :earned,
+    minutes,
+    term,
+    balance: totals.remaining,
+  })
+}
+
+fn Ledger.spend(edit self, minutes: Size) {
+  proved require not is_over(@next_expiry(), @today)
+
+  // Vacation only goes uncovered once all the leave is gone.
+  claim @statement.totals.used == old @statement.totals.used + min(minutes, old @balance())
+  claim @today == old @today and @has_added(old self, 0, minutes)
+
+  covered = min(minutes, @balance())
+  @draw(:used, covered)
+  if covered < minutes {
+    @statement.shortfalls.push(Shortfall { date: @today, minutes: minutes - covered })
+  }
+}
+
+fn Ledger.expire_next(edit self, date: Date) {
+  proved require @next_expiry() == date and date <= @today
+
+  claim @today == old @today and @has_added(old self, 0, 0)
+
+  @draw_on_next(date, :expired, @statement.portions[@next].totals.remaining)
+}
+
+fn Ledger.draw(edit self, kind: LineKind, minutes: Int) {
+  proved require kind is :used | :forfeited
+  proved require 0 <= minutes <= @balance() and not is_over(@next_expiry(), @today)
+
+  claim @today == old @today and @has_added(old self, 0, if kind is :used { minutes } else { 0 })
+  claim @balance() == old @balance() - minutes
+
+  var left = minutes
+  while left > 0 {
+    invariant 0 <= left and @balance() == old @balance() - minutes + left
+    invariant @has_added(old self, 0, if kind is :used { minutes - left } else { 0 })
+    invariant @today == old @today and not is_over(@next_expiry(), @today)
+
+    part = min(left, @statement.portions[@next].totals.remaining)
+    @draw_on_next(@today, kind, part)
+    left -= part
+  }
+}
+
+// Every minute that leaves the balance goes through here.
+fn Ledger.draw_on_next(edit self, date: Date, kind: LineKind, minutes: Int) {
+  proved require @statement.portions.get(@next) is some(next)
+    and 0 < minutes <= next.totals.remaining
+  proved require match kind {
+    :earned => false
+    :expired => @next_expiry() == date and date <= @today
+    :used | :forfeited => date == @today and not is_over(@next_expiry(), date)
+  }
+
+  claim @today == old @today and @has_added(old self, 0, if kind is :used { minutes } else { 0 })
+  claim @balance() == old @balance() - minutes
+  claim if is_over(@next_expiry(), @today) { is_over(old @next_expiry(), @today) }
+
+  edit portion = @statement.portions[@next]
+  deduct(edit portion.totals, kind, minutes)
+  deduct(edit @statement.totals, kind, minutes)
+  balance = @statement.totals.remaining
+  @statement.lines.push(Line { date, kind, minutes, term: portion.term, balance })
+  if portion.totals.remaining == 0 { @next += 1 }
+}
+
+fn deduct(edit totals: Totals, kind: LineKind, minutes: Int) {
+  if kind is :used { totals.used += minutes } else { totals.expired += minutes }
+  totals.remaining -= minutes
+}

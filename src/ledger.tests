@@ -1,0 +1,74 @@
+import ./fixtures { on, span }
+
+fn held(minutes: Int, earned_on: Str, expires: Str?) -> Held {
+  Held { term: Term { earned_on: on(earned_on), expires: expires.map(text => on(text)) }, minutes }
+}
+
+fn in_2027(opening: [Held], days: [Day]) -> Statement {
+  replay(span("2027-01-01", "2027-12-31"), opening, days)
+}
+
+fn story(statement: Statement) -> List<Text> {
+  statement.lines.map(
+    line => "{line.date} {line.kind.name} {line.minutes} of {line.term.earned_on}"
+  )
+}
+
+test "leave is spent by expiry, then by age, and leave that never expires goes last" {
+  opening = [
+    held(10, "2020-01-01", none),
+    held(10, "2026-02-01", "2027-06-30"),
+    held(10, "2026-01-01", "2027-06-30"),
+    held(0, "2026-03-01", "2027-02-01"),
+  ]
+
+  grant = Grant { minutes: 10, expires: on("2027-03-31") }
+  expect story(in_2027(opening, [Day { date: on("2027-01-04"), grant, vacation: 35 }])) == [
+    "2027-01-04 earned 10 of 2027-01-04",
+    "2027-01-04 used 10 of 2027-01-04",
+    "2027-01-04 used 10 of 2026-01-01",
+    "2027-01-04 used 10 of 2026-02-01",
+    "2027-01-04 used 5 of 2020-01-01",
+  ]
+}
+
+test "leave can be used on its last day, and not on the next" {
+  days = [
+    Day { date: on("2027-03-31"), vacation: 30 },
+    Day { date: on("2027-04-01"), vacation: 30 },
+  ]
+  result = in_2027([held(100, "2026-01-01", "2027-03-31")], days)
+  expect story(result)
+    == ["2027-03-31 used 30 of 2026-01-01", "2027-03-31 expired 70 of 2026-01-01"]
+  expect result.shortfalls == [Shortfall { date: on("2027-04-01"), minutes: 30 }]
+}
+
+test "leave expires on a quiet day too" {
+  result =
+    in_2027([held(100, "2026-01-01", "2027-03-31")], [Day { date: on("2027-05-01"), vacation: 1 }])
+  expect story(result) == ["2027-03-31 expired 100 of 2026-01-01"]
+}
+
+test "a shortfall isn't taken out of later leave" {
+  days = [
+    Day { date: on("2027-01-04"), vacation: 30 },
+    Day { date: on("2027-01-31"), grant: Grant { minutes: 50, expires: none } },
+  ]
+
+  result = in_2027([held(10, "2026-01-01", none)], days)
+  expect result.totals == Totals { opening: 10, earned: 50, used: 10, remaining: 50 }
+  expect result.shortfalls.map(shortfall => shortfall.minutes) == [20]
+}
+
+test "the carry-over limit applies after expiry, and keeps what lasts longest" {
+  opening = [
+    held(40, "2024-01-01", none),
+    held(40, "2025-01-01", "2027-12-31"),
+    held(40, "2026-01-01", "2028-12-31"),
+  ]
+
+  result = in_2027(opening, [Day { date: on("2027-12-31"), carry_over_limit: 50 }])
+  expect story(result)
+    == ["2027-12-31 expired 40 of 2025-01-01", "2027-12-31 forfeited 30 of 2026-01-01"]
+  expect result.totals == Totals { opening: 120, expired: 70, remaining: 50 }
+}

@@ -1,0 +1,126 @@
+// What a statement says, and the rules that every statement keeps. All amounts are whole minutes.
+
+import time { Date }
+
+// Both dates are included.
+pub data Period { first: Date, last: Date } where first <= last
+
+pub fn Period.has(self, date: Date) -> Bool { @first <= date <= @last }
+
+// When a portion of leave can be used. Both dates are included.
+pub data Term {
+  earned_on: Date,
+  // None for leave that never expires.
+  expires: Date?,
+} where earned_on <= (expires else earned_on)
+
+// Where leave came from and where it went.
+pub data Totals {
+  opening: Int = 0,
+  earned: Int = 0,
+  used: Int = 0,
+  expired: Int = 0,
+  remaining: Int = 0,
+}
+
+// Leave that was earned on one day, and what became of it in the statement's period.
+pub data Portion { term: Term, totals: Totals }
+
+// Leave that's `forfeited` was over the carry-over limit. The totals count it as expired.
+pub type LineKind = earned | used | expired | forfeited
+
+// One change to one portion. A day of vacation that draws on two portions has two lines.
+pub data Line {
+  date: Date,
+  kind: LineKind,
+  minutes: Int,
+  // The term of the portion that changed.
+  term: Term,
+  // What remains in all portions after this line.
+  balance: Int,
+}
+
+// Vacation on one day that there was no leave to cover.
+pub data Shortfall { date: Date, minutes: Int }
+
+pub data Statement {
+  period: Period,
+  totals: Totals,
+  // In the order in which they ran out, and then in which the rest would be spent.
+  portions: List<Portion>,
+  lines: List<Line> = [],
+  shortfalls: List<Shortfall> = [],
+}
+
+// **No minute goes missing,** in the whole or in any portion.
+pub spec fn Statement.adds_up(self) -> Bool {
+  @totals.is_balanced()
+    and every portion in @portions { portion.totals.is_balanced() }
+    and @totals.opening == @portions.sum(portion => portion.totals.opening)
+    and @totals.earned == @portions.sum(portion => portion.totals.earned)
+    and @totals.used == @portions.sum(portion => portion.totals.used)
+    and @totals.expired == @portions.sum(portion => portion.totals.expired)
+    and @totals.remaining == @portions.sum(portion => portion.totals.remaining)
+}
+
+pub spec fn Totals.is_balanced(self) -> Bool {
+  @opening + @earned == @used + @expired + @remaining
+    and @opening >= 0
+    and @earned >= 0
+    and @used >= 0
+    and @expired >= 0
+    and @remaining >= 0
+}
+
+// The lines add up to the totals, and each one's balance follows from the one before.
+pub spec fn Statement.lines_explain_totals(self) -> Bool {
+  @totals.earned == minutes_of(@lines, :earned)
+    and @totals.used == minutes_of(@lines, :used)
+    and @totals.expired == minutes_of(@lines, :expired) + minutes_of(@lines, :forfeited)
+    and @totals.remaining == @balance_before(@lines.size)
+    and every i, line in @lines {
+      line.balance
+        == @balance_before(i) + if line.kind is :earned { line.minutes } else { -line.minutes }
+    }
+}
+
+pub spec fn minutes_of(lines: [Line], kind: LineKind) -> Int {
+  lines.sum(line => if line.kind == kind { line.minutes } else { 0 })
+}
+
+pub spec fn Statement.balance_before(self, index: Int) -> Int {
+  @lines.get(index - 1)?.balance else @totals.opening
+}
+
+// **Only leave that's there is spent.** Leave is only touched within its term, and only expires on
+// the last day of it.
+pub spec fn Statement.keeps_to_terms(self) -> Bool {
+  every line in @lines {
+    line.minutes > 0
+      and line.balance >= 0
+      and line.term.earned_on <= line.date
+      and (if line.term.expires is some(last) { line.date <= last })
+      and (if line.kind is :expired { line.term.expires == line.date })
+  }
+}
+
+// **Soonest first.** Leave that a vacation passed over would show up in a later line, or remain at
+// the end, and none does.
+pub spec fn Statement.spends_soonest_first(self) -> Bool {
+  every j, later in @lines {
+    every i in 0..j { not @lines[i].passes_over(later.term) }
+  }
+    and every portion in @portions {
+      every line in @lines {
+        portion.totals.remaining == 0 or not line.passes_over(portion.term)
+      }
+    }
+}
+
+// Whether this line uses leave that lasts longer than `other`, which was earned by then.
+pub spec fn Line.passes_over(self, other: Term) -> Bool {
+  @kind is :used
+    and other.earned_on <= @date
+    and other.expires is some(sooner)
+    and (if @term.expires is some(later) { sooner < later })
+}
