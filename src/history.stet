@@ -1,0 +1,39 @@
+// What the personnel system knows about one employee.
+
+import time { Date }
+import ./statement { Period }
+
+pub const minutes_in_day = 24 * 60
+
+pub type DayMinutes = Int where 0 <= it <= minutes_in_day
+
+// Working hours, which hold from this date until the next change.
+pub data Hours {
+  from: Date,
+  // The working minutes of each day, from Monday to Sunday.
+  week: [DayMinutes; 7],
+}
+
+// Whole days off that aren't vacation. Typically sickness earns leave, and unpaid leave doesn't.
+pub data Absence { period: Period, earns_leave: Bool }
+
+pub data Vacation {
+  period: Period,
+  // How much of each day is taken off, or none for whole days.
+  minutes_per_day: DayMinutes? = none,
+}
+
+// The most that this vacation can cost on one day.
+pub fn Vacation.daily_limit(self) -> DayMinutes { @minutes_per_day else minutes_in_day }
+
+// One spell of employment, past and planned. Its lists may be in any order.
+pub data History {
+  hired: Date,
+  last_day: Date? = none,
+  // One of these has to be in force on the hire date.
+  hours: List<Hours>,
+  absences: List<Absence> = [],
+  // Every vacation that's taken or approved.
+  vacations: List<Vacation> = [],
+  holidays: List<Date> = [],
+}
