@@ -2,6 +2,7 @@
 
 import time { Date }
 import ./history { History, Hours, Vacation }
+import ./policy { Allowance, MonthDay, Policy }
 import ./statement { Period }
 
 pub fn on(text: Str) -> Date { Date.parse(text) else panic("a test has a bad date") }
@@ -18,3 +19,15 @@ pub fn full_timer(hired: Str) -> History {
 }
 
 pub fn off(first: Str, last: Str) -> Vacation { Vacation { period: span(first, last) } }
+
+// 25 days of 8 hours in a calendar year, which is 1,000 minutes a month. They last until March 31.
+pub fn usual_policy() -> Policy {
+  Policy {
+    full_time_week: 2400,
+    allowances: [Allowance { after_months: 0, minutes: 12_000 }],
+    year: :from_date(MonthDay { month: 1, day: 1 }),
+    earning: :monthly,
+    carry_over_months: 3,
+    carry_over_limit: none,
+  }
+}

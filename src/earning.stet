@@ -1,0 +1,125 @@
+// Applies a policy to a history, to say when leave is credited and when it's lost.
+
+import time { Date }
+import ./calendar { WorkDay }
+import ./history { History }
+import ./ledger { Day, Grant }
+import ./months { LeaveMonths }
+import ./policy { MonthDay, Policy }
+import ./problem { Problem }
+
+const end_of_calendar = Date { year: 9999, month: 12, day: 31 }
+
+// The least multiple of 28, 29, 30 and 31, so that a day of any month is a whole number of parts.
+const parts_in_month = 377_580
+
+// Returns what happens to the balance on each day of employment up to `through`.
+pub fn ledger_days(policy: Policy, history: History, through: Date) -> List<Day> fails Problem {
+  rules = Rules.new(policy, history.hired)
+
+  // What's credited in advance depends on the rest of its year.
+  work = calendar.work_days(history, through.plus_days(366) else end_of_calendar)
+  var days = List<Day>()
+  for year in work.chunks_by(day => rules.months.last_in_year(day.date)) {
+    days.append(rules.apply_to(year))
+  }
+
+  days.retain(day => day.date <= through)
+  days
+}
+
+// An allowance, from the day on which one employee has served long enough for it.
+data Rate { from: Date, minutes: Int }
+
+// A policy as it applies to someone who was hired on a given day.
+type Rules { policy: Policy, months: LeaveMonths, rates: List<Rate> }
+
+fn Rules.new(policy: Policy, hired: Date) -> Rules fails Problem {
+  year_start = match policy.year {
+    :from_date(start) => start
+    :from_hire_date => MonthDay { month: hired.month, day: hired.day }
+  }
+
+  Rules { policy, months: LeaveMonths { year_start }, rates: rates_in_order(policy, hired) }
+}
+
+fn rates_in_order(policy: Policy, hired: Date) -> List<Rate> fails Problem {
+  steps = policy.allowances.sorted_by(step => step.after_months)
+  if steps.first()?.after_months != 0 { fail :no_first_allowance }
+  for i in 1..steps.size {
+    if steps[i].after_months == steps[i - 1].after_months and steps[i] != steps[i - 1] {
+      fail :conflicting_allowances(steps[i].after_months)
+    }
+  }
+
+  // A step that's past the end of the calendar is never reached.
+  steps.filter_map(step => Rate {
+    from: try hired.plus_months(step.after_months),
+    minutes: step.minutes,
+  })
+}
+
+// `year` has all the days of employment in one leave year.
+fn Rules.apply_to(self, year: [WorkDay]) -> List<Day> {
+  var days = year.map(day => Day { date: day.date, vacation: day.vacation })
+  last_month = @months.last_in_year(year[0].date)
+  expires = @expiry(last_month)
+  for (at, minutes) in @credits(year) {
+    if minutes > 0 { days[at].grant = Grant { minutes, expires } }
+  }
+
+  edit last = days[days.size - 1]
+  if @months.last_day(last_month) == last.date { last.carry_over_limit = @policy.carry_over_limit }
+  days
+}
+
+// Leave that would outlast the calendar never expires.
+fn Rules.expiry(self, last_month: Int) -> Date? {
+  @months.last_day(last_month + try @policy.carry_over_months)
+}
+
+// Returns the position in `year` and the minutes of each credit.
+fn Rules.credits(self, year: [WorkDay]) -> List<(Int, Int)> {
+  var month_ends = List<Int>(), parts = List<Int>(), end = -1
+  for month in year.chunks_by(day => @months.number_of(day.date)) {
+    end += month.size
+    month_ends.push(end)
+    parts.push(@parts_earned(month))
+  }
+
+  minutes = in_whole_minutes(parts, 12 * parts_in_month * @policy.full_time_week)
+  match @policy.earning {
+    :monthly => List.filled_by(minutes.size, i => (month_ends[i], minutes[i]))
+    :in_advance => [(0, minutes.sum())]
+  }
+}
+
+// What some days of one month earn, exactly. With the longest week and the largest allowance, a
+// year of these comes to less than 2^55.
+fn Rules.parts_earned(self, month: [WorkDay]) -> Int {
+  parts_in_day = parts_in_month / @months.length(@months.number_of(month[0].date))
+  parts_in_day * month.sum(day => @allowance_on(day.date) * day.earning_week)
+}
+
+fn Rules.allowance_on(self, date: Date) -> Int {
+  @rates[@rates.partition_point(rate => rate.from <= date) - 1].minutes
+}
+
+// Rounds each amount down, and adds the fraction that's left over to the next.
+fn in_whole_minutes(amounts: [Int], parts_in_minute: Int) -> List<Int> {
+  require parts_in_minute > 0, amounts.all(parts => parts >= 0)
+
+  // **The full allowance.** Rounding each month loses no more than rounding the year once.
+  claim result.size == amounts.size and result.sum() == amounts.sum() / parts_in_minute
+
+  var minutes = List<Int>(), left_over = 0
+  for at, parts in amounts {
+    invariant 0 <= left_over < parts_in_minute
+    invariant minutes.sum() * parts_in_minute + left_over == amounts[..at].sum()
+
+    minutes.push((left_over + parts) / parts_in_minute)
+    left_over = (left_over + parts) % parts_in_minute
+  }
+
+  minutes
+}

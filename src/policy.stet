@@ -1,0 +1,31 @@
+// The employer's rules on earning, carrying over and losing leave.
+
+import time
+import ./history { minutes_in_day }
+
+pub type WeekMinutes = Int where 1 <= it <= 7 * minutes_in_day
+pub type YearMinutes = Int where 0 <= it <= 366 * minutes_in_day
+
+// A day of the year. February 29 stands for the 28th in a year that has none.
+pub data MonthDay { month: time.Month, day: time.Day } where day <= time.days_in_month(2000, month)
+
+pub type LeaveYear = from_date(MonthDay) | from_hire_date
+
+// Leave is credited a twelfth at a time on each month's last day, or all on the year's first day.
+pub type Earning = monthly | in_advance
+
+// What a full-time employee earns in a year, once they've served this many months.
+pub data Allowance { after_months: Size, minutes: YearMinutes }
+
+pub data Policy {
+  // Leave is earned in proportion to the employee's week over this one.
+  full_time_week: WeekMinutes,
+  // In any order. One of them has to apply after 0 months.
+  allowances: List<Allowance>,
+  year: LeaveYear,
+  earning: Earning,
+  // How many months leave lasts after the end of the year it's earned in, or none for ever.
+  carry_over_months: Size?,
+  // The most minutes that pass into a new leave year, or none for no limit.
+  carry_over_limit: Size?,
+}
