@@ -2,8 +2,9 @@
 
 import time { Date }
 import ./history { History, Hours, Vacation }
+import ./ledger { Held }
 import ./policy { Allowance, MonthDay, Policy }
-import ./statement { Period }
+import ./statement { Period, Term }
 
 pub fn on(text: Str) -> Date { Date.parse(text) else panic("a test has a bad date") }
 
@@ -30,4 +31,8 @@ pub fn usual_policy() -> Policy {
     carry_over_months: 3,
     carry_over_limit: none,
   }
+}
+
+pub fn held(minutes: Int, earned_on: Str, expires: Str?) -> Held {
+  Held { term: Term { earned_on: on(earned_on), expires: expires.map(text => on(text)) }, minutes }
 }

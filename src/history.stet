@@ -1,9 +1,13 @@
 // What the personnel system knows about one employee.
 
 import time { Date }
+import ./ledger { Held }
 import ./statement { Period }
 
 pub const minutes_in_day = 24 * 60
+
+// All of the years 0 to 9999. Nobody could take more leave than this.
+const minutes_in_calendar = 3_652_425 * minutes_in_day
 
 pub type DayMinutes = Int where 0 <= it <= minutes_in_day
 
@@ -26,6 +30,10 @@ pub data Vacation {
 // The most that this vacation can cost on one day.
 pub fn Vacation.daily_limit(self) -> DayMinutes { @minutes_per_day else minutes_in_day }
 
+// The leave that the employee held on the morning of `date`, before anything was credited that day.
+pub data Opening { date: Date, held: List<Held> }
+  where held.all(each => each.minutes <= minutes_in_calendar)
+
 // One spell of employment, past and planned. Its lists may be in any order.
 pub data History {
   hired: Date,
@@ -36,4 +44,8 @@ pub data History {
   // Every vacation that's taken or approved.
   vacations: List<Vacation> = [],
   holidays: List<Date> = [],
+  // A known balance to start from. With none, it's rebuilt from the hire date.
+  opening: Opening? = none,
 }
+
+pub fn History.is_employed_on(self, date: Date) -> Bool { @hired <= date <= (@last_day else date) }

@@ -25,8 +25,7 @@ pub fn replay(period: Period, held: [Held], days: [Day]) -> Statement {
   require days.all(day => period.has(day.date))
   require every i in 1..days.size { days[i - 1].date < days[i].date }
 
-  claim result.adds_up() and result.lines_explain_totals()
-  claim result.keeps_to_terms() and result.spends_soonest_first()
+  claim result.is_sound()
 
   // Nothing that was passed in is left out.
   claim result.period == period
@@ -53,7 +52,7 @@ pub spec fn vacation_in(statement: Statement) -> Int {
   statement.totals.used + statement.shortfalls.sum(shortfall => shortfall.minutes)
 }
 
-fn is_over(expires: Date?, date: Date) -> Bool { expires is some(last) and last < date }
+pub fn is_over(expires: Date?, date: Date) -> Bool { expires is some(last) and last < date }
 
 fn expires_before(a: Term, b: Term) -> Bool {
   if b.expires is some(last) { is_over(a.expires, last) } else { a.expires is not none }

@@ -1,8 +1,4 @@
-import ./fixtures { on, span }
-
-fn held(minutes: Int, earned_on: Str, expires: Str?) -> Held {
-  Held { term: Term { earned_on: on(earned_on), expires: expires.map(text => on(text)) }, minutes }
-}
+import ./fixtures { held, on, span }
 
 fn in_2027(opening: [Held], days: [Day]) -> Statement {
   replay(span("2027-01-01", "2027-12-31"), opening, days)

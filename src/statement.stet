@@ -52,6 +52,10 @@ pub data Statement {
   shortfalls: List<Shortfall> = [],
 }
 
+pub spec fn Statement.is_sound(self) -> Bool {
+  @adds_up() and @lines_explain_totals() and @keeps_to_terms() and @spends_soonest_first()
+}
+
 // **No minute goes missing,** in the whole or in any portion.
 pub spec fn Statement.adds_up(self) -> Bool {
   @totals.is_balanced()
