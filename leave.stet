@@ -1,11 +1,12 @@
 // Explains an employee's leave balance, and tests whether it covers a new vacation. It keeps
 // nothing between calls and reads no clock, so the same records always give the same answer.
 
-import ./src/history { History }
+import ./src/history { History, Vacation }
 import ./src/policy { Policy }
 import ./src/problem { Problem }
 import ./src/statement { Period, Statement }
 import ./src/timeline { Timeline }
+import ./src/verdict { Assessment }
 
 // Returns the statement for a period, past or future, from the morning of its first day to the end
 // of its last.
@@ -14,4 +15,44 @@ export fn explain(policy: Policy, history: History, period: Period) -> Statement
   claim if succeeds { result.period == period and result.is_sound() }
 
   Timeline.new(policy, history, period).statement()
+}
+
+// Tests whether a new vacation can be covered without harm to those in `history`. This approves
+// nothing: to do that, add the request to the history's vacations before you assess another.
+export fn assess(policy: Policy, history: History, request: Vacation) -> Assessment fails Problem
+    uses nothing {
+  claim if succeeds { result.statement.is_sound() }
+
+  // It looks as far ahead as any approved vacation goes.
+  claim if succeeds {
+    result.statement.period.first == request.period.first
+      and result.statement.period.last >= request.period.last
+      and every approved in history.vacations {
+        result.statement.period.last >= approved.period.last
+      }
+  }
+
+  // **Approved vacation is safe,** and **a covered request isn't refused.** It's covered exactly
+  // when the uncovered days and minutes are the same with it as without it.
+  claim if succeeds and explain(policy, history, result.statement.period) returns planned {
+    (result.verdict is :covered) == (result.statement.shortfalls == planned.shortfalls)
+  }
+
+  // A covered request is paid for in full, on top of all that the approved vacations use.
+  claim if succeeds and explain(policy, history, result.statement.period) returns planned {
+    if result.verdict is :covered {
+      result.statement.totals.used == planned.totals.used + result.cost
+    }
+  }
+
+  var timeline = Timeline.new(policy, history, verdict.affected_period(history, request))
+  costs = verdict.daily_costs(history, request)
+  planned = timeline.statement()
+  timeline.add_vacation(costs)
+  proposed = timeline.statement()
+  Assessment {
+    verdict: verdict.decide(planned, proposed, request.period),
+    cost: costs.sum(),
+    statement: proposed,
+  }
 }

@@ -12,6 +12,8 @@ pub type Problem =
   | opening_not_yet_earned(Size)
   | opening_already_expired(Size)
   | before_opening(Date)
+  | request_outside_employment
+  | already_on_vacation(Date)
 
 Problem is Shown {
   fn text(self) -> Text {
@@ -27,6 +29,8 @@ Problem is Shown {
       :opening_already_expired(index) =>
         "opening portion {index + 1} expired before the opening date"
       :before_opening(date) => "the balance isn't known before {date}"
+      :request_outside_employment => "the request has days outside the employment"
+      :already_on_vacation(date) => "the request overlaps an approved vacation on {date}"
     }
   }
 }

@@ -27,6 +27,16 @@ pub fn Timeline.new(policy: Policy, history: History, period: Period) -> Timelin
   Timeline { period, held, days }
 }
 
+// Adds these minutes of vacation to the period's first days.
+pub fn Timeline.add_vacation(edit self, costs: [Size]) {
+  require costs.size <= @days.size
+
+  claim @period == old @period
+  claim @days.sum(day => day.vacation) == (old @days).sum(day => day.vacation) + costs.sum()
+
+  for at, cost in costs { @days[at].vacation += cost }
+}
+
 pub fn Timeline.statement(self) -> Statement { ledger.replay(@period, @held, @days) }
 
 fn check_opening(opening: Opening, history: History) fails Problem {

@@ -1,0 +1,75 @@
+// Decides on a request, by comparing the statement that includes it with the one that doesn't.
+
+import time { Date }
+import ./calendar
+import ./history { History, Vacation }
+import ./problem { Problem }
+import ./statement { Period, Statement }
+
+// The vacation that would go uncovered because of a request.
+pub data Gap {
+  // The first day that's affected.
+  from: Date,
+  // The total for that day and all later ones.
+  minutes: Int,
+}
+
+pub type Verdict =
+  | covered
+  // Refused, because the leave runs out during the request itself.
+  | not_enough_leave(Gap)
+  // Refused, because the request would use leave that a later, approved vacation needs.
+  | uncovers_approved(Gap)
+
+pub data Assessment {
+  verdict: Verdict,
+  // The working minutes that the request would take off.
+  cost: Int,
+  // What would happen if it were approved, from its first day to the end of the last vacation.
+  statement: Statement,
+}
+
+// The days on which a request can make a difference to some vacation.
+pub fn affected_period(history: History, request: Vacation) -> Period {
+  claim result.first == request.period.first and result.last >= request.period.last
+  claim every approved in history.vacations { result.last >= approved.period.last }
+
+  var last = request.period.last
+  for approved in history.vacations { last = max(last, approved.period.last) }
+  Period { first: request.period.first, last }
+}
+
+// Returns the minutes that the request takes off on each of its days.
+pub fn daily_costs(history: History, request: Vacation) -> List<Size> fails Problem {
+  Period { first, last } = request.period
+  if not history.is_employed_on(first) or not history.is_employed_on(last) {
+    fail :request_outside_employment
+  }
+
+  var costs = List<Size>()
+  for day in calendar.work_days(history, last) {
+    if day.date < first { continue }
+    cost = min(day.due, request.daily_limit())
+    if day.vacation + cost > day.due { fail :already_on_vacation(day.date) }
+    costs.push(cost)
+  }
+
+  costs
+}
+
+// `planned` has only the approved vacations, and `proposed` has the request too.
+pub fn decide(planned: Statement, proposed: Statement, request: Period) -> Verdict {
+  claim (result is :covered) == (proposed.shortfalls == planned.shortfalls)
+
+  if proposed.shortfalls == planned.shortfalls { return :covered }
+
+  known = Set.of(planned.shortfalls)
+  first = proposed.shortfalls.first_where(shortfall => not known.has(shortfall))
+    else panic("more vacation never makes a shortfall go away")
+  gap = Gap { from: first.date, minutes: uncovered(proposed) - uncovered(planned) }
+  if request.has(gap.from) { :not_enough_leave(gap) } else { :uncovers_approved(gap) }
+}
+
+fn uncovered(statement: Statement) -> Int {
+  statement.shortfalls.sum(shortfall => shortfall.minutes)
+}
