@@ -68,3 +68,33 @@ test "the carry-over limit applies after expiry, and keeps what lasts longest" {
     == ["2027-12-31 expired 40 of 2025-01-01", "2027-12-31 forfeited 30 of 2026-01-01"]
   expect result.totals == Totals { opening: 120, expired: 70, remaining: 50 }
 }
+
+type Few = Int where 0 <= it <= 4
+
+// By Hall's theorem, some way of sharing out the leave covers every day exactly when each set of
+// days needs no more than the leave that any of them could use. This doesn't mention an order.
+test "no other way of spending would cover vacations that this one doesn't" (
+  plan: [(Few, Few, Few); 6],
+) {
+  dates = on("2027-01-01").through(on("2027-01-10"))
+  var days = List<Day>()
+  for at, (minutes, lasts, vacation) in plan {
+    grant: Grant? = if minutes > 0 { Grant { minutes, expires: dates[at + lasts] } } else { none }
+    days.push(Day { date: dates[at], grant, vacation })
+  }
+
+  var can_cover = true
+  for set in 0..64 {
+    chosen = days.filter(day => (set >> (day.date.day - 1)) % 2 == 1)
+    usable = days.filter(
+      source => chosen.any(
+        day => source.date <= day.date <= (source.grant?.expires else source.date)
+      )
+    )
+    if chosen.sum(day => day.vacation) > usable.sum(day => day.grant?.minutes else 0) {
+      can_cover = false
+    }
+  }
+
+  expect in_2027([], days).shortfalls.is_empty() == can_cover
+}

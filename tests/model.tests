@@ -1,0 +1,272 @@
+// Compares the library with a slow model that shares none of its code. The model lives through each
+// day, searches every list each time, and keeps its portions in no order.
+
+import random { Rng }
+import time { Date }
+import ../leave
+import ../src/fixtures { on }
+import ../src/history { Absence, History, Hours, Opening, Vacation }
+import ../src/ledger { Held }
+import ../src/policy { Allowance, Earning, MonthDay, Policy }
+import ../src/statement { Line, LineKind, Period, Shortfall, Term }
+
+type Model { pot: List<Held> = [], lines: List<Line> = [], shortfalls: List<Shortfall> = [] }
+
+fn Model.balance(self) -> Int { @pot.sum(held => held.minutes) }
+
+fn Model.note(edit self, date: Date, kind: LineKind, minutes: Int, term: Term) {
+  @pot.retain(held => held.minutes > 0)
+  if minutes > 0 {
+    @lines.push(Line { date, kind, minutes, term, balance: @balance() })
+  }
+}
+
+// Returns the minutes that it couldn't find.
+fn Model.remove(edit self, date: Date, kind: LineKind, minutes: Int) -> Int {
+  var left = minutes
+  while left > 0 and @pot.find_min_by(held => urgency(held.term)) is some(at) {
+    part = min(left, @pot[at].minutes)
+    @pot[at].minutes -= part
+    left -= part
+    @note(date, kind, part, @pot[at].term)
+  }
+
+  left
+}
+
+fn urgency(term: Term) -> (Date, Date) { (term.expires else on("9999-12-31"), term.earned_on) }
+
+fn days_after(date: Date, days: Int) -> Date {
+  date.plus_days(days) else panic("a test's dates are near")
+}
+
+fn months_after(date: Date, months: Int) -> Date {
+  date.plus_months(months) else panic("a test's dates are near")
+}
+
+fn covers(period: Period, date: Date) -> Bool { period.first <= date <= period.last }
+
+fn week_on(history: History, date: Date) -> List<Int> {
+  hours = history.hours.filter(each => each.from <= date)
+  latest = hours.max_by(each => each.from) else panic("there are hours from the hire date")
+  latest.week.map(minutes => Int(minutes))
+}
+
+fn time_off(history: History, date: Date) -> Int {
+  if history.holidays.has(date) or history.absences.any(each => covers(each.period, date)) {
+    return 0
+  }
+
+  due = week_on(history, date)[date.weekday() - 1]
+  vacations = history.vacations.filter(each => covers(each.period, date))
+  min(due, vacations.sum(each => each.minutes_per_day else due))
+}
+
+// The year's allowance times the week's minutes.
+fn rate_on(policy: Policy, history: History, date: Date) -> Int {
+  if history.absences.any(each => covers(each.period, date) and not each.earns_leave) { return 0 }
+  reached = policy.allowances.filter(each => months_after(history.hired, each.after_months) <= date)
+  allowance = reached.max_by(each => each.after_months) else panic("there's a first allowance")
+  allowance.minutes * week_on(history, date).sum()
+}
+
+// Returns the model at the end of `period`, with just that period's lines and shortfalls.
+fn lived(policy: Policy, history: History, period: Period) -> Model {
+  anchor = match policy.year {
+    :from_date(start) => Date { year: 2020, month: start.month, day: start.day }
+    :from_hire_date => history.hired
+  }
+
+  scale = 28 * 29 * 30 * 31
+  last = history.last_day else on("9999-12-31")
+  var credits = List<Held>(), year_ends = List<Date>()
+  for year in 0..12 {
+    if months_after(anchor, year * 12) > period.last { break }
+    year_ends.push(days_after(months_after(anchor, year * 12 + 12), -1))
+    expires = policy.carry_over_months.map(
+      more => days_after(months_after(anchor, year * 12 + 12 + more), -1)
+    )
+    var exact = 0, credited = 0
+    for month in year * 12..year * 12 + 12 {
+      dates = months_after(anchor, month).through(days_after(months_after(anchor, month + 1), -1))
+      worked = dates.filter(date => history.hired <= date <= last)
+      end = worked.last() else continue
+      exact += worked.sum(date => rate_on(policy, history, date)) * (scale / dates.size)
+      minutes = exact / (scale * 12 * policy.full_time_week) - credited
+      credited += minutes
+      if policy.earning is :monthly {
+        credits.push(Held { term: Term { earned_on: end, expires }, minutes })
+      }
+    }
+
+    if policy.earning is :in_advance and credited > 0 {
+      earned_on = max(history.hired, months_after(anchor, year * 12))
+      credits.push(Held { term: Term { earned_on, expires }, minutes: credited })
+    }
+  }
+
+  var model = Model {}
+  if history.opening is some(opening) { model.pot = opening.held }
+  for date in (history.opening?.date else history.hired).through(min(last, period.last)) {
+    if credits.first_where(held => held.term.earned_on == date) is some(held) {
+      model.pot.push(held)
+      model.note(date, :earned, held.minutes, held.term)
+    }
+
+    short = model.remove(date, :used, time_off(history, date))
+    if short > 0 and date >= period.first {
+      model.shortfalls.push(Shortfall { date, minutes: short })
+    }
+
+    ending = model.pot.sum(held => if held.term.expires == date { held.minutes } else { 0 })
+    _ = model.remove(date, :expired, ending)
+    if year_ends.has(date) and policy.carry_over_limit is some(limit) {
+      _ = model.remove(date, :forfeited, model.balance() - limit)
+    }
+  }
+
+  model.lines.retain(line => line.date >= period.first)
+  model
+}
+
+// These draw records that fall within the same few years, so that they overlap.
+fn any_period(edit rng: Rng, earliest: Date, longest: Int) -> Period {
+  first = days_after(earliest, rng.below(700))
+  Period { first, last: days_after(first, rng.below(longest)) }
+}
+
+fn maybe_below(edit rng: Rng, limit: Int) -> Int? {
+  if rng.below(2) == 0 { none } else { rng.below(limit) }
+}
+
+fn any_policy(edit rng: Rng) -> Policy {
+  starts = [
+    on("2020-01-01"),
+    on("2020-02-29"),
+    on("2020-08-31"),
+    days_after(on("2020-01-01"), rng.below(366)),
+  ]
+  Date { month, day, .. } = starts[rng.below(4)]
+  Policy {
+    full_time_week: 2000 + rng.below(500),
+    allowances: [1 + rng.below(24), 0].map(after_months => Allowance {
+      after_months,
+      minutes: rng.below(20_000),
+    }),
+    year: if rng.below(3) == 0 { :from_hire_date } else { :from_date(MonthDay { month, day }) },
+    earning: Earning.all[rng.below(2)],
+    carry_over_months: maybe_below(edit rng, 16).map(months => Size(months)),
+    carry_over_limit: maybe_below(edit rng, 5000).map(minutes => Size(minutes)),
+  }
+}
+
+fn any_hours(edit rng: Rng, from: Date) -> Hours {
+  var hours = Hours { from, week: [0; 7] }
+  for _ in 0..7 { hours.week[rng.below(7)] = rng.below(600) }
+  hours
+}
+
+fn any_vacation(edit rng: Rng, earliest: Date) -> Vacation {
+  var vacation = Vacation { period: any_period(edit rng, earliest, 21) }
+  if rng.below(4) == 0 { vacation.minutes_per_day = rng.below(400) }
+  vacation
+}
+
+fn any_history(edit rng: Rng) -> History {
+  hired = days_after(on("2023-01-01"), rng.below(500))
+  var history = History { hired, hours: [any_hours(edit rng, hired)] }
+  change = days_after(hired, 1 + rng.below(700))
+  history.hours.insert(0, any_hours(edit rng, change))
+  if rng.below(4) == 0 { history.last_day = days_after(hired, rng.below(900)) }
+  for _ in 0..20 { history.holidays.push(days_after(hired, rng.below(700))) }
+  for _ in 0..rng.below(7) {
+    history.vacations.push(any_vacation(edit rng, days_after(hired, -10)))
+  }
+
+  for _ in 0..rng.below(4) {
+    history.absences.push(Absence {
+      period: any_period(edit rng, hired, 60),
+      earns_leave: rng.below(2) == 0,
+    })
+  }
+
+  if rng.below(3) == 0 {
+    date = min(days_after(hired, rng.below(200)), history.last_day else on("9999-12-31"))
+    held = List.filled_by(4, _ => {
+      expires = maybe_below(edit rng, 800).map(days => days_after(date, days))
+      Held {
+        term: Term { earned_on: days_after(date, -1 - rng.below(400)), expires },
+        minutes: rng.below(2000),
+      }
+    })
+
+    history.opening = Opening { date, held }
+  }
+
+  history
+}
+
+fn first_known(history: History) -> Date { history.opening?.date else history.hired }
+
+test "a statement has the model's lines and shortfalls" (seed: u64) {
+  var rng = random.new(seed)
+  (policy, history) = (any_policy(edit rng), any_history(edit rng))
+  period = any_period(edit rng, first_known(history), 700)
+  statement = leave.explain(policy, history, period)
+  model = lived(policy, history, period)
+  expect statement.lines == model.lines
+  expect statement.shortfalls == model.shortfalls
+  expect statement.totals.remaining == model.balance()
+  for held in model.pot {
+    same = statement.portions.filter(portion => portion.term == held.term)
+    expect same.sum(portion => portion.totals.remaining)
+      == model.pot.filter(each => each.term == held.term).sum(each => each.minutes)
+  }
+}
+
+test "a verdict says what happens in the model if the request is approved" (seed: u64) {
+  var rng = random.new(seed)
+  (policy, history) = (any_policy(edit rng), any_history(edit rng))
+  request = any_vacation(edit rng, first_known(history))
+  approved = History { ..history, vacations: history.vacations + [request] }
+  dates = request.period.first.through(request.period.last)
+  cost = dates.sum(date => time_off(History { ..history, vacations: [request] }, date))
+  if history.last_day is some(last) and last < request.period.last {
+    expect leave.assess(policy, history, request) fails :request_outside_employment
+    return
+  }
+
+  if dates.sum(date => time_off(approved, date) - time_off(history, date)) < cost {
+    expect leave.assess(policy, history, request) fails :already_on_vacation(_)
+    return
+  }
+
+  assessment = leave.assess(policy, history, request)
+  expect assessment.cost == cost
+  expect assessment.statement == leave.explain(policy, approved, assessment.statement.period)
+
+  career = Period { first: history.hired, last: days_after(history.hired, 1000) }
+  before = Map.of(lived(policy, history, career).shortfalls, each => (each.date, each.minutes))
+  after = lived(policy, approved, career).shortfalls
+  harmed = after.first_where(each => each.minutes > (before.get(each.date) else 0))?.date
+  match assessment.verdict {
+    :covered => { expect harmed is none }
+    :not_enough_leave(gap) | :uncovers_approved(gap) => {
+      expect harmed == gap.from
+      expect gap.minutes == after.sum(each => each.minutes) - before.values().sum()
+      expect (assessment.verdict is :uncovers_approved(_)) == (gap.from > request.period.last)
+    }
+  }
+}
+
+test "a statement's remaining leave can stand in for the history before it" (seed: u64) {
+  var rng = random.new(seed)
+  (policy, history) = (any_policy(edit rng), History { ..any_history(edit rng), last_day: none })
+  past = any_period(edit rng, first_known(history), 100)
+  next = Period { first: days_after(past.last, 1), last: days_after(past.last, 500) }
+  held = leave.explain(policy, history, past).portions
+    .filter(portion => portion.totals.remaining > 0)
+    .map(portion => Held { term: portion.term, minutes: portion.totals.remaining })
+  restarted = History { ..history, opening: Opening { date: next.first, held } }
+  expect leave.explain(policy, restarted, next) == leave.explain(policy, history, next)
+}
