@@ -63,9 +63,9 @@ pub fn decide(planned: Statement, proposed: Statement, request: Period) -> Verdi
 
   if proposed.shortfalls == planned.shortfalls { return :covered }
 
-  known = Set.of(planned.shortfalls)
-  first = proposed.shortfalls.first_where(shortfall => not known.has(shortfall))
-    else panic("more vacation never makes a shortfall go away")
+  // The request is always to blame for some of the first shortfall. If it weren't, it would be over
+  // by then, both balances would be 0, and nothing later could differ.
+  first = proposed.shortfalls.first() else panic("more vacation never makes a shortfall go away")
   gap = Gap { from: first.date, minutes: uncovered(proposed) - uncovered(planned) }
   if request.has(gap.from) { :not_enough_leave(gap) } else { :uncovers_approved(gap) }
 }
