@@ -6,7 +6,8 @@ import ./src/policy { Policy }
 import ./src/problem { Problem }
 import ./src/statement { Period, Statement }
 import ./src/timeline { Timeline }
-import ./src/verdict { Assessment }
+import ./src/verdict { Assessment, Verdict }
+import ./src/wording
 
 // Returns the statement for a period, past or future, from the morning of its first day to the end
 // of its last.
@@ -56,3 +57,10 @@ export fn assess(policy: Policy, history: History, request: Vacation) -> Assessm
     statement: proposed,
   }
 }
+
+// Lays out a statement that the library returned, as lines of English.
+export fn statement_text(statement: Statement) -> Text { wording.statement_text(statement) }
+
+export fn verdict_text(verdict: Verdict) -> Text { wording.verdict_text(verdict) }
+
+export fn problem_text(problem: Problem) -> Text { problem.text() }

@@ -1,0 +1,70 @@
+// Puts statements and verdicts into English, for an employee to read.
+
+import unicode
+import ./statement { Line, LineKind, Portion, Shortfall, Statement, Term, Totals }
+import ./verdict { Verdict }
+
+pub fn statement_text(statement: Statement) -> Text {
+  Statement { period, totals, portions, lines, shortfalls } = statement
+  changes = lines.map(line_row)
+  remaining = portions.filter(portion => portion.totals.remaining > 0).map(portion_row)
+  uncovered = shortfalls.map(shortfall_row)
+
+  "Leave from {period.first} to {period.last}, in hours and minutes\n"
+    + section("Summary", total_rows(totals), [:left, :right])
+    + section("Changes, and the balance after each", changes, [:left, :left, :right, :right])
+    + section("What remains, in the order it will be spent", remaining, [:right])
+    + section("Vacation that no leave covers", uncovered, [:left, :right])
+}
+
+pub fn verdict_text(verdict: Verdict) -> Text {
+  match verdict {
+    :covered => "Covered."
+    :not_enough_leave(gap) =>
+      "Refused: leave runs out on {gap.from}, and {hours(gap.minutes)} hours would be uncovered."
+    :uncovers_approved(gap) =>
+      "Refused: it takes {hours(gap.minutes)} hours that approved vacation needs from {gap.from}."
+  }
+}
+
+fn section(title: Str, rows: [List<Text>], alignments: [unicode.Align]) -> Text {
+  if rows.is_empty() { "" } else { "\n{title}\n{unicode.format_table(rows, alignments)}" }
+}
+
+fn total_rows(totals: Totals) -> List<List<Text>> {
+  [
+    ["  opening", hours(totals.opening)],
+    ["+ earned", hours(totals.earned)],
+    ["- used", hours(totals.used)],
+    ["- expired", hours(totals.expired)],
+    ["= remaining", hours(totals.remaining)],
+  ]
+}
+
+fn line_row(line: Line) -> List<Text> {
+  sign = if line.kind is :earned { "+" } else { "-" }
+  change = "{sign}{hours(line.minutes)}"
+  ["{line.date}", label(line.kind), change, hours(line.balance), term_text(line.term)]
+}
+
+fn portion_row(portion: Portion) -> List<Text> {
+  [hours(portion.totals.remaining), term_text(portion.term)]
+}
+
+fn shortfall_row(shortfall: Shortfall) -> List<Text> {
+  ["{shortfall.date}", hours(shortfall.minutes)]
+}
+
+table label(kind: LineKind) -> Str {
+  :earned    => "earned"
+  :used      => "used"
+  :expired   => "expired"
+  :forfeited => "over carry-over limit"
+}
+
+fn term_text(term: Term) -> Text {
+  last = term.expires else return "leave of {term.earned_on}, never expires"
+  "leave of {term.earned_on}, good through {last}"
+}
+
+fn hours(minutes: Size) -> Text { "{minutes / 60}:{(minutes % 60).zero_pad(2)}" }
