@@ -26,3 +26,6 @@ expect_answer 2027-03-25 2027-03-30 0 "Covered."
 expect_answer 2027-06-07 2027-06-10 1 "Refused: it takes 21:20 hours that approved vacation needs from 2027-08-17."
 expect_answer 2027-09-06 2027-09-09 1 "Refused: leave runs out on 2027-09-09, and 8:00 hours would be uncovered."
 expect_answer 2027-08-19 2027-08-23 2 "the request overlaps an approved vacation on 2027-08-19"
+
+compile tests
+dist/tests

@@ -1,0 +1,136 @@
+// Tests what only a caller in C can see: the structs, values that Stet couldn't make, memory, threads
+// and the longest history that there can be.
+#undef NDEBUG
+#include "leave.h"
+#include <assert.h>
+#include <pthread.h>
+#include <stdlib.h>
+#include <string.h>
+
+// Works 8 hours on all seven days, and earns 1,000 minutes a month that never expire.
+static leave_Allowance allowance = {.after_months = 0, .minutes = 12000};
+static leave_Hours every_day = {.from = {0, 1, 1}, .week = {{480, 480, 480, 480, 480, 480, 480}}};
+
+static const leave_Policy policy = {
+    .full_time_week = 7 * 480,
+    .allowances = {.data = &allowance, .size = 1},
+    .year = {.kind = leave_LeaveYear_from_hire_date},
+    .earning = leave_Earning_monthly,
+};
+
+static leave_Vacation in_march = {.period = {{2027, 3, 1}, {2027, 3, 4}}};
+
+static const leave_History history = {
+    .hired = {2027, 1, 1},
+    .hours = {.data = &every_day, .size = 1},
+    .vacations = {.data = &in_march, .size = 1},
+};
+
+static const leave_Period year = {{2027, 1, 1}, {2027, 12, 31}};
+
+static bool is_date(leave_Date date, int year, int month, int day) {
+  return date.year == year && date.month == month && date.day == day;
+}
+
+static void test_statement_fields(void) {
+  leave_Held held = {.term = {.earned_on = {2026, 6, 1}, .expires = {true, {2027, 3, 1}}}, .minutes = 500};
+  leave_History opened = history;
+  opened.opening = (leave_OpeningOrNone){true, {.date = {2027, 1, 1}, .held = {.data = &held, .size = 1}}};
+
+  leave_StatementOrProblem result = leave_explain(&policy, &opened, &year);
+  assert(result.kind == leave_StatementOrProblem_ok);
+  leave_Totals totals = result.ok.totals;
+  assert(totals.opening == 500 && totals.earned == 12000);
+  assert(totals.used == 1920 && totals.expired == 20 && totals.remaining == 10560);
+
+  leave_Line line = result.ok.lines.data[3];
+  assert(line.kind == leave_LineKind_expired && is_date(line.date, 2027, 3, 1));
+  assert(line.minutes == 20 && line.balance == 2000 && is_date(line.term.earned_on, 2026, 6, 1));
+  assert(result.ok.portions.size == 13 && result.ok.portions.data[0].totals.used == 480);
+  assert(held.minutes == 500);
+  leave_drop_Statement(&result.ok);
+}
+
+static void test_verdict_fields(void) {
+  leave_Vacation request = {.period = {{2027, 2, 1}, {2027, 2, 1}}, .minutes_per_day = {true, 81}};
+  leave_AssessmentOrProblem result = leave_assess(&policy, &history, &request);
+  assert(result.kind == leave_AssessmentOrProblem_ok && result.ok.cost == 81);
+  assert(result.ok.verdict.kind == leave_Verdict_uncovers_approved);
+  leave_Gap gap = result.ok.verdict.uncovers_approved;
+  assert(is_date(gap.from, 2027, 3, 4) && gap.minutes == 1);
+  leave_drop_Assessment(&result.ok);
+
+  result = leave_assess(&policy, &history, &in_march);
+  assert(result.kind == leave_AssessmentOrProblem_failed);
+  assert(result.failed.kind == leave_Problem_already_on_vacation);
+  assert(is_date(result.failed.already_on_vacation, 2027, 3, 1));
+}
+
+static void expect_stop(leave_Policy rules, leave_Vacation request, const char *reason) {
+  assert(leave_TRY(NULL, leave_assess(&rules, &history, &request)) == leave_PANICKED);
+  assert(strstr(leave_stopped(), reason));
+}
+
+static void test_impossible_values(void) {
+  expect_stop(policy, (leave_Vacation){.period = {{2027, 2, 29}, {2027, 3, 1}}}, "valid Date");
+  expect_stop(policy, (leave_Vacation){.period = {{2027, 6, 2}, {2027, 6, 1}}}, "valid Period");
+  expect_stop(policy, (leave_Vacation){.period = year, .minutes_per_day = {true, -1}}, "valid DayMinutes");
+
+  leave_Policy no_week = policy;
+  no_week.full_time_week = 0;
+  expect_stop(no_week, in_march, "valid WeekMinutes");
+}
+
+static void test_nothing_leaks(void) {
+  leave_Heap heap = {0};
+  leave_StatementOrProblem result;
+  assert(leave_TRY(&heap, result = leave_explain(&policy, &history, &year)) == leave_RETURNED);
+  assert(heap.size > 0);
+  assert(leave_TRY(&heap, leave_drop_Statement(&result.ok)) == leave_RETURNED);
+  assert(heap.size == 0);
+}
+
+static void *repeat_calls(void *unused) {
+  for (int i = 0; i < 200; i++) {
+    test_statement_fields();
+    test_verdict_fields();
+    test_impossible_values();
+  }
+  return unused;
+}
+
+static void test_threads_share_records(void) {
+  pthread_t threads[4];
+  for (int i = 0; i < 4; i++) assert(pthread_create(&threads[i], NULL, repeat_calls, NULL) == 0);
+  for (int i = 0; i < 4; i++) assert(pthread_join(threads[i], NULL) == 0);
+}
+
+// Two days off in every month from February of the year 0 until the calendar ends.
+static void test_longest_history(void) {
+  enum { MONTHS = 120000 };
+  leave_Vacation *vacations = calloc(MONTHS, sizeof *vacations);
+  assert(vacations);
+  for (int i = 0; i < MONTHS; i++) {
+    vacations[i].period = (leave_Period){{i / 12, i % 12 + 1, 10}, {i / 12, i % 12 + 1, 11}};
+  }
+
+  leave_History longest = history;
+  longest.hired = (leave_Date){0, 1, 1};
+  longest.vacations = (leave_VacationList){.data = vacations + 1, .size = MONTHS - 1};
+  leave_Vacation request = {.period = {{1, 1, 1}, {1, 1, 1}}};
+  leave_AssessmentOrProblem result = leave_assess(&policy, &longest, &request);
+  assert(result.kind == leave_AssessmentOrProblem_ok);
+  assert(result.ok.verdict.kind == leave_Verdict_covered);
+  assert(result.ok.statement.totals.remaining == (MONTHS - 1) * (1000 - 960) - 480);
+  leave_drop_Assessment(&result.ok);
+  free(vacations);
+}
+
+int main(void) {
+  test_impossible_values();
+  test_statement_fields();
+  test_verdict_fields();
+  test_nothing_leaks();
+  test_threads_share_records();
+  test_longest_history();
+}
