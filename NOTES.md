@@ -5,7 +5,13 @@
   makes some day shorter. A request that uses leave which would expire first harms nothing, so it's
   covered, and the statement beside the verdict still lists the old shortfall.
 - **May a balance go below zero?** No. Vacation that the balance doesn't cover on its day is listed
-  as uncovered, and isn't taken out of leave that's earned later. The caller settles it.
+  as uncovered, and isn't taken out of leave that's earned later. The caller settles it. An
+  opening balance can't be negative either.
+- **What about a rehire, or a change of policy?** A call has one spell of employment and one policy.
+  The caller passes what remained under the old one as an opening balance. Service counts from the
+  hire date that's passed.
+- **Does long sickness put off expiry, or a change of hours revalue leave that's already earned?**
+  Some laws say so. Here neither does.
 
 ## Rules that must always hold
 1. **No minute goes missing.** My opening leave plus what I earned equals what I used, what expired
@@ -15,3 +21,31 @@
 4. **A new request never takes leave from a vacation that's already approved.**
 5. **A request that my leave covers isn't refused.**
 6. **A full year of work earns the full allowance,** however it's split up and rounded.
+
+## Other rules
+Earning:
+- Each month of the leave year earns a twelfth of the allowance, spread evenly over its calendar
+  days. A leave year that begins on a 15th has months from the 15th to the 14th.
+- A week that's longer than full time earns more than the allowance, in proportion.
+- A fraction of a minute passes to the next month, and is dropped at the end of the leave year.
+- A leaver's last month is credited on their last day.
+- Leave that's credited in advance follows that whole year's history. So recording shorter hours,
+  unpaid leave or a last day reduces the credit, and may uncover vacation that's already taken.
+- An opening balance replaces all credits and vacations before its date, and is never reworked.
+  A credit on or after that date is given in full, even for a month that began earlier.
+
+Spending and losing:
+- A day's order is credit, vacation, expiry, and then the carry-over limit. So leave can be used on
+  the day it's credited and on the day it expires, and a statement includes its last day's losses.
+- Of portions that expire together, the oldest is spent first. Those that never expire go last.
+- The carry-over limit applies to the whole balance, and takes the leave that would expire soonest.
+- After the last day of employment, nothing is earned, used or lost, so the balance stays to be settled.
+- A vacation costs its days' working minutes. Holidays, days of any other absence and days outside
+  the employment cost nothing. Vacations that overlap add up, to at most the day's working minutes.
+- Leave that would expire after the year 9999 never expires.
+
+Requests:
+- A request may be in the past. One with no working time in it is covered, and costs nothing.
+- A request gets a problem, and no verdict, if it's outside the employment, begins before the opening
+  balance, or together with approved vacation comes to more than a day's working minutes.
+- A statement can't begin before the opening balance.
