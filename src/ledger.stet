@@ -36,9 +36,6 @@ pub fn replay(period: Period, held: [Held], days: [Day]) -> Statement {
   var ledger = Ledger.open(period, held)
   for at, day in days {
     invariant every line in ledger.statement.lines { at > 0 and line.date <= days[at - 1].date }
-    invariant ledger.today == if at == 0 { period.first } else { days[at - 1].date }
-    invariant ledger.statement.period == period
-    invariant ledger.statement.totals.opening == held.sum(each => each.minutes)
     invariant ledger.statement.totals.earned == days[..at].sum(each => each.grant?.minutes else 0)
     invariant vacation_in(ledger.statement) == days[..at].sum(each => each.vacation)
 
@@ -91,11 +88,6 @@ fn Ledger.open(period: Period, held: [Held]) -> Ledger {
   portions = in_spending_order(held)
     .map(each => Portion { term: each.term, totals: untouched(each.minutes) })
   totals = untouched(held.sum(each => each.minutes))
-  prove portions.sum(portion => portion.totals.opening) == totals.opening
-  prove portions.sum(portion => portion.totals.earned) == 0
-  prove portions.sum(portion => portion.totals.used) == 0
-  prove portions.sum(portion => portion.totals.expired) == 0
-  prove portions.sum(portion => portion.totals.remaining) == totals.remaining
   Ledger { statement: Statement { period, totals, portions }, today: period.first }
 }
 
@@ -123,7 +115,12 @@ fn Ledger.pass(edit self, day: Day) {
   while @next_expiry() is some(last) and last < @today { @expire_next(last) }
   if day.grant is some(grant) { @earn(grant) }
   @spend(day.vacation)
-  while @next_expiry() == @today { @expire_next(@today) }
+  while @next_expiry() == @today {
+    // All that ended before today has gone already.
+    invariant not is_over(@next_expiry(), @today)
+
+    @expire_next(@today)
+  }
 
   // The excess comes out of what would expire soonest, so the employee keeps what lasts longest.
   if day.carry_over_limit is some(limit) and @balance() > limit {
@@ -168,6 +165,7 @@ fn Ledger.spend(edit self, minutes: Size) {
   // Vacation only goes uncovered once all the leave is gone.
   claim @statement.totals.used == old @statement.totals.used + min(minutes, old @balance())
   claim @today == old @today and @has_added(old self, 0, minutes)
+  claim not is_over(@next_expiry(), @today)
 
   covered = min(minutes, @balance())
   @draw(:used, covered)
@@ -180,6 +178,7 @@ fn Ledger.expire_next(edit self, date: Date) {
   proved require @next_expiry() == date and date <= @today
 
   claim @today == old @today and @has_added(old self, 0, 0)
+  claim if is_over(@next_expiry(), @today) { date < @today }
 
   @draw_on_next(date, :expired, @statement.portions[@next].totals.remaining)
 }
@@ -189,7 +188,7 @@ fn Ledger.draw(edit self, kind: LineKind, minutes: Int) {
   proved require 0 <= minutes <= @balance() and not is_over(@next_expiry(), @today)
 
   claim @today == old @today and @has_added(old self, 0, if kind is :used { minutes } else { 0 })
-  claim @balance() == old @balance() - minutes
+  claim @balance() == old @balance() - minutes and not is_over(@next_expiry(), @today)
 
   var left = minutes
   while left > 0 {
