@@ -7,8 +7,12 @@ between calls, and reads no clock or file.
 
 ## Build it, and try the demo
 
-    stet build --lib c leave.stet -o dist/c
+    stet release --lib c leave.stet -o dist/c
     cc -O2 -iquote dist/c hosts/c/demo.c dist/c/leave_rt.c dist/c/libleave.a -pthread -o dist/demo
+
+A release proves the claims and runs the tests first, and its leave.h lists each export's claims as
+proved. `stet build` makes the same interface without trying the proofs, so its header calls the same
+claims "not proved". Use that while you edit, and ship a release.
 
 `dist/demo` prints [one employee's statement](hosts/c/statement.txt). Given two dates, it assesses a
 vacation:

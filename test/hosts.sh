@@ -1,18 +1,19 @@
 #!/bin/sh
 set -eu
 
-# Builds the library for C, and runs its callers. It starts in the package's folder.
-stet build --lib c leave.stet -o dist/c
+# Builds the library for C, and runs its callers. It starts in the package's folder. This build
+# has no proofs, so it stays out of dist/, where it would replace a release.
+stet build --lib c leave.stet -o tmp/hosts/c
 
 compile() {
-  cc -O2 -Wall -Wextra -Werror -iquote dist/c "hosts/c/$1.c" dist/c/leave_rt.c dist/c/libleave.a \
-    -pthread -o "dist/$1"
+  cc -O2 -Wall -Wextra -Werror -iquote tmp/hosts/c "hosts/c/$1.c" \
+    tmp/hosts/c/leave_rt.c tmp/hosts/c/libleave.a -pthread -o "tmp/hosts/$1"
 }
 
 # Takes a request's dates, and the exit code and the end of the message that it should get.
 expect_answer() {
   code=0
-  answer=$(dist/demo "$1" "$2" 2>&1) || code=$?
+  answer=$(tmp/hosts/demo "$1" "$2" 2>&1) || code=$?
   case "$code:$answer" in
     "$3:"*"$4") ;;
     *) echo "$1 to $2 gave $code: $answer" >&2; exit 1 ;;
@@ -20,12 +21,12 @@ expect_answer() {
 }
 
 compile demo
-dist/demo > dist/statement.txt
-diff hosts/c/statement.txt dist/statement.txt
+tmp/hosts/demo > tmp/hosts/statement.txt
+diff hosts/c/statement.txt tmp/hosts/statement.txt
 expect_answer 2027-03-25 2027-03-30 0 "Covered."
 expect_answer 2027-06-07 2027-06-10 1 "Refused: it takes 21:20 hours that approved vacation needs from 2027-08-17."
 expect_answer 2027-09-06 2027-09-09 1 "Refused: leave runs out on 2027-09-09, and 8:00 hours would be uncovered."
 expect_answer 2027-08-19 2027-08-23 2 "the request overlaps an approved vacation on 2027-08-19"
 
 compile tests
-dist/tests
+tmp/hosts/tests
