@@ -1,6 +1,8 @@
+import time { Date }
 import ./src/fixtures { full_timer, held, off, on, span, usual_policy, weekdays }
-import ./src/history { Absence, Opening }
+import ./src/history { Absence, Hours, Opening }
 import ./src/ledger { Held }
+import ./src/policy { Allowance, Earning, MonthDay, YearMinutes }
 import ./src/statement { Totals }
 import ./src/verdict { Gap, Verdict }
 
@@ -51,6 +53,89 @@ test "an opening balance that can't be right is refused" {
   expect in_year(2027, opened("2027-01-01", [
     held(1, "2026-01-01", "2026-12-31"),
   ])) fails :opening_already_expired(0)
+}
+
+type DayOfYear = Int where 0 <= it <= 365
+type Weekday = Int where 0 <= it <= 6
+
+// Things that divide a year without making it less than a full year's work.
+type Split =
+  | move_hours(Weekday, Weekday, u8)
+  | restate_allowance
+  | sickness(u8)
+  | vacation(u8)
+  | holiday
+  | new_statement
+
+type Splits = List<(DayOfYear, Split)> where it.size <= 12
+
+fn days_after(date: Date, days: Int) -> Date {
+  date.plus_days(days) else panic("a test's dates are near")
+}
+
+test "a full year earns exactly the allowance, however it's split up" (
+  minutes: YearMinutes,
+  earning: Earning,
+  year_start: DayOfYear,
+  year: u8,
+  days_served: u8,
+  week: [u8; 7],
+  splits: Splits,
+) {
+  in_leap_year = days_after(on("2000-01-01"), year_start)
+  first = in_leap_year.plus_months(Int(year) * 12) else panic("that's long before 9999")
+  next_year = in_leap_year.plus_months(Int(year) * 12 + 12) else panic("that's long before 9999")
+  dates = first.through(days_after(next_year, -1))
+
+  hired = days_after(first, -Int(days_served))
+  var hours = Hours { from: hired, week: [1; 7] }
+  for day, more in week { hours.week[day] += Int(more) / 2 }
+  var history = History { hired, hours: [hours] }
+  var policy = Policy {
+    ..usual_policy(),
+    full_time_week: hours.week.sum(),
+    allowances: [Allowance { after_months: 0, minutes }],
+    year: :from_date(MonthDay { month: in_leap_year.month, day: in_leap_year.day }),
+    earning,
+  }
+
+  var periods: List<Period> = [Period { first, last: dates[dates.size - 1] }]
+  for (day, split) in splits.sorted_by(each => each.0) {
+    date = dates[min(day, dates.size - 1)]
+    match split {
+      :move_hours(from, to, most) => if date > hours.from {
+        moved = min(hours.week[from], most)
+        hours.from = date
+        hours.week[from] -= moved
+        hours.week[to] += moved
+        history.hours.push(hours)
+      }
+      :restate_allowance =>
+        policy.allowances.push(Allowance { after_months: hired.months_until(date), minutes })
+      :sickness(days) => history.absences.push(Absence {
+        period: Period { first: date, last: days_after(date, days) },
+        earns_leave: true,
+      })
+      :vacation(days) => history.vacations.push(Vacation {
+        period: Period { first: date, last: days_after(date, days) },
+      })
+      :holiday => history.holidays.push(date)
+      :new_statement => if date > periods[periods.size - 1].first {
+        periods.push(Period { ..periods[periods.size - 1], first: date })
+        periods[periods.size - 2].last = days_after(date, -1)
+      }
+    }
+  }
+
+  expect periods.sum(period => explain(policy, history, period).totals.earned) == minutes
+}
+
+test "half a year at half time and half at time and a half earn the full allowance" {
+  hours = [weekdays("2027-01-01", 240), weekdays("2027-07-01", 720)]
+  allowances = [Allowance { after_months: 0, minutes: 12_001 }]
+  policy = Policy { ..usual_policy(), allowances, earning: each(Earning.all) }
+  history = History { ..full_timer("2027-01-01"), hours }
+  expect explain(policy, history, span("2027-01-01", "2027-12-31")).totals.earned == 12_001
 }
 
 // Earns 1,000 minutes at the end of each month from January 2027.
