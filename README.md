@@ -54,6 +54,7 @@ Of every statement that's returned:
   balance follows from the one before.
 - No line uses leave while the statement shows other leave, earned by then, that expires sooner.
 - No line uses leave before it's earned or after it expires, and the balance is never negative.
+- No leave remains that has passed its last day, unless the employee had left by then.
 
 Of every verdict:
 - It looks ahead to the end of the last approved vacation.
@@ -67,7 +68,7 @@ each month loses no more than rounding the year once.
 The proofs don't say that the amounts and dates follow from the policy and the history. So these are
 tested, by examples and against a slow model of their own (tests/model.tests):
 - how much is earned and when, including that a full year earns the full allowance
-- expiry dates, that expired leave is taken off the balance, and the carry-over limit
+- expiry dates and the carry-over limit
 - what a day of vacation or a request costs, and the balance that a period opens with
 - a refusal's reason, date and amount
 

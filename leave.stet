@@ -15,6 +15,11 @@ export fn explain(policy: Policy, history: History, period: Period) -> Statement
     uses nothing {
   claim if succeeds { result.period == period and result.is_sound() }
 
+  // No leave remains that has passed its last day, unless the employee had left by then.
+  claim if succeeds {
+    result.only_holds_leave_beyond(history.last_change_by(period.last))
+  }
+
   Timeline.new(policy, history, period).statement()
 }
 
@@ -23,6 +28,9 @@ export fn explain(policy: Policy, history: History, period: Period) -> Statement
 export fn assess(policy: Policy, history: History, request: Vacation) -> Assessment fails Problem
     uses nothing {
   claim if succeeds { result.statement.is_sound() }
+  claim if succeeds {
+    result.statement.only_holds_leave_beyond(history.last_change_by(result.statement.period.last))
+  }
 
   // It looks as far ahead as any approved vacation goes.
   claim if succeeds {

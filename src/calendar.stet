@@ -1,6 +1,6 @@
 // Lays a history out by day, to say what each day earns and what a vacation on it costs.
 
-import time { Date }
+import time { Date, epoch_day }
 import ./history { DayMinutes, History, Hours }
 import ./problem { Problem }
 import ./statement { Period }
@@ -17,6 +17,13 @@ pub data WorkDay {
 
 // Returns every day of employment up to `through`, beginning with the hire date.
 pub fn work_days(history: History, through: Date) -> List<WorkDay> fails Problem {
+  spec hired = epoch_day(history.hired)
+
+  claim if succeeds {
+    result.size == max(0, epoch_day(history.last_change_by(through)) - hired + 1)
+      and every i, day in result { epoch_day(day.date) == hired + i }
+  }
+
   if history.last_day is some(last) and last < history.hired { fail :left_before_hired }
   hours = hours_in_order(history)
 

@@ -15,16 +15,16 @@ const parts_in_month = 377_580
 
 // Returns what happens to the balance on each day of employment up to `through`.
 pub fn ledger_days(policy: Policy, history: History, through: Date) -> List<Day> fails Problem {
+  claim if succeeds {
+    ledger.has_each_date(result, history.hired, history.last_change_by(through))
+  }
+
   rules = Rules.new(policy, history.hired)
 
   // What's credited in advance depends on the rest of its year.
   work = calendar.work_days(history, through.plus_days(366) else end_of_calendar)
-  var days = List<Day>()
-  for year in work.chunks_by(day => rules.months.last_in_year(day.date)) {
-    days.append(rules.apply_to(year))
-  }
-
-  days.retain(day => day.date <= through)
+  var days = rules.apply_to_years(work)
+  days.truncate(days.partition_point(day => day.date <= through))
   days
 }
 
@@ -59,8 +59,26 @@ fn rates_in_order(policy: Policy, hired: Date) -> List<Rate> fails Problem {
   })
 }
 
+fn Rules.apply_to_years(self, work: [WorkDay]) -> List<Day> {
+  claim result.size == work.size and every i, day in result { day.date == work[i].date }
+
+  var days = List<Day>()
+  years = work.chunks_by(day => @months.last_in_year(day.date))
+  for at, year in years {
+    spec done = years[..at].flat_map(each => each)
+
+    invariant days.size == done.size and every i, day in days { day.date == done[i].date }
+
+    days.append(@apply_to(year))
+  }
+
+  days
+}
+
 // `year` has all the days of employment in one leave year.
 fn Rules.apply_to(self, year: [WorkDay]) -> List<Day> {
+  claim result.size == year.size and every i, day in result { day.date == year[i].date }
+
   var days = year.map(day => Day { date: day.date, vacation: day.vacation })
   last_month = @months.last_in_year(year[0].date)
   expires = @expiry(last_month)

@@ -1,7 +1,7 @@
 // Follows each portion of leave until it's used or expires. This is the only module that changes a
 // balance. It knows nothing of policies or working hours.
 
-import time { Date }
+import time { Date, epoch_day }
 import ./statement { Line, LineKind, Period, Portion, Shortfall, Statement, Term, Totals }
 
 // Leave that's left from before a statement begins.
@@ -26,6 +26,10 @@ pub fn replay(period: Period, held: [Held], days: [Day]) -> Statement {
   require every i in 1..days.size { days[i - 1].date < days[i].date }
 
   claim result.is_sound()
+  claim if days.last() is some(last) { result.only_holds_leave_beyond(last.date) }
+  claim every portion in result.portions {
+    days.size > 0 or held.has(Held { term: portion.term, minutes: portion.totals.remaining })
+  }
 
   // Nothing that was passed in is left out.
   claim result.period == period
@@ -38,11 +42,19 @@ pub fn replay(period: Period, held: [Held], days: [Day]) -> Statement {
     invariant every line in ledger.statement.lines { at > 0 and line.date <= days[at - 1].date }
     invariant ledger.statement.totals.earned == days[..at].sum(each => each.grant?.minutes else 0)
     invariant vacation_in(ledger.statement) == days[..at].sum(each => each.vacation)
+    invariant at == 0 or ledger.statement.only_holds_leave_beyond(days[at - 1].date)
+    invariant at > 0 or ledger == Ledger.open(period, held)
 
     ledger.pass(day)
   }
 
   ledger.statement
+}
+
+// Whether `days` has each date from `first` to `last`, in order. It's empty if `last` is earlier.
+pub spec fn has_each_date(days: [Day], first: Date, last: Date) -> Bool {
+  days.size == max(0, epoch_day(last) - epoch_day(first) + 1)
+    and every i, day in days { epoch_day(day.date) == epoch_day(first) + i }
 }
 
 pub spec fn vacation_in(statement: Statement) -> Int {
@@ -110,6 +122,7 @@ fn Ledger.pass(edit self, day: Day) {
   proved require @today <= day.date and every line in @statement.lines { line.date < day.date }
 
   claim @today == day.date and @has_added(old self, day.grant?.minutes else 0, day.vacation)
+  claim @statement.only_holds_leave_beyond(day.date)
 
   @today = day.date
   while @next_expiry() is some(last) and last < @today { @expire_next(last) }
@@ -189,12 +202,14 @@ fn Ledger.draw(edit self, kind: LineKind, minutes: Int) {
 
   claim @today == old @today and @has_added(old self, 0, if kind is :used { minutes } else { 0 })
   claim @balance() == old @balance() - minutes and not is_over(@next_expiry(), @today)
+  claim if old @next_expiry() != @today { @next_expiry() != @today }
 
   var left = minutes
   while left > 0 {
     invariant 0 <= left and @balance() == old @balance() - minutes + left
     invariant @has_added(old self, 0, if kind is :used { minutes - left } else { 0 })
     invariant @today == old @today and not is_over(@next_expiry(), @today)
+    invariant if old @next_expiry() != @today { @next_expiry() != @today }
 
     part = min(left, @statement.portions[@next].totals.remaining)
     @draw_on_next(@today, kind, part)
@@ -214,7 +229,7 @@ fn Ledger.draw_on_next(edit self, date: Date, kind: LineKind, minutes: Int) {
 
   claim @today == old @today and @has_added(old self, 0, if kind is :used { minutes } else { 0 })
   claim @balance() == old @balance() - minutes
-  claim if is_over(@next_expiry(), @today) { is_over(old @next_expiry(), @today) }
+  claim if @next_expiry() is some(last) { old @next_expiry() is some(was) and was <= last }
 
   edit portion = @statement.portions[@next]
   deduct(edit portion.totals, kind, minutes)

@@ -108,6 +108,15 @@ pub spec fn Statement.keeps_to_terms(self) -> Bool {
   }
 }
 
+// **Expired leave is gone.** Whatever remains can still be used after `date`.
+pub spec fn Statement.only_holds_leave_beyond(self, date: Date) -> Bool {
+  every portion in @portions { portion.totals.remaining == 0 or portion.term.outlasts(date) }
+}
+
+pub spec fn Term.outlasts(self, date: Date) -> Bool {
+  if @expires is some(last) { last > date } else { true }
+}
+
 // **Soonest first.** Leave that a vacation passed over would show up in a later line, or remain at
 // the end, and none does.
 pub spec fn Statement.spends_soonest_first(self) -> Bool {

@@ -1,5 +1,6 @@
 // Rebuilds the balance up to the start of a period, and lists what happens in the period itself.
 
+import time { epoch_day }
 import ./earning
 import ./history { History, Opening }
 import ./ledger { Day, Held }
@@ -10,15 +11,39 @@ import ./statement { Period, Statement }
 pub data Timeline { period: Period, held: List<Held>, days: List<Day> }
 
 pub fn Timeline.new(policy: Policy, history: History, period: Period) -> Timeline fails Problem {
+  spec last = history.last_change_by(period.last)
+
+  claim if succeeds { result.period == period }
+  claim if succeeds {
+    ledger.has_each_date(result.days, max(period.first, history.hired), last)
+  }
+
+  claim if succeeds {
+    every each in result.held {
+      each.minutes == 0
+        or (if period.first <= last {
+          not ledger.is_over(each.term.expires, period.first)
+        } else {
+          each.term.outlasts(last)
+        })
+    }
+  }
+
   if history.opening is some(opening) {
     check_opening(opening, history)
     if period.first < opening.date { fail :before_opening(opening.date) }
   }
 
   opening = history.opening else Opening { date: history.hired, held: [] }
-  var earlier = earning.ledger_days(policy, history, period.last)
-  earlier.retain(day => day.date >= opening.date)
-  days = earlier.split_off(earlier.partition_point(day => day.date < period.first))
+  var all = earning.ledger_days(policy, history, period.last)
+  days = all.split_off(all.partition_point(day => day.date < period.first))
+  earlier = all[all.partition_point(day => day.date < opening.date)..]
+  prove ledger.has_each_date(earlier, opening.date, last) or period.first <= last
+  prove if period.first <= last {
+    earlier.size == max(0, epoch_day(period.first) - epoch_day(opening.date))
+  }
+
+  prove every i, day in earlier { epoch_day(day.date) == epoch_day(opening.date) + i }
   eve = earlier.last() else return Timeline { period, held: opening.held, days }
 
   past = ledger.replay(Period { first: opening.date, last: eve.date }, opening.held, earlier)
@@ -40,6 +65,8 @@ pub fn Timeline.add_vacation(edit self, costs: [Size]) {
 pub fn Timeline.statement(self) -> Statement { ledger.replay(@period, @held, @days) }
 
 fn check_opening(opening: Opening, history: History) fails Problem {
+  claim fails == not opening.fits(history)
+
   if not history.is_employed_on(opening.date) { fail :opening_outside_employment }
   for index, held in opening.held {
     // The policy credits what's earned from the opening date on, so this would be counted twice.
