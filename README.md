@@ -50,8 +50,9 @@ that fills the years 0 to 9999 with vacation takes about 3 s and 1 GB, and its t
 ## What's proved
 Of every statement that's returned:
 - Opening plus earned leave equals used, expired and remaining leave, in total and for each portion,
-  and none of those is negative. The portions and the lines add up to the totals, and each line's
-  balance follows from the one before.
+  and none of those is negative. The portions and the lines add up to the totals, and each portion's
+  own lines add up to its figures. Opening portions with the same two dates count as one there.
+- The lines are in date order and inside the period, and each one's balance follows from the last.
 - No line uses leave while the statement shows other leave, earned by then, that expires sooner.
 - No line uses leave before it's earned or after it expires, and the balance is never negative.
 - No leave remains that has passed its last day, unless the employee had left by then.

@@ -24,6 +24,9 @@ pub fn replay(period: Period, held: [Held], days: [Day]) -> Statement {
   require held.all(each => each.term.earned_on < period.first)
   require days.all(day => period.has(day.date))
   require every i in 1..days.size { days[i - 1].date < days[i].date }
+  proved require days.is_empty() or every each in held {
+    each.minutes == 0 or not is_over(each.term.expires, period.first)
+  }
 
   claim result.is_sound()
   claim if days.last() is some(last) { result.only_holds_leave_beyond(last.date) }
@@ -43,6 +46,7 @@ pub fn replay(period: Period, held: [Held], days: [Day]) -> Statement {
     invariant ledger.statement.totals.earned == days[..at].sum(each => each.grant?.minutes else 0)
     invariant vacation_in(ledger.statement) == days[..at].sum(each => each.vacation)
     invariant at == 0 or ledger.statement.only_holds_leave_beyond(days[at - 1].date)
+    invariant days.is_empty() or not is_over(ledger.next_expiry(), period.first)
     invariant at > 0 or ledger == Ledger.open(period, held)
 
     ledger.pass(day)
@@ -71,6 +75,8 @@ fn expires_before(a: Term, b: Term) -> Bool {
 type Ledger { statement: Statement, today: Date, next: Size = 0 }
   claim @statement.adds_up()
   claim @statement.lines_explain_totals()
+  claim @statement.lines_explain_portions()
+  claim @statement.lines_are_in_order()
   claim @statement.keeps_to_terms()
   claim @statement.spends_soonest_first()
   // The portions before `next` are empty, and the rest are in order of expiry.
@@ -80,7 +86,10 @@ type Ledger { statement: Statement, today: Date, next: Size = 0 }
     every i in @next..j { not expires_before(later.term, @statement.portions[i].term) }
   }
   claim every portion in @statement.portions { portion.term.earned_on <= @today }
-  claim every line in @statement.lines { line.date <= @today }
+  claim every line in @statement.lines {
+    line.date <= @today and not is_over(@next_expiry(), line.date)
+  }
+  claim @statement.period.has(@today)
 
 // Whether this has just so much more earned leave and vacation than `before`.
 spec fn Ledger.has_added(self, before: Ledger, earned: Int, vacation: Int) -> Bool {
@@ -120,12 +129,19 @@ fn untouched(minutes: Int) -> Totals { Totals { opening: minutes, remaining: min
 
 fn Ledger.pass(edit self, day: Day) {
   proved require @today <= day.date and every line in @statement.lines { line.date < day.date }
+  proved require @statement.period.has(day.date)
+    and not is_over(@next_expiry(), @statement.period.first)
 
   claim @today == day.date and @has_added(old self, day.grant?.minutes else 0, day.vacation)
   claim @statement.only_holds_leave_beyond(day.date)
 
   @today = day.date
-  while @next_expiry() is some(last) and last < @today { @expire_next(last) }
+  while @next_expiry() is some(last) and last < @today {
+    invariant not is_over(@next_expiry(), @statement.period.first)
+
+    @expire_next(last)
+  }
+
   if day.grant is some(grant) { @earn(grant) }
   @spend(day.vacation)
   while @next_expiry() == @today {
@@ -147,11 +163,11 @@ fn Ledger.next_expiry(self) -> Date? { (try @statement.portions.get(@next)).term
 
 // The new portion is spent after any older ones that expire on the same day.
 fn Ledger.earn(edit self, grant: Grant) {
-  proved require not is_over(grant.expires, @today)
+  proved require not is_over(grant.expires, @today) and not is_over(@next_expiry(), @today)
   proved require every line in @statement.lines { line.date < @today }
 
   claim @today == old @today and @has_added(old self, grant.minutes, 0)
-  claim if is_over(@next_expiry(), @today) { is_over(old @next_expiry(), @today) }
+  claim not is_over(@next_expiry(), @today)
 
   minutes = grant.minutes
   term = Term { earned_on: @today, expires: grant.expires }
@@ -188,10 +204,10 @@ fn Ledger.spend(edit self, minutes: Size) {
 }
 
 fn Ledger.expire_next(edit self, date: Date) {
-  proved require @next_expiry() == date and date <= @today
+  proved require @next_expiry() == date and @statement.period.first <= date <= @today
 
   claim @today == old @today and @has_added(old self, 0, 0)
-  claim if is_over(@next_expiry(), @today) { date < @today }
+  claim not is_over(@next_expiry(), date)
 
   @draw_on_next(date, :expired, @statement.portions[@next].totals.remaining)
 }
@@ -223,7 +239,7 @@ fn Ledger.draw_on_next(edit self, date: Date, kind: LineKind, minutes: Int) {
     and 0 < minutes <= next.totals.remaining
   proved require match kind {
     :earned => false
-    :expired => @next_expiry() == date and date <= @today
+    :expired => @next_expiry() == date and @statement.period.first <= date <= @today
     :used | :forfeited => date == @today and not is_over(@next_expiry(), date)
   }
 

@@ -53,7 +53,12 @@ pub data Statement {
 }
 
 pub spec fn Statement.is_sound(self) -> Bool {
-  @adds_up() and @lines_explain_totals() and @keeps_to_terms() and @spends_soonest_first()
+  @adds_up()
+    and @lines_explain_totals()
+    and @lines_explain_portions()
+    and @lines_are_in_order()
+    and @keeps_to_terms()
+    and @spends_soonest_first()
 }
 
 // **No minute goes missing,** in the whole or in any portion.
@@ -92,18 +97,43 @@ pub spec fn minutes_of(lines: [Line], kind: LineKind) -> Int {
   lines.sum(line => if line.kind == kind { line.minutes } else { 0 })
 }
 
+// **None is spent twice.** Each portion's own lines add up to its totals. A line names its portion
+// by its term, so opening portions that have the same term count as one.
+pub spec fn Statement.lines_explain_portions(self) -> Bool {
+  every term: Term {
+    @portions.sum(each => if each.term == term { each.totals.earned } else { 0 })
+        == minutes_in(@lines, term, :earned)
+      and @portions.sum(each => if each.term == term { each.totals.used } else { 0 })
+        == minutes_in(@lines, term, :used)
+      and @portions.sum(each => if each.term == term { each.totals.expired } else { 0 })
+        == minutes_in(@lines, term, :expired) + minutes_in(@lines, term, :forfeited)
+  }
+}
+
+pub spec fn minutes_in(lines: [Line], term: Term, kind: LineKind) -> Int {
+  lines.sum(line => if line.term == term and line.kind == kind { line.minutes } else { 0 })
+}
+
+// The lines are in date order, and inside the period.
+pub spec fn Statement.lines_are_in_order(self) -> Bool {
+  every j, later in @lines {
+    @period.has(later.date) and every i in 0..j { @lines[i].date <= later.date }
+  }
+}
+
 pub spec fn Statement.balance_before(self, index: Int) -> Int {
   @lines.get(index - 1)?.balance else @totals.opening
 }
 
-// **Only leave that's there is spent.** Leave is only touched within its term, and only expires on
-// the last day of it.
+// **Only leave that's there is spent.** Leave is only touched within its term. It's credited on
+// the first day of that, and only expires on the last.
 pub spec fn Statement.keeps_to_terms(self) -> Bool {
   every line in @lines {
     line.minutes > 0
       and line.balance >= 0
       and line.term.earned_on <= line.date
       and (if line.term.expires is some(last) { line.date <= last })
+      and (if line.kind is :earned { line.term.earned_on == line.date })
       and (if line.kind is :expired { line.term.expires == line.date })
   }
 }

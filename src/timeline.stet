@@ -8,7 +8,10 @@ import ./policy { Policy }
 import ./problem { Problem }
 import ./statement { Period, Statement }
 
-pub data Timeline { period: Period, held: List<Held>, days: List<Day> }
+pub type Timeline { pub readonly period: Period, held: List<Held>, days: List<Day> }
+  claim @days.is_empty() or every each in @held {
+    each.minutes == 0 or not ledger.is_over(each.term.expires, @period.first)
+  }
 
 pub fn Timeline.new(policy: Policy, history: History, period: Period) -> Timeline fails Problem {
   spec last = history.last_change_by(period.last)
