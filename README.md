@@ -56,14 +56,14 @@ Of every statement that's returned:
 - No line uses leave while the statement shows other leave, earned by then, that expires sooner.
 - No line uses leave before it's earned or after it expires, and the balance is never negative.
 - No leave remains that has passed its last day, unless the employee had left by then.
+- A day is only listed as uncovered if the balance ends that day at zero, with none lost on it.
 
 Of every verdict:
 - It looks ahead to the end of the last approved vacation.
 - It's `covered` exactly when the uncovered days and minutes are the same with the request as
   without it. The leave used then goes up by the request's whole cost.
 
-Within the calculation, a day's vacation only goes uncovered once the balance is zero, and rounding
-each month loses no more than rounding the year once.
+Within the calculation, rounding each month loses no more than rounding the year once.
 
 ## What's only tested
 The proofs don't say that the amounts and dates follow from the policy and the history. So these are

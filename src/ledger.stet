@@ -43,6 +43,10 @@ pub fn replay(period: Period, held: [Held], days: [Day]) -> Statement {
   var ledger = Ledger.open(period, held)
   for at, day in days {
     invariant every line in ledger.statement.lines { at > 0 and line.date <= days[at - 1].date }
+    invariant every short in ledger.statement.shortfalls {
+      at > 0 and short.date <= days[at - 1].date
+    }
+
     invariant ledger.statement.totals.earned == days[..at].sum(each => each.grant?.minutes else 0)
     invariant vacation_in(ledger.statement) == days[..at].sum(each => each.vacation)
     invariant at == 0 or ledger.statement.only_holds_leave_beyond(days[at - 1].date)
@@ -79,6 +83,7 @@ type Ledger { statement: Statement, today: Date, next: Size = 0 }
   claim @statement.lines_are_in_order()
   claim @statement.keeps_to_terms()
   claim @statement.spends_soonest_first()
+  claim @statement.is_only_short_when_empty()
   // The portions before `next` are empty, and the rest are in order of expiry.
   claim @next <= @statement.portions.size
   claim every i, portion in @statement.portions { (portion.totals.remaining > 0) == (i >= @next) }
@@ -90,6 +95,14 @@ type Ledger { statement: Statement, today: Date, next: Size = 0 }
     line.date <= @today and not is_over(@next_expiry(), line.date)
   }
   claim @statement.period.has(@today)
+  claim @statement.totals.remaining
+    == @statement.totals.opening + @statement.lines.sum(line => line.change())
+  // All that's left was earned after the last shortfall.
+  claim every short in @statement.shortfalls {
+    short.date <= @today and every portion in @statement.portions {
+      portion.totals.remaining == 0 or short.date < portion.term.earned_on
+    }
+  }
 
 // Whether this has just so much more earned leave and vacation than `before`.
 spec fn Ledger.has_added(self, before: Ledger, earned: Int, vacation: Int) -> Bool {
@@ -97,6 +110,14 @@ spec fn Ledger.has_added(self, before: Ledger, earned: Int, vacation: Int) -> Bo
     and @statement.totals.opening == before.statement.totals.opening
     and @statement.totals.earned == before.statement.totals.earned + earned
     and vacation_in(@statement) == vacation_in(before.statement) + vacation
+}
+
+spec fn Ledger.has_no_shortfall_from(self, date: Date) -> Bool {
+  every short in @statement.shortfalls { short.date < date }
+}
+
+spec fn Ledger.has_lost_nothing_today(self) -> Bool {
+  every line in @statement.lines { line.date < @today or line.kind is :earned | :used }
 }
 
 fn Ledger.open(period: Period, held: [Held]) -> Ledger {
@@ -129,6 +150,7 @@ fn untouched(minutes: Int) -> Totals { Totals { opening: minutes, remaining: min
 
 fn Ledger.pass(edit self, day: Day) {
   proved require @today <= day.date and every line in @statement.lines { line.date < day.date }
+  proved require @has_no_shortfall_from(day.date)
   proved require @statement.period.has(day.date)
     and not is_over(@next_expiry(), @statement.period.first)
 
@@ -138,6 +160,8 @@ fn Ledger.pass(edit self, day: Day) {
   @today = day.date
   while @next_expiry() is some(last) and last < @today {
     invariant not is_over(@next_expiry(), @statement.period.first)
+    invariant @has_no_shortfall_from(@today)
+      and every line in @statement.lines { line.date < @today }
 
     @expire_next(last)
   }
@@ -165,7 +189,9 @@ fn Ledger.next_expiry(self) -> Date? { (try @statement.portions.get(@next)).term
 fn Ledger.earn(edit self, grant: Grant) {
   proved require not is_over(grant.expires, @today) and not is_over(@next_expiry(), @today)
   proved require every line in @statement.lines { line.date < @today }
+  proved require @has_no_shortfall_from(@today)
 
+  claim @has_no_shortfall_from(@today) and @has_lost_nothing_today()
   claim @today == old @today and @has_added(old self, grant.minutes, 0)
   claim not is_over(@next_expiry(), @today)
 
@@ -190,6 +216,7 @@ fn Ledger.earn(edit self, grant: Grant) {
 
 fn Ledger.spend(edit self, minutes: Size) {
   proved require not is_over(@next_expiry(), @today)
+  proved require @has_no_shortfall_from(@today) and @has_lost_nothing_today()
 
   // Vacation only goes uncovered once all the leave is gone.
   claim @statement.totals.used == old @statement.totals.used + min(minutes, old @balance())
@@ -198,7 +225,10 @@ fn Ledger.spend(edit self, minutes: Size) {
 
   covered = min(minutes, @balance())
   @draw(:used, covered)
+  prove @statement.balance_after(@today) == @balance()
   if covered < minutes {
+    proof each_is_within_sum(@statement.portions)
+    prove every portion in @statement.portions { portion.totals.remaining == 0 }
     @statement.shortfalls.push(Shortfall { date: @today, minutes: minutes - covered })
   }
 }
@@ -219,6 +249,8 @@ fn Ledger.draw(edit self, kind: LineKind, minutes: Int) {
   claim @today == old @today and @has_added(old self, 0, if kind is :used { minutes } else { 0 })
   claim @balance() == old @balance() - minutes and not is_over(@next_expiry(), @today)
   claim if old @next_expiry() != @today { @next_expiry() != @today }
+  claim @statement.shortfalls == old @statement.shortfalls
+  claim if kind is :used and (old self).has_lost_nothing_today() { @has_lost_nothing_today() }
 
   var left = minutes
   while left > 0 {
@@ -226,6 +258,8 @@ fn Ledger.draw(edit self, kind: LineKind, minutes: Int) {
     invariant @has_added(old self, 0, if kind is :used { minutes - left } else { 0 })
     invariant @today == old @today and not is_over(@next_expiry(), @today)
     invariant if old @next_expiry() != @today { @next_expiry() != @today }
+    invariant @statement.shortfalls == old @statement.shortfalls
+    invariant if kind is :used and (old self).has_lost_nothing_today() { @has_lost_nothing_today() }
 
     part = min(left, @statement.portions[@next].totals.remaining)
     @draw_on_next(@today, kind, part)
@@ -258,4 +292,12 @@ fn Ledger.draw_on_next(edit self, date: Date, kind: LineKind, minutes: Int) {
 fn deduct(edit totals: Totals, kind: LineKind, minutes: Int) {
   if kind is :used { totals.used += minutes } else { totals.expired += minutes }
   totals.remaining -= minutes
+}
+
+proof fn each_is_within_sum(portions: [Portion]) {
+  require every portion in portions { portion.totals.remaining >= 0 }
+
+  claim every portion in portions {
+    portion.totals.remaining <= portions.sum(each => each.totals.remaining)
+  }
 }

@@ -59,6 +59,7 @@ pub spec fn Statement.is_sound(self) -> Bool {
     and @lines_are_in_order()
     and @keeps_to_terms()
     and @spends_soonest_first()
+    and @is_only_short_when_empty()
 }
 
 // **No minute goes missing,** in the whole or in any portion.
@@ -87,10 +88,7 @@ pub spec fn Statement.lines_explain_totals(self) -> Bool {
     and @totals.used == minutes_of(@lines, :used)
     and @totals.expired == minutes_of(@lines, :expired) + minutes_of(@lines, :forfeited)
     and @totals.remaining == @balance_before(@lines.size)
-    and every i, line in @lines {
-      line.balance
-        == @balance_before(i) + if line.kind is :earned { line.minutes } else { -line.minutes }
-    }
+    and every i, line in @lines { line.balance == @balance_before(i) + line.change() }
 }
 
 pub spec fn minutes_of(lines: [Line], kind: LineKind) -> Int {
@@ -166,4 +164,24 @@ pub spec fn Line.passes_over(self, other: Term) -> Bool {
     and other.earned_on <= @date
     and other.expires is some(sooner)
     and (if @term.expires is some(later) { sooner < later })
+}
+
+// **No false shortfall.** A day is listed once, and only if vacation used up the whole balance: it
+// ends at zero, and none of it was lost that day.
+pub spec fn Statement.is_only_short_when_empty(self) -> Bool {
+  every j, short in @shortfalls {
+    short.minutes > 0
+      and @period.has(short.date)
+      and (every i in 0..j { @shortfalls[i].date < short.date })
+      and @balance_after(short.date) == 0
+      and every line in @lines { line.date != short.date or line.kind is :earned | :used }
+  }
+}
+
+pub spec fn Statement.balance_after(self, date: Date) -> Int {
+  @totals.opening + @lines.sum(line => if line.date <= date { line.change() } else { 0 })
+}
+
+pub spec fn Line.change(self) -> Int {
+  if @kind is :earned { @minutes } else { -@minutes }
 }
