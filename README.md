@@ -58,6 +58,8 @@ Of every statement that's returned:
 - No leave remains that has passed its last day, unless the employee had left by then.
 - A day is only listed as uncovered if the balance ends that day at zero, with none lost on it.
 
+`leave_explain` returns a problem exactly when the records have one, and the one that it names is real.
+
 Of every verdict:
 - It looks ahead to the end of the last approved vacation.
 - It's `covered` exactly when the uncovered days and minutes are the same with the request as

@@ -20,6 +20,13 @@ export fn explain(policy: Policy, history: History, period: Period) -> Statement
     result.only_holds_leave_beyond(history.last_change_by(period.last))
   }
 
+  // **Good records get an answer.** It fails exactly when the records have a problem, and names
+  // one.
+  claim if fails problem { problem.is_in_records(policy, history, period.first) }
+  claim if succeeds {
+    every problem: Problem { not problem.is_in_records(policy, history, period.first) }
+  }
+
   Timeline.new(policy, history, period).statement()
 }
 

@@ -19,6 +19,11 @@ pub data WorkDay {
 pub fn work_days(history: History, through: Date) -> List<WorkDay> fails Problem {
   spec hired = epoch_day(history.hired)
 
+  claim if fails problem { problem.is_in_employment(history) }
+  claim if succeeds {
+    every problem: Problem { not problem.is_in_employment(history) }
+  }
+
   claim if succeeds {
     result.size == max(0, epoch_day(history.last_change_by(through)) - hired + 1)
       and every i, day in result { epoch_day(day.date) == hired + i }
@@ -47,9 +52,22 @@ pub fn work_days(history: History, through: Date) -> List<WorkDay> fails Problem
 }
 
 fn hours_in_order(history: History) -> List<Hours> fails Problem {
+  claim if fails problem { problem.is_in_employment(history) }
+  claim if succeeds {
+    every problem: Problem {
+      problem is :left_before_hired or not problem.is_in_employment(history)
+    }
+  }
+
   hours = history.hours.sorted_by(each => each.from)
   if hours.is_empty() or hours[0].from > history.hired { fail :no_hours_when_hired }
   for i in 1..hours.size {
+    invariant every k in 0..i {
+      every j in 0..k {
+        hours[j].from != hours[k].from or hours[j].week == hours[k].week
+      }
+    }
+
     if hours[i].from == hours[i - 1].from and hours[i].week != hours[i - 1].week {
       fail :conflicting_hours(hours[i].from)
     }

@@ -15,6 +15,16 @@ const parts_in_month = 377_580
 
 // Returns what happens to the balance on each day of employment up to `through`.
 pub fn ledger_days(policy: Policy, history: History, through: Date) -> List<Day> fails Problem {
+  claim if fails problem {
+    problem.is_in_policy(policy) or problem.is_in_employment(history)
+  }
+
+  claim if succeeds {
+    every problem: Problem {
+      not problem.is_in_policy(policy) and not problem.is_in_employment(history)
+    }
+  }
+
   claim if succeeds {
     ledger.has_each_date(result, history.hired, history.last_change_by(through))
   }
@@ -44,9 +54,20 @@ fn Rules.new(policy: Policy, hired: Date) -> Rules fails Problem {
 }
 
 fn rates_in_order(policy: Policy, hired: Date) -> List<Rate> fails Problem {
+  claim if fails problem { problem.is_in_policy(policy) }
+  claim if succeeds {
+    every problem: Problem { not problem.is_in_policy(policy) }
+  }
+
   steps = policy.allowances.sorted_by(step => step.after_months)
   if steps.first()?.after_months != 0 { fail :no_first_allowance }
   for i in 1..steps.size {
+    invariant every k in 0..i {
+      every j in 0..k {
+        steps[j].after_months != steps[k].after_months or steps[j] == steps[k]
+      }
+    }
+
     if steps[i].after_months == steps[i - 1].after_months and steps[i] != steps[i - 1] {
       fail :conflicting_allowances(steps[i].after_months)
     }

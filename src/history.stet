@@ -48,16 +48,13 @@ pub data History {
   opening: Opening? = none,
 }
 
-pub fn History.is_employed_on(self, date: Date) -> Bool { @hired <= date <= (@last_day else date) }
+pub fn History.is_employed_on(self, date: Date) -> Bool {
+  claim result == not (date < @hired or @last_day is some(last) and last < date)
+
+  @hired <= date <= (@last_day else date)
+}
 
 // The last day up to `date` on which the balance can change. A leaver's stays as it is.
 pub spec fn History.last_change_by(self, date: Date) -> Date {
   if @last_day is some(last) and last < date { last } else { date }
-}
-
-// Whether the employee could have held this leave on that morning.
-pub spec fn Opening.fits(self, history: History) -> Bool {
-  history.is_employed_on(@date) and every each in @held {
-    each.term.earned_on < @date and (if each.term.expires is some(last) { @date <= last })
-  }
 }

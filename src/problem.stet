@@ -1,4 +1,6 @@
 import time { Date }
+import ./history { History }
+import ./policy { Policy }
 
 // Why there's no answer: the records contradict each other, or leave out something that's needed.
 pub type Problem =
@@ -32,5 +34,47 @@ Problem is Shown {
       :request_outside_employment => "the request has days outside the employment"
       :already_on_vacation(date) => "the request overlaps an approved vacation on {date}"
     }
+  }
+}
+
+// Whether this really is wrong with these records, for a statement that begins on `first`.
+pub spec fn Problem.is_in_records(self, policy: Policy, history: History, first: Date) -> Bool {
+  @is_in_policy(policy) or @is_in_employment(history) or @is_in_opening(history, first)
+}
+
+pub spec fn Problem.is_in_policy(self, policy: Policy) -> Bool {
+  steps = policy.allowances
+  match self {
+    :no_first_allowance => every step in steps { step.after_months != 0 }
+    :conflicting_allowances(months) => any a in steps {
+      any b in steps {
+        a.after_months == months == b.after_months and a.minutes != b.minutes
+      }
+    }
+    else => false
+  }
+}
+
+pub spec fn Problem.is_in_employment(self, history: History) -> Bool {
+  match self {
+    :left_before_hired => history.last_day is some(last) and last < history.hired
+    :no_hours_when_hired => every hours in history.hours { hours.from > history.hired }
+    :conflicting_hours(date) => any a in history.hours {
+      any b in history.hours { a.from == date == b.from and a.week != b.week }
+    }
+    else => false
+  }
+}
+
+pub spec fn Problem.is_in_opening(self, history: History, first: Date) -> Bool {
+  opening = history.opening else return false
+  match self {
+    :opening_outside_employment => not history.is_employed_on(opening.date)
+    :opening_not_yet_earned(index) =>
+      opening.held.get(index) is some(held) and held.term.earned_on >= opening.date
+    :opening_already_expired(index) =>
+      opening.held.get(index)?.term.expires is some(last) and last < opening.date
+    :before_opening(date) => date == opening.date and first < date
+    else => false
   }
 }

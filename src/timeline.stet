@@ -1,6 +1,6 @@
 // Rebuilds the balance up to the start of a period, and lists what happens in the period itself.
 
-import time { epoch_day }
+import time { Date, epoch_day }
 import ./earning
 import ./history { History, Opening }
 import ./ledger { Day, Held }
@@ -15,6 +15,11 @@ pub type Timeline { pub readonly period: Period, held: List<Held>, days: List<Da
 
 pub fn Timeline.new(policy: Policy, history: History, period: Period) -> Timeline fails Problem {
   spec last = history.last_change_by(period.last)
+
+  claim if fails problem { problem.is_in_records(policy, history, period.first) }
+  claim if succeeds {
+    every problem: Problem { not problem.is_in_records(policy, history, period.first) }
+  }
 
   claim if succeeds { result.period == period }
   claim if succeeds {
@@ -32,11 +37,7 @@ pub fn Timeline.new(policy: Policy, history: History, period: Period) -> Timelin
     }
   }
 
-  if history.opening is some(opening) {
-    check_opening(opening, history)
-    if period.first < opening.date { fail :before_opening(opening.date) }
-  }
-
+  check_opening(history, period.first)
   opening = history.opening else Opening { date: history.hired, held: [] }
   var all = earning.ledger_days(policy, history, period.last)
   days = all.split_off(all.partition_point(day => day.date < period.first))
@@ -67,13 +68,25 @@ pub fn Timeline.add_vacation(edit self, costs: [Size]) {
 
 pub fn Timeline.statement(self) -> Statement { ledger.replay(@period, @held, @days) }
 
-fn check_opening(opening: Opening, history: History) fails Problem {
-  claim fails == not opening.fits(history)
+fn check_opening(history: History, first: Date) fails Problem {
+  claim if fails problem { problem.is_in_opening(history, first) }
+  claim if succeeds {
+    every problem: Problem { not problem.is_in_opening(history, first) }
+  }
 
+  claim if succeeds and history.opening is some(opening) {
+    history.is_employed_on(opening.date)
+      and opening.date <= first
+      and every held in opening.held { not ledger.is_over(held.term.expires, opening.date) }
+  }
+
+  opening = history.opening else return
   if not history.is_employed_on(opening.date) { fail :opening_outside_employment }
   for index, held in opening.held {
     // The policy credits what's earned from the opening date on, so this would be counted twice.
     if held.term.earned_on >= opening.date { fail :opening_not_yet_earned(index) }
     if ledger.is_over(held.term.expires, opening.date) { fail :opening_already_expired(index) }
   }
+
+  if first < opening.date { fail :before_opening(opening.date) }
 }
