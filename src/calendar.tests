@@ -8,7 +8,9 @@ fn away() -> History {
 
 fn first_week(history: History) -> List<WorkDay> { work_days(history, on("2027-01-10")) }
 
-fn costs(history: History) -> List<Int> { first_week(history).map(day => Int(day.vacation)) }
+fn costs(history: History) -> List<Int> {
+  vacation_minutes(history, first_week(history)).map(minutes => Int(minutes))
+}
 
 test "a vacation costs nothing on a weekend or a holiday" {
   expect costs(History { ..away(), holidays: [on("2027-01-06")] }) == [480, 480, 0, 480, 480, 0, 0]

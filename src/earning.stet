@@ -29,13 +29,27 @@ pub fn ledger_days(policy: Policy, history: History, through: Date) -> List<Day>
     ledger.has_each_date(result, history.hired, history.last_change_by(through))
   }
 
+  claim if succeeds {
+    every day in result { day.vacation == history.vacation_on(day.date) }
+  }
+
   rules = Rules.new(policy, history.hired)
 
   // What's credited in advance depends on the rest of its year.
   work = calendar.work_days(history, through.plus_days(366) else end_of_calendar)
   var days = rules.apply_to_years(work)
   days.truncate(days.partition_point(day => day.date <= through))
+  book_vacations(edit days, calendar.vacation_minutes(history, work[..days.size]))
   days
+}
+
+fn book_vacations(edit days: List<Day>, minutes: [Size]) {
+  require minutes.size == days.size
+
+  claim days.size == old days.size
+  claim every i, day in days { day == Day { ..(old days)[i], vacation: minutes[i] } }
+
+  for at, vacation in minutes { days[at].vacation = vacation }
 }
 
 // An allowance, from the day on which one employee has served long enough for it.
@@ -100,7 +114,7 @@ fn Rules.apply_to_years(self, work: [WorkDay]) -> List<Day> {
 fn Rules.apply_to(self, year: [WorkDay]) -> List<Day> {
   claim result.size == year.size and every i, day in result { day.date == year[i].date }
 
-  var days = year.map(day => Day { date: day.date, vacation: day.vacation })
+  var days = year.map(day => Day { date: day.date })
   last_month = @months.last_in_year(year[0].date)
   expires = @expiry(last_month)
   for (at, minutes) in @credits(year) {

@@ -58,3 +58,34 @@ pub fn History.is_employed_on(self, date: Date) -> Bool {
 pub spec fn History.last_change_by(self, date: Date) -> Date {
   if @last_day is some(last) and last < date { last } else { date }
 }
+
+// The hours with the latest start that's on or before `date`.
+pub spec fn History.hours_on(self, date: Date) -> Hours? {
+  @hours.first_where(
+    each => each.from <= date and not @hours.any(other => each.from < other.from <= date)
+  )
+}
+
+// The length of the working week that `date` earns leave for.
+pub spec fn History.earning_week_on(self, date: Date) -> Int {
+  if @absences.any(each => each.period.has(date) and not each.earns_leave) { return 0 }
+  hours = @hours_on(date) else return 0
+  hours.week.sum()
+}
+
+// The minutes that the employee would work on `date` if they took no vacation.
+pub spec fn History.due_on(self, date: Date) -> Int {
+  if not @is_employed_on(date) or @holidays.has(date) { return 0 }
+  if @absences.any(each => each.period.has(date)) { return 0 }
+  hours = @hours_on(date) else return 0
+  hours.week[date.weekday() - 1]
+}
+
+// How many of those are taken as vacation.
+pub spec fn History.vacation_on(self, date: Date) -> Int {
+  min(@due_on(date), @vacations.sum(each => each.asks_on(date)))
+}
+
+pub spec fn Vacation.asks_on(self, date: Date) -> Int {
+  if @period.has(date) { @minutes_per_day else minutes_in_day } else { 0 }
+}

@@ -1,6 +1,8 @@
 // Follows each portion of leave until it's used or expires. This is the only module that changes a
 // balance. It knows nothing of policies or working hours.
 
+part proofs/ledger
+
 import time { Date, epoch_day }
 import ./statement { Line, LineKind, Period, Portion, Shortfall, Statement, Term, Totals }
 
@@ -292,12 +294,4 @@ fn Ledger.draw_on_next(edit self, date: Date, kind: LineKind, minutes: Int) {
 fn deduct(edit totals: Totals, kind: LineKind, minutes: Int) {
   if kind is :used { totals.used += minutes } else { totals.expired += minutes }
   totals.remaining -= minutes
-}
-
-proof fn each_is_within_sum(portions: [Portion]) {
-  require every portion in portions { portion.totals.remaining >= 0 }
-
-  claim every portion in portions {
-    portion.totals.remaining <= portions.sum(each => each.totals.remaining)
-  }
 }

@@ -1,11 +1,15 @@
 // What a statement says, and the rules that every statement keeps. All amounts are whole minutes.
 
-import time { Date }
+import time { Date, epoch_day }
 
 // Both dates are included.
 pub data Period { first: Date, last: Date } where first <= last
 
-pub fn Period.has(self, date: Date) -> Bool { @first <= date <= @last }
+pub fn Period.has(self, date: Date) -> Bool {
+  claim result == (epoch_day(@first) <= epoch_day(date) <= epoch_day(@last))
+
+  @first <= date <= @last
+}
 
 // When a portion of leave can be used. Both dates are included.
 pub data Term {

@@ -47,10 +47,12 @@ pub fn daily_costs(history: History, request: Vacation) -> List<Size> fails Prob
   }
 
   var costs = List<Size>()
-  for day in calendar.work_days(history, last) {
+  work = calendar.work_days(history, last)
+  approved = calendar.vacation_minutes(history, work)
+  for at, day in work {
     if day.date < first { continue }
     cost = min(day.due, request.daily_limit())
-    if day.vacation + cost > day.due { fail :already_on_vacation(day.date) }
+    if approved[at] + cost > day.due { fail :already_on_vacation(day.date) }
     costs.push(cost)
   }
 
