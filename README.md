@@ -56,6 +56,8 @@ Of every statement that's returned:
 - No line uses leave while the statement shows other leave, earned by then, that expires sooner.
 - No line uses leave before it's earned or after it expires, and the balance is never negative.
 - No leave remains that has passed its last day, unless the employee had left by then.
+- Each day's used and uncovered minutes come to the vacation that the history has on that day, by its
+  hours, holidays and absences.
 - A day is only listed as uncovered if the balance ends that day at zero, with none lost on it.
 
 `leave_explain` returns a problem exactly when the records have one, and the one that it names is real.
@@ -72,7 +74,7 @@ The proofs don't say that the amounts and dates follow from the policy and the h
 tested, by examples and against a slow model of their own (tests/model.tests):
 - how much is earned and when, including that a full year earns the full allowance
 - expiry dates and the carry-over limit
-- what a day of vacation or a request costs, and the balance that a period opens with
+- what a request costs, and the balance that a period opens with
 - a refusal's reason, date and amount
 
 Other tests cover that no other order of spending would cover vacations that this one doesn't (with

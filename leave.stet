@@ -1,6 +1,7 @@
 // Explains an employee's leave balance, and tests whether it covers a new vacation. It keeps
 // nothing between calls and reads no clock, so the same records always give the same answer.
 
+import time { Date }
 import ./src/history { History, Vacation }
 import ./src/policy { Policy }
 import ./src/problem { Problem }
@@ -20,6 +21,13 @@ export fn explain(policy: Policy, history: History, period: Period) -> Statement
     result.only_holds_leave_beyond(history.last_change_by(period.last))
   }
 
+  // Each day is charged the vacation that the history has on it, as used or as uncovered.
+  claim if succeeds {
+    every date: Date {
+      if period.has(date) { result.vacation_on(date) == history.vacation_on(date) }
+    }
+  }
+
   // **Good records get an answer.** It fails exactly when the records have a problem, and names
   // one.
   claim if fails problem { problem.is_in_records(policy, history, period.first) }
@@ -27,7 +35,10 @@ export fn explain(policy: Policy, history: History, period: Period) -> Statement
     every problem: Problem { not problem.is_in_records(policy, history, period.first) }
   }
 
-  Timeline.new(policy, history, period).statement()
+  timeline = Timeline.new(policy, history, period)
+  statement = timeline.statement()
+  proof timeline.charges_each_day(history, statement)
+  statement
 }
 
 // Tests whether a new vacation can be covered without harm to those in `history`. This approves

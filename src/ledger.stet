@@ -41,6 +41,7 @@ pub fn replay(period: Period, held: [Held], days: [Day]) -> Statement {
   claim result.totals.opening == held.sum(each => each.minutes)
   claim result.totals.earned == days.sum(day => day.grant?.minutes else 0)
   claim vacation_in(result) == days.sum(day => day.vacation)
+  claim shows_vacation_of(result, days)
 
   var ledger = Ledger.open(period, held)
   for at, day in days {
@@ -51,6 +52,7 @@ pub fn replay(period: Period, held: [Held], days: [Day]) -> Statement {
 
     invariant ledger.statement.totals.earned == days[..at].sum(each => each.grant?.minutes else 0)
     invariant vacation_in(ledger.statement) == days[..at].sum(each => each.vacation)
+    invariant shows_vacation_of(ledger.statement, days[..at])
     invariant at == 0 or ledger.statement.only_holds_leave_beyond(days[at - 1].date)
     invariant days.is_empty() or not is_over(ledger.next_expiry(), period.first)
     invariant at > 0 or ledger == Ledger.open(period, held)
@@ -69,6 +71,14 @@ pub spec fn has_each_date(days: [Day], first: Date, last: Date) -> Bool {
 
 pub spec fn vacation_in(statement: Statement) -> Int {
   statement.totals.used + statement.shortfalls.sum(shortfall => shortfall.minutes)
+}
+
+// Whether the statement has each day's vacation on that day, and none on any other.
+pub spec fn shows_vacation_of(statement: Statement, days: [Day]) -> Bool {
+  (every day in days { statement.vacation_on(day.date) == day.vacation }) and every date: Date {
+    statement.vacation_on(date) == 0
+      or days.size > 0 and days[0].date <= date <= days[days.size - 1].date
+  }
 }
 
 pub fn is_over(expires: Date?, date: Date) -> Bool { expires is some(last) and last < date }
@@ -112,6 +122,10 @@ spec fn Ledger.has_added(self, before: Ledger, earned: Int, vacation: Int) -> Bo
     and @statement.totals.opening == before.statement.totals.opening
     and @statement.totals.earned == before.statement.totals.earned + earned
     and vacation_in(@statement) == vacation_in(before.statement) + vacation
+    and every date: Date {
+      @statement.vacation_on(date)
+        == before.statement.vacation_on(date) + if date == @today { vacation } else { 0 }
+    }
 }
 
 spec fn Ledger.has_no_shortfall_from(self, date: Date) -> Bool {

@@ -189,3 +189,9 @@ pub spec fn Statement.balance_after(self, date: Date) -> Int {
 pub spec fn Line.change(self) -> Int {
   if @kind is :earned { @minutes } else { -@minutes }
 }
+
+// The minutes of vacation that this shows for one day, whether or not leave covered them.
+pub spec fn Statement.vacation_on(self, date: Date) -> Int {
+  @lines.sum(line => if line.date == date and line.kind is :used { line.minutes } else { 0 })
+    + @shortfalls.sum(short => if short.date == date { short.minutes } else { 0 })
+}

@@ -1,5 +1,7 @@
 // Rebuilds the balance up to the start of a period, and lists what happens in the period itself.
 
+part proofs/timeline
+
 import time { Date, epoch_day }
 import ./earning
 import ./history { History, Opening }
@@ -8,7 +10,11 @@ import ./policy { Policy }
 import ./problem { Problem }
 import ./statement { Period, Statement }
 
-pub type Timeline { pub readonly period: Period, held: List<Held>, days: List<Day> }
+pub type Timeline {
+  pub readonly period: Period,
+  pub readonly held: List<Held>,
+  pub readonly days: List<Day>,
+}
   claim @days.is_empty() or every each in @held {
     each.minutes == 0 or not ledger.is_over(each.term.expires, @period.first)
   }
@@ -22,6 +28,10 @@ pub fn Timeline.new(policy: Policy, history: History, period: Period) -> Timelin
   }
 
   claim if succeeds { result.period == period }
+  claim if succeeds {
+    every day in result.days { day.vacation == history.vacation_on(day.date) }
+  }
+
   claim if succeeds {
     ledger.has_each_date(result.days, max(period.first, history.hired), last)
   }
