@@ -60,7 +60,7 @@ Of every statement that's returned:
   hours, holidays and absences.
 - A day is only listed as uncovered if the balance ends that day at zero, with none lost on it.
 
-`leave_explain` returns a problem exactly when the records have one, and the one that it names is real.
+A call returns a problem exactly when the records or the request have one, and the one that it names is real.
 
 Of every verdict:
 - It looks ahead to the end of the last approved vacation.
@@ -78,7 +78,7 @@ tested, by examples and against a slow model of their own (tests/model.tests):
 - a refusal's reason, date and amount
 
 Other tests cover that no other order of spending would cover vacations that this one doesn't (with
-no carry-over limit), which records are refused, the wording, and the callers in C.
+no carry-over limit), the wording, and the callers in C.
 
 The ranges of what C passes in are checked on every call. So are overflow, indexes and the order of
 days, wherever the compiler didn't rule out a fault.

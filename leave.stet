@@ -72,6 +72,19 @@ export fn assess(policy: Policy, history: History, request: Vacation) -> Assessm
     }
   }
 
+  // **A good request gets a verdict.** It fails exactly when it or the records have a problem.
+  claim if fails problem {
+    problem.is_in_records(policy, history, request.period.first)
+      or problem.is_in_request(history, request)
+  }
+
+  claim if succeeds {
+    every problem: Problem {
+      not problem.is_in_records(policy, history, request.period.first)
+        and not problem.is_in_request(history, request)
+    }
+  }
+
   var timeline = Timeline.new(policy, history, verdict.affected_period(history, request))
   costs = verdict.daily_costs(history, request)
   planned = timeline.statement()

@@ -89,3 +89,8 @@ pub spec fn History.vacation_on(self, date: Date) -> Int {
 pub spec fn Vacation.asks_on(self, date: Date) -> Int {
   if @period.has(date) { @minutes_per_day else minutes_in_day } else { 0 }
 }
+
+// The minutes that `request` would take off on `date`.
+pub spec fn History.cost_on(self, request: Vacation, date: Date) -> Int {
+  min(@due_on(date), request.asks_on(date))
+}

@@ -1,5 +1,5 @@
 import time { Date }
-import ./history { History }
+import ./history { History, Vacation }
 import ./policy { Policy }
 
 // Why there's no answer: the records contradict each other, or leave out something that's needed.
@@ -75,6 +75,16 @@ pub spec fn Problem.is_in_opening(self, history: History, first: Date) -> Bool {
     :opening_already_expired(index) =>
       opening.held.get(index)?.term.expires is some(last) and last < opening.date
     :before_opening(date) => date == opening.date and first < date
+    else => false
+  }
+}
+
+pub spec fn Problem.is_in_request(self, history: History, request: Vacation) -> Bool {
+  match self {
+    :request_outside_employment => not history.is_employed_on(request.period.first)
+      or not history.is_employed_on(request.period.last)
+    :already_on_vacation(date) =>
+      history.vacation_on(date) + history.cost_on(request, date) > history.due_on(date)
     else => false
   }
 }

@@ -1,6 +1,6 @@
 // Decides on a request, by comparing the statement that includes it with the one that doesn't.
 
-import time { Date }
+import time { Date, epoch_day }
 import ./calendar
 import ./history { History, Vacation }
 import ./problem { Problem }
@@ -41,22 +41,56 @@ pub fn affected_period(history: History, request: Vacation) -> Period {
 
 // Returns the minutes that the request takes off on each of its days.
 pub fn daily_costs(history: History, request: Vacation) -> List<Size> fails Problem {
+  claim if fails problem {
+    problem.is_in_request(history, request) or problem.is_in_employment(history)
+  }
+
+  claim if succeeds {
+    every problem: Problem { not problem.is_in_request(history, request) }
+  }
+
+  claim if succeeds { are_costs_of(result, history, request) }
+
   Period { first, last } = request.period
   if not history.is_employed_on(first) or not history.is_employed_on(last) {
     fail :request_outside_employment
   }
 
-  var costs = List<Size>()
   work = calendar.work_days(history, last)
   approved = calendar.vacation_minutes(history, work)
-  for at, day in work {
-    if day.date < first { continue }
-    cost = min(day.due, request.daily_limit())
-    if approved[at] + cost > day.due { fail :already_on_vacation(day.date) }
+  start = first.day_number() - history.hired.day_number()
+  var costs = List<Size>()
+  for at in start..work.size {
+    invariant costs.size == at - start
+    invariant every i in start..at {
+      costs[i - start] == history.cost_on(request, work[i].date)
+        and approved[i] + costs[i - start] <= work[i].due
+    }
+
+    cost = min(work[at].due, request.daily_limit())
+    if approved[at] + cost > work[at].due { fail :already_on_vacation(work[at].date) }
     costs.push(cost)
   }
 
+  prove every date: Date {
+    if request.period.has(date) {
+      costs[epoch_day(date) - epoch_day(first)] == history.cost_on(request, date)
+        and history.vacation_on(date) + history.cost_on(request, date) <= history.due_on(date)
+    }
+  } by {
+    prove work[epoch_day(date) - epoch_day(history.hired)].date == date
+  }
+
   costs
+}
+
+pub spec fn are_costs_of(costs: [Size], history: History, request: Vacation) -> Bool {
+  first = epoch_day(request.period.first)
+  costs.size == epoch_day(request.period.last) - first + 1 and every date: Date {
+    if request.period.has(date) {
+      costs[epoch_day(date) - first] == history.cost_on(request, date)
+    }
+  }
 }
 
 // `planned` has only the approved vacations, and `proposed` has the request too.
