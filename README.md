@@ -63,6 +63,8 @@ Of every statement that's returned:
 A call returns a problem exactly when the records or the request have one, and the one that it names is real.
 
 Of every verdict:
+- Its statement is the one that `leave_explain` gives with the request among the vacations, and its
+  cost is the vacation that this adds.
 - It looks ahead to the end of the last approved vacation.
 - It's `covered` exactly when the uncovered days and minutes are the same with the request as
   without it. The leave used then goes up by the request's whole cost.
@@ -74,7 +76,7 @@ The proofs don't say that the amounts and dates follow from the policy and the h
 tested, by examples and against a slow model of their own (tests/model.tests):
 - how much is earned and when, including that a full year earns the full allowance
 - expiry dates and the carry-over limit
-- what a request costs, and the balance that a period opens with
+- the balance that a period opens with
 - a refusal's reason, date and amount
 
 Other tests cover that no other order of spending would cover vacations that this one doesn't (with

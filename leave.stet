@@ -3,6 +3,7 @@
 
 import time { Date }
 import ./src/history { History, Vacation }
+import ./src/ledger
 import ./src/policy { Policy }
 import ./src/problem { Problem }
 import ./src/statement { Period, Statement }
@@ -50,6 +51,16 @@ export fn assess(policy: Policy, history: History, request: Vacation) -> Assessm
     result.statement.only_holds_leave_beyond(history.last_change_by(result.statement.period.last))
   }
 
+  // The statement is the one that `explain` gives once the request is among the vacations.
+  claim if succeeds {
+    every approved: History {
+      if approved.adds(request, history)
+          and explain(policy, approved, result.statement.period) returns then {
+        result.statement == then
+      }
+    }
+  }
+
   // It looks as far ahead as any approved vacation goes.
   claim if succeeds {
     result.statement.period.first == request.period.first
@@ -65,11 +76,13 @@ export fn assess(policy: Policy, history: History, request: Vacation) -> Assessm
     (result.verdict is :covered) == (result.statement.shortfalls == planned.shortfalls)
   }
 
-  // A covered request is paid for in full, on top of all that the approved vacations use.
+  // The cost is the vacation that the request adds. A covered request is paid for in full, on top
+  // of all that the approved vacations use.
   claim if succeeds and explain(policy, history, result.statement.period) returns planned {
-    if result.verdict is :covered {
-      result.statement.totals.used == planned.totals.used + result.cost
-    }
+    ledger.vacation_in(result.statement) == ledger.vacation_in(planned) + result.cost
+      and (if result.verdict is :covered {
+        result.statement.totals.used == planned.totals.used + result.cost
+      })
   }
 
   // **A good request gets a verdict.** It fails exactly when it or the records have a problem.
@@ -88,7 +101,17 @@ export fn assess(policy: Policy, history: History, request: Vacation) -> Assessm
   var timeline = Timeline.new(policy, history, verdict.affected_period(history, request))
   costs = verdict.daily_costs(history, request)
   planned = timeline.statement()
+  spec before = timeline
   timeline.add_vacation(costs)
+  prove every approved: History {
+    if approved.adds(request, history)
+        and Timeline.new(policy, approved, timeline.period) returns then {
+      timeline == then
+    }
+  } by {
+    timeline.is_as_if_approved(before, policy, history, request, costs, approved)
+  }
+
   proposed = timeline.statement()
   Assessment {
     verdict: verdict.decide(planned, proposed, request.period),

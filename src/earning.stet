@@ -1,5 +1,7 @@
 // Applies a policy to a history, to say when leave is credited and when it's lost.
 
+part proofs/earning
+
 import time { Date }
 import ./calendar { WorkDay }
 import ./history { History }

@@ -94,3 +94,12 @@ pub spec fn Vacation.asks_on(self, date: Date) -> Int {
 pub spec fn History.cost_on(self, request: Vacation, date: Date) -> Int {
   min(@due_on(date), request.asks_on(date))
 }
+
+pub spec fn History.only_differs_in_vacations(self, other: History) -> Bool {
+  self == History { ..other, vacations: @vacations }
+}
+
+// Whether this is `before` with the request approved, wherever in the list that's put.
+pub spec fn History.adds(self, request: Vacation, before: History) -> Bool {
+  @only_differs_in_vacations(before) and is_permutation(@vacations, before.vacations + [request])
+}

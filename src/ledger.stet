@@ -81,6 +81,10 @@ pub spec fn shows_vacation_of(statement: Statement, days: [Day]) -> Bool {
   }
 }
 
+pub spec fn only_differ_in_vacation(a: [Day], b: [Day]) -> Bool {
+  a.size == b.size and every i, day in a { day == Day { ..b[i], vacation: day.vacation } }
+}
+
 pub fn is_over(expires: Date?, date: Date) -> Bool { expires is some(last) and last < date }
 
 fn expires_before(a: Term, b: Term) -> Bool {

@@ -4,11 +4,12 @@ part proofs/timeline
 
 import time { Date, epoch_day }
 import ./earning
-import ./history { History, Opening }
+import ./history { History, Opening, Vacation }
 import ./ledger { Day, Held }
 import ./policy { Policy }
 import ./problem { Problem }
 import ./statement { Period, Statement }
+import ./verdict
 
 pub type Timeline {
   pub readonly period: Period,
@@ -70,10 +71,19 @@ pub fn Timeline.new(policy: Policy, history: History, period: Period) -> Timelin
 pub fn Timeline.add_vacation(edit self, costs: [Size]) {
   require costs.size <= @days.size
 
-  claim @period == old @period
+  claim @adds(costs, old self)
   claim @days.sum(day => day.vacation) == (old @days).sum(day => day.vacation) + costs.sum()
 
   for at, cost in costs { @days[at].vacation += cost }
+}
+
+pub spec fn Timeline.adds(self, costs: [Size], before: Timeline) -> Bool {
+  @period == before.period
+    and @held == before.held
+    and ledger.only_differ_in_vacation(@days, before.days)
+    and every i, day in @days {
+      day.vacation == before.days[i].vacation + (costs.get(i) else 0)
+    }
 }
 
 pub fn Timeline.statement(self) -> Statement { ledger.replay(@period, @held, @days) }

@@ -60,3 +60,11 @@ proof fn asked_minutes_add_up(
       == sum_on(limits[..last], first, at) + vacations[last].asks_on(date)
   }
 }
+
+pub proof fn ignores_vacations(a: History, b: History, through: Date) {
+  require a.only_differs_in_vacations(b)
+
+  claim if work_days(a, through) returns in_a and work_days(b, through) returns in_b {
+    in_a == in_b
+  }
+}
