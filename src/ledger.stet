@@ -4,6 +4,10 @@
 part proofs/ledger
 
 import time { Date, epoch_day }
+import ./balance {
+  at_end_of, granted_from, held_from, left_from, opening_from, outlasting, rank_of, remaining_from,
+  usable_on,
+}
 import ./statement { Line, LineKind, Period, Portion, Shortfall, Statement, Term, Totals }
 
 // Leave that's left from before a statement begins.
@@ -43,6 +47,10 @@ pub fn replay(period: Period, held: [Held], days: [Day]) -> Statement {
   claim vacation_in(result) == days.sum(day => day.vacation)
   claim shows_vacation_of(result, days)
 
+  // Which leave is there at the start and the end.
+  claim every rank: Int { opening_from(result, rank) == held_from(held, rank) }
+  claim every rank: Int { remaining_from(result, rank) == left_from(held, days, rank) }
+
   var ledger = Ledger.open(period, held)
   for at, day in days {
     invariant every line in ledger.statement.lines { at > 0 and line.date <= days[at - 1].date }
@@ -56,6 +64,11 @@ pub fn replay(period: Period, held: [Held], days: [Day]) -> Statement {
     invariant at == 0 or ledger.statement.only_holds_leave_beyond(days[at - 1].date)
     invariant days.is_empty() or not is_over(ledger.next_expiry(), period.first)
     invariant at > 0 or ledger == Ledger.open(period, held)
+    invariant every rank: Int {
+      opening_from(ledger.statement, rank) == held_from(held, rank)
+    }
+
+    invariant every rank: Int { ledger.left_from(rank) == left_from(held, days[..at], rank) }
 
     ledger.pass(day)
   }
@@ -91,6 +104,11 @@ fn expires_before(a: Term, b: Term) -> Bool {
   if b.expires is some(last) { is_over(a.expires, last) } else { a.expires is not none }
 }
 
+// Whether `a` expires together with `b`, and was earned before it.
+spec fn is_older_twin(a: Term, b: Term) -> Bool {
+  a.expires == b.expires and a.earned_on < b.earned_on
+}
+
 // A statement that's being written.
 type Ledger { statement: Statement, today: Date, next: Size = 0 }
   claim @statement.adds_up()
@@ -100,11 +118,14 @@ type Ledger { statement: Statement, today: Date, next: Size = 0 }
   claim @statement.keeps_to_terms()
   claim @statement.spends_soonest_first()
   claim @statement.is_only_short_when_empty()
-  // The portions before `next` are empty, and the rest are in order of expiry.
+  // The portions before `next` are empty, and the rest are in the order of spending.
   claim @next <= @statement.portions.size
   claim every i, portion in @statement.portions { (portion.totals.remaining > 0) == (i >= @next) }
   claim every j, later in @statement.portions {
     every i in @next..j { not expires_before(later.term, @statement.portions[i].term) }
+  }
+  claim every j, later in @statement.portions {
+    every i in @next..j { not is_older_twin(later.term, @statement.portions[i].term) }
   }
   claim every portion in @statement.portions { portion.term.earned_on <= @today }
   claim every line in @statement.lines {
@@ -120,32 +141,17 @@ type Ledger { statement: Statement, today: Date, next: Size = 0 }
     }
   }
 
-// Whether this has just so much more earned leave and vacation than `before`.
-spec fn Ledger.has_added(self, before: Ledger, earned: Int, vacation: Int) -> Bool {
-  @statement.period == before.statement.period
-    and @statement.totals.opening == before.statement.totals.opening
-    and @statement.totals.earned == before.statement.totals.earned + earned
-    and vacation_in(@statement) == vacation_in(before.statement) + vacation
-    and every date: Date {
-      @statement.vacation_on(date)
-        == before.statement.vacation_on(date) + if date == @today { vacation } else { 0 }
-    }
-}
-
-spec fn Ledger.has_no_shortfall_from(self, date: Date) -> Bool {
-  every short in @statement.shortfalls { short.date < date }
-}
-
-spec fn Ledger.has_lost_nothing_today(self) -> Bool {
-  every line in @statement.lines { line.date < @today or line.kind is :earned | :used }
-}
-
 fn Ledger.open(period: Period, held: [Held]) -> Ledger {
   proved require held.all(each => each.term.earned_on < period.first)
 
   claim result.today == period.first and result.statement.period == period
   claim result.statement.lines.is_empty() and result.statement.shortfalls.is_empty()
   claim result.statement.totals.opening == held.sum(each => each.minutes)
+  claim every rank: Int {
+    opening_from(result.statement, rank) == held_from(held, rank)
+  }
+
+  claim every rank: Int { result.left_from(rank) == held_from(held, rank) }
 
   portions = in_spending_order(held)
     .map(each => Portion { term: each.term, totals: untouched(each.minutes) })
@@ -159,6 +165,12 @@ fn in_spending_order(held: [Held]) -> List<Held> {
   claim every j, later in result {
     every i in 0..j { not expires_before(later.term, result[i].term) }
   }
+
+  claim every j, later in result {
+    every i in 0..j { not is_older_twin(later.term, result[i].term) }
+  }
+
+  claim every rank: Int { held_from(result, rank) == held_from(held, rank) }
 
   var sorted = held.filter(each => each.minutes > 0)
   sorted.sort_by(each => each.term.earned_on)
@@ -176,23 +188,34 @@ fn Ledger.pass(edit self, day: Day) {
 
   claim @today == day.date and @has_added(old self, day.grant?.minutes else 0, day.vacation)
   claim @statement.only_holds_leave_beyond(day.date)
-
-  @today = day.date
-  while @next_expiry() is some(last) and last < @today {
-    invariant not is_over(@next_expiry(), @statement.period.first)
-    invariant @has_no_shortfall_from(@today)
-      and every line in @statement.lines { line.date < @today }
-
-    @expire_next(last)
+  claim @balance() == at_end_of(
+    day,
+    (old self).left_from(usable_on(day.date)),
+    (old self).left_from(outlasting(day.date)),
+  )
+  claim every rank: Int {
+    @left_from(rank) == min((old self).left_from(rank) + granted_from(day, rank), @balance())
   }
 
+  @today = day.date
+  @expire_overdue()
   if day.grant is some(grant) { @earn(grant) }
-  @spend(day.vacation)
-  while @next_expiry() == @today {
-    // All that ended before today has gone already.
-    invariant not is_over(@next_expiry(), @today)
+  prove @balance()
+    == (old self).left_from(usable_on(day.date)) + granted_from(day, usable_on(day.date))
+  prove every rank: Int {
+    @left_from(rank) == min((old self).left_from(rank) + granted_from(day, rank), @balance())
+  } by {
+    (old self).shrinks(usable_on(day.date), rank)
+  }
 
-    @expire_next(@today)
+  @spend(day.vacation)
+  prove every rank: Int {
+    @left_from(rank) == min((old self).left_from(rank) + granted_from(day, rank), @balance())
+  }
+
+  @expire_todays()
+  prove every rank: Int {
+    @left_from(rank) == min((old self).left_from(rank) + granted_from(day, rank), @balance())
   }
 
   // The excess comes out of what would expire soonest, so the employee keeps what lasts longest.
@@ -213,7 +236,10 @@ fn Ledger.earn(edit self, grant: Grant) {
 
   claim @has_no_shortfall_from(@today) and @has_lost_nothing_today()
   claim @today == old @today and @has_added(old self, grant.minutes, 0)
-  claim not is_over(@next_expiry(), @today)
+  claim not is_over(@next_expiry(), @today) and @balance() == old @balance() + grant.minutes
+  claim every rank: Int {
+    @left_from(rank) == (old self).left_from(rank) + granted_from(Day { date: @today, grant }, rank)
+  }
 
   minutes = grant.minutes
   term = Term { earned_on: @today, expires: grant.expires }
@@ -242,6 +268,7 @@ fn Ledger.spend(edit self, minutes: Size) {
   claim @statement.totals.used == old @statement.totals.used + min(minutes, old @balance())
   claim @today == old @today and @has_added(old self, 0, minutes)
   claim not is_over(@next_expiry(), @today)
+  claim @keeps_the_last_of(old self) and @balance() == max(old @balance() - minutes, 0)
 
   covered = min(minutes, @balance())
   @draw(:used, covered)
@@ -253,12 +280,60 @@ fn Ledger.spend(edit self, minutes: Size) {
   }
 }
 
+// Takes off the leave that ended on the quiet days before today.
+fn Ledger.expire_overdue(edit self) {
+  proved require not is_over(@next_expiry(), @statement.period.first)
+  proved require @has_no_shortfall_from(@today)
+    and every line in @statement.lines { line.date < @today }
+
+  claim @today == old @today and @has_added(old self, 0, 0) and not is_over(@next_expiry(), @today)
+  claim @has_no_shortfall_from(@today) and every line in @statement.lines { line.date < @today }
+  claim @keeps_the_last_of(old self) and @balance() == (old self).left_from(usable_on(@today))
+
+  proof @splits_at_next()
+  while @next_expiry() is some(last) and last < @today {
+    invariant not is_over(@next_expiry(), @statement.period.first)
+    invariant @has_no_shortfall_from(@today)
+      and every line in @statement.lines { line.date < @today }
+    invariant @today == old @today and @has_added(old self, 0, 0)
+    invariant @keeps_the_last_of(old self) and @balance() >= (old self).left_from(usable_on(@today))
+
+    @expire_next(last)
+  }
+
+  proof @splits_at(usable_on(@today))
+  prove @left_from(usable_on(@today)) == @balance()
+}
+
+fn Ledger.expire_todays(edit self) {
+  proved require not is_over(@next_expiry(), @today)
+
+  claim @today == old @today and @has_added(old self, 0, 0)
+  claim not is_over(@next_expiry(), @today) and @next_expiry() != @today
+  claim @keeps_the_last_of(old self) and @balance() == (old self).left_from(outlasting(@today))
+
+  proof @splits_at_next()
+  while @next_expiry() == @today {
+    invariant not is_over(@next_expiry(), @today)
+    invariant @today == old @today and @has_added(old self, 0, 0)
+    invariant @keeps_the_last_of(old self)
+      and @balance() >= (old self).left_from(outlasting(@today))
+
+    @expire_next(@today)
+  }
+
+  proof @splits_at(outlasting(@today))
+  prove @left_from(outlasting(@today)) == @balance()
+}
+
 fn Ledger.expire_next(edit self, date: Date) {
   proved require @next_expiry() == date and @statement.period.first <= date <= @today
 
   claim @today == old @today and @has_added(old self, 0, 0)
   claim not is_over(@next_expiry(), date)
+  claim @keeps_the_last_of(old self) and @balance() >= (old self).left_from(outlasting(date))
 
+  proof @splits_at_next()
   @draw_on_next(date, :expired, @statement.portions[@next].totals.remaining)
 }
 
@@ -272,6 +347,9 @@ fn Ledger.draw(edit self, kind: LineKind, minutes: Int) {
   claim @statement.shortfalls == old @statement.shortfalls
   claim if kind is :used and (old self).has_lost_nothing_today() { @has_lost_nothing_today() }
 
+  claim @keeps_the_last_of(old self)
+
+  proof @splits_at_next()
   var left = minutes
   while left > 0 {
     invariant 0 <= left and @balance() == old @balance() - minutes + left
@@ -280,6 +358,7 @@ fn Ledger.draw(edit self, kind: LineKind, minutes: Int) {
     invariant if old @next_expiry() != @today { @next_expiry() != @today }
     invariant @statement.shortfalls == old @statement.shortfalls
     invariant if kind is :used and (old self).has_lost_nothing_today() { @has_lost_nothing_today() }
+    invariant @keeps_the_last_of(old self)
 
     part = min(left, @statement.portions[@next].totals.remaining)
     @draw_on_next(@today, kind, part)
@@ -301,6 +380,9 @@ fn Ledger.draw_on_next(edit self, date: Date, kind: LineKind, minutes: Int) {
   claim @balance() == old @balance() - minutes
   claim if @next_expiry() is some(last) { old @next_expiry() is some(was) and was <= last }
 
+  claim @keeps_the_last_of(old self)
+
+  proof @splits_at_next()
   edit portion = @statement.portions[@next]
   deduct(edit portion.totals, kind, minutes)
   deduct(edit @statement.totals, kind, minutes)

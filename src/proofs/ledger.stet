@@ -1,6 +1,37 @@
-// Lemmas for the claims in ledger.stet.
+// Terms and lemmas for the claims in ledger.stet.
 
 part of ledger
+
+// Whether this has just so much more earned leave and vacation than `before`.
+spec fn Ledger.has_added(self, before: Ledger, earned: Int, vacation: Int) -> Bool {
+  @statement.period == before.statement.period
+    and @statement.totals.opening == before.statement.totals.opening
+    and @statement.totals.earned == before.statement.totals.earned + earned
+    and vacation_in(@statement) == vacation_in(before.statement) + vacation
+    and (every rank: Int {
+      opening_from(@statement, rank) == opening_from(before.statement, rank)
+    })
+    and every date: Date {
+      @statement.vacation_on(date)
+        == before.statement.vacation_on(date) + if date == @today { vacation } else { 0 }
+    }
+}
+
+spec fn Ledger.left_from(self, rank: Int) -> Int { remaining_from(@statement, rank) }
+
+// Whether all that has gone since `before` was the leave that's first in the order of spending.
+spec fn Ledger.keeps_the_last_of(self, before: Ledger) -> Bool {
+  @balance() <= before.balance()
+    and every rank: Int { @left_from(rank) == min(before.left_from(rank), @balance()) }
+}
+
+spec fn Ledger.has_no_shortfall_from(self, date: Date) -> Bool {
+  every short in @statement.shortfalls { short.date < date }
+}
+
+spec fn Ledger.has_lost_nothing_today(self) -> Bool {
+  every line in @statement.lines { line.date < @today or line.kind is :earned | :used }
+}
 
 proof fn each_is_within_sum(portions: [Portion]) {
   require every portion in portions { portion.totals.remaining >= 0 }
@@ -8,4 +39,69 @@ proof fn each_is_within_sum(portions: [Portion]) {
   claim every portion in portions {
     portion.totals.remaining <= portions.sum(each => each.totals.remaining)
   }
+}
+
+// The whole balance is at the next portion's rank or later, and that portion is before any later
+// rank.
+proof fn Ledger.splits_at_next(self) {
+  claim every rank: Int {
+    if @statement.portions.get(@next) is some(next) and rank_of(next.term) < rank {
+      0 <= @left_from(rank) <= @balance() - next.totals.remaining
+    } else {
+      @left_from(rank) == @balance()
+    }
+  }
+
+  prove every rank: Int {
+    if @statement.portions.get(@next) is some(next) and rank_of(next.term) < rank {
+      0 <= @left_from(rank) <= @balance() - next.totals.remaining
+    } else {
+      @left_from(rank) == @balance()
+    }
+  } by {
+    @splits_at(rank)
+  }
+}
+
+proof fn Ledger.splits_at(self, rank: Int) {
+  claim if @statement.portions.get(@next) is some(next) and rank_of(next.term) < rank {
+    0 <= @left_from(rank) <= @balance() - next.totals.remaining
+  } else {
+    @left_from(rank) == @balance()
+  }
+
+  if @statement.portions.get(@next) is some(next) and rank_of(next.term) < rank {
+    sum_without(@statement.portions, @next, each => each.totals.remaining)
+    sum_without(@statement.portions, @next, each => if rank_of(each.term) >= rank {
+      each.totals.remaining
+    } else {
+      0
+    })
+
+    sum_le(
+      @statement.portions.without(@next),
+      each => if rank_of(each.term) >= rank { each.totals.remaining } else { 0 },
+      each => each.totals.remaining,
+    )
+  } else {
+    prove every i in @next..@statement.portions.size {
+      rank_of(@statement.portions[i].term) >= rank
+    } by {
+      ranks_follow_the_order(@statement.portions[@next].term, @statement.portions[i].term)
+    }
+
+    sum_same(
+      @statement.portions,
+      each => if rank_of(each.term) >= rank { each.totals.remaining } else { 0 },
+      each => each.totals.remaining,
+    )
+  }
+}
+
+proof fn ranks_follow_the_order(a: Term, b: Term) {
+  claim (rank_of(b) < rank_of(a)) == (expires_before(b, a) or is_older_twin(b, a))
+}
+
+proof fn Ledger.shrinks(self, a: Int, b: Int) {
+  claim if a <= b { @left_from(b) <= @left_from(a) } else { @left_from(a) <= @left_from(b) }
 }

@@ -1,0 +1,71 @@
+// Says what leave is left after some days, without portions or lines. Only proofs use this.
+//
+// Leave always goes in one order, so a balance is known from how much of it is at each rank in that
+// order or later. Each function here gives that amount, for any rank.
+
+import time { Date, epoch_day }
+import ./ledger { Day, Held }
+import ./statement { Statement, Term }
+
+// More days than the calendar has.
+const ranks_in_day = 4_000_000
+
+// Leave with a lower rank is spent first: the soonest to expire, and of that the oldest.
+pub spec fn rank_of(term: Term) -> Int {
+  expiry = if term.expires is some(last) { epoch_day(last) } else { ranks_in_day }
+  expiry * ranks_in_day + days_since_year_0(term.earned_on)
+}
+
+spec fn days_since_year_0(date: Date) -> Int {
+  claim 0 <= result < ranks_in_day
+
+  epoch_day(date) + 719_528
+}
+
+// The lowest rank of leave that hasn't expired before `date`, and of leave that outlasts it.
+pub spec fn usable_on(date: Date) -> Int {
+  claim -ranks_in_day * ranks_in_day < result < ranks_in_day * ranks_in_day
+
+  epoch_day(date) * ranks_in_day
+}
+
+pub spec fn outlasting(date: Date) -> Int { usable_on(date) + ranks_in_day }
+
+pub spec fn held_from(held: [Held], rank: Int) -> Int {
+  held.sum(each => if rank_of(each.term) >= rank { each.minutes } else { 0 })
+}
+
+pub spec fn opening_from(statement: Statement, rank: Int) -> Int {
+  statement.portions.sum(each => if rank_of(each.term) >= rank { each.totals.opening } else { 0 })
+}
+
+pub spec fn remaining_from(statement: Statement, rank: Int) -> Int {
+  statement.portions.sum(each => if rank_of(each.term) >= rank { each.totals.remaining } else { 0 })
+}
+
+pub spec fn granted_from(day: Day, rank: Int) -> Int {
+  grant = day.grant else return 0
+  if rank_of(Term { earned_on: day.date, expires: grant.expires }) >= rank {
+    grant.minutes
+  } else {
+    0
+  }
+}
+
+// The whole balance at the end of a day, given how much of the morning's can be used that day, and
+// how much outlasts it.
+pub spec fn at_end_of(day: Day, usable: Int, lasting: Int) -> Int {
+  unspent = max(usable + granted_from(day, usable_on(day.date)) - day.vacation, 0)
+  unexpired = min(unspent, lasting + granted_from(day, outlasting(day.date)))
+  if day.carry_over_limit is some(limit) { min(unexpired, limit) } else { unexpired }
+}
+
+pub spec fn left_from(held: [Held], days: [Day], rank: Int) -> Int {
+  decreases days.size
+
+  day = days.last() else return held_from(held, rank)
+  earlier = days[..days.size - 1]
+  usable = left_from(held, earlier, usable_on(day.date))
+  lasting = left_from(held, earlier, outlasting(day.date))
+  min(left_from(held, earlier, rank) + granted_from(day, rank), at_end_of(day, usable, lasting))
+}
