@@ -2,7 +2,7 @@
 
 part proofs/earning
 
-import time { Date }
+import time { Date, epoch_day }
 import ./calendar { WorkDay }
 import ./history { History }
 import ./ledger { Day, Grant }
@@ -98,14 +98,18 @@ fn rates_in_order(policy: Policy, hired: Date) -> List<Rate> fails Problem {
 
 fn Rules.apply_to_years(self, work: [WorkDay]) -> List<Day> {
   claim result.size == work.size and every i, day in result { day.date == work[i].date }
+  claim @goes_by_years(result, work)
 
   var days = List<Day>()
   years = work.chunks_by(day => @months.last_in_year(day.date))
   for at, year in years {
-    spec done = years[..at].flat_map(each => each)
+    invariant days.size <= work.size and every i, day in days { day.date == work[i].date }
+    invariant years[at..] == work[days.size..].chunks_by(day => @months.last_in_year(day.date))
+    invariant @is_between_years(work, days.size) and @goes_by_years(days, work)
 
-    invariant days.size == done.size and every i, day in days { day.date == done[i].date }
-
+    proof @first_year(work[days.size..])
+    prove year == work[days.size..days.size + year.size]
+    prove @is_year(work, days.size, days.size + year.size)
     days.append(@apply_to(year))
   }
 

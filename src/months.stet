@@ -1,7 +1,7 @@
 // The months of a leave year. If the year begins on March 15, each runs from a 15th to a 14th. They
 // are numbered so that each leave year begins with a multiple of 12.
 
-import time { Date }
+import time { Date, epoch_day }
 import ./policy { MonthDay }
 
 pub data LeaveMonths { year_start: MonthDay }
@@ -38,4 +38,17 @@ fn LeaveMonths.start(self, number: Int) -> Start {
   since_year_0 = number + @year_start.month - 1
   (year, month) = (since_year_0.floor_div(12), since_year_0.floor_mod(12) + 1)
   Start { year, month, day: min(@year_start.day, time.days_in_month(year, month)) }
+}
+
+// No leave year is longer than 366 days.
+pub proof fn LeaveMonths.year_is_over(self, date: Date, later: Date) {
+  require epoch_day(later) == epoch_day(date) + 366
+
+  claim @last_in_year(date) < @last_in_year(later)
+
+  prove later.year > date.year
+  prove later.year > date.year + 1
+    or later.month > date.month
+    or later.month == date.month and later.day >= date.day
+  prove @number_of(later) >= @number_of(date) + 12
 }

@@ -13,3 +13,105 @@ pub proof fn ignores_vacations(policy: Policy, a: History, b: History, through: 
   horizon = through.plus_days(366) else end_of_calendar
   calendar.ignores_vacations(a, b, horizon)
 }
+
+// Looking further ahead doesn't change what happens on the earlier days.
+pub proof fn only_adds_days(policy: Policy, history: History, sooner: Date, later: Date) {
+  require sooner <= later
+
+  claim if ledger_days(policy, history, sooner) returns short
+      and ledger_days(policy, history, later) returns long {
+    short.size <= long.size and short == long[..short.size]
+  }
+
+  horizon = sooner.plus_days(366) else end_of_calendar
+  further = later.plus_days(366) else end_of_calendar
+  count = max(0, epoch_day(history.last_change_by(sooner)) - epoch_day(history.hired) + 1)
+  if Rules.new(policy, history.hired) returns rules
+      and calendar.work_days(history, horizon) returns some_work
+      and calendar.work_days(history, further) returns more_work
+      and rules.apply_to_years(some_work) returns some_days
+      and rules.apply_to_years(more_work) returns more_days {
+    prove some_work.size <= more_work.size and some_work == more_work[..some_work.size]
+    if some_work.size < more_work.size and count > 0 {
+      last = some_work[some_work.size - 1].date
+      prove some_work[count - 1].date == sooner and epoch_day(last) == epoch_day(sooner) + 366
+      rules.months.year_is_over(sooner, last)
+      rules.same_years(some_work, more_work, some_days, more_days, 0, count)
+    }
+
+    prove every i in 0..count { some_days[i] == more_days[i] }
+    if ledger_days(policy, history, sooner) returns short
+        and ledger_days(policy, history, later) returns long {
+      prove short.size == count and count <= long.size
+      prove every i, day in short { day == Day { ..some_days[i], vacation: day.vacation } }
+      prove every i, day in long { day == Day { ..more_days[i], vacation: day.vacation } }
+      prove every i, day in short { day == long[i] }
+      prove short == long[..short.size]
+    }
+  }
+}
+
+spec fn Rules.year_of(self, day: WorkDay) -> Int { @months.last_in_year(day.date) }
+
+spec fn Rules.is_between_years(self, work: [WorkDay], at: Int) -> Bool {
+  at <= 0 or at >= work.size or @year_of(work[at - 1]) != @year_of(work[at])
+}
+
+spec fn Rules.is_year(self, work: [WorkDay], start: Int, end: Int) -> Bool {
+  0 <= start < end <= work.size
+    and @is_between_years(work, start)
+    and @is_between_years(work, end)
+    and every i in start..end { @year_of(work[i]) == @year_of(work[start]) }
+}
+
+// Whether each leave year that `days` reaches into was worked out from that year's work alone.
+spec fn Rules.goes_by_years(self, days: [Day], work: [WorkDay]) -> Bool {
+  every start in 0..days.size {
+    every end in 0..=work.size {
+      if @is_year(work, start, end) {
+        end <= days.size
+          and @apply_to(work[start..end]) returns _
+          and days[start..end] == @apply_to(work[start..end])
+      }
+    }
+  }
+}
+
+proof fn Rules.first_year(self, work: [WorkDay]) {
+  spec years = work.chunks_by(day => @months.last_in_year(day.date))
+
+  require work.size > 0
+
+  claim @is_year(work, 0, years[0].size) and years[0] == work[..years[0].size]
+  claim years[1..] == work[years[0].size..].chunks_by(day => @months.last_in_year(day.date))
+}
+
+// If `some_work` goes on past the year of its first `count` days, more work doesn't change those.
+proof fn Rules.same_years(
+  self,
+  some_work: [WorkDay],
+  more_work: [WorkDay],
+  some_days: [Day],
+  more_days: [Day],
+  start: Int,
+  count: Int,
+) {
+  require 0 <= start < count <= some_work.size <= more_work.size
+  require some_work == more_work[..some_work.size] and @is_between_years(some_work, start)
+  require some_days.size == some_work.size and @goes_by_years(some_days, some_work)
+  require more_days.size == more_work.size and @goes_by_years(more_days, more_work)
+  require @year_of(some_work[count - 1]) != @year_of(some_work[some_work.size - 1])
+  decreases count - start
+
+  claim every i in start..count { some_days[i] == more_days[i] }
+
+  @first_year(some_work[start..])
+  end = start + some_work[start..].chunks_by(day => @months.last_in_year(day.date))[0].size
+  prove @is_year(some_work, start, end) and end < some_work.size
+  prove @is_year(more_work, start, end)
+  prove some_work[start..end] == more_work[start..end]
+  prove some_days[start..end] == more_days[start..end]
+  if end < count {
+    @same_years(some_work, more_work, some_days, more_days, end, count)
+  }
+}
