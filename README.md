@@ -60,6 +60,8 @@ Of every statement that's returned:
   hours, holidays and absences.
 - A day is only listed as uncovered if the balance ends that day at zero, with none lost on it.
 
+A period opens with just what the one before it left, in total and of each portion.
+
 A call returns a problem exactly when the records or the request have one, and the one that it names is real.
 
 Of every verdict:
@@ -76,7 +78,6 @@ The proofs don't say that the amounts and dates follow from the policy and the h
 tested, by examples and against a slow model of their own (tests/model.tests):
 - how much is earned and when, including that a full year earns the full allowance
 - expiry dates and the carry-over limit
-- the balance that a period opens with
 - a refusal's reason, date and amount
 
 Other tests cover that no other order of spending would cover vacations that this one doesn't (with

@@ -1,7 +1,8 @@
 // Explains an employee's leave balance, and tests whether it covers a new vacation. It keeps
 // nothing between calls and reads no clock, so the same records always give the same answer.
 
-import time { Date }
+import time { Date, epoch_day }
+import ./src/balance
 import ./src/history { History, Vacation }
 import ./src/ledger
 import ./src/policy { Policy }
@@ -40,6 +41,22 @@ export fn explain(policy: Policy, history: History, period: Period) -> Statement
   statement = timeline.statement()
   proof timeline.charges_each_day(history, statement)
   statement
+}
+
+// **No minute goes missing between statements.** A period opens with what the one before it left.
+pub proof fn periods_join_up(policy: Policy, history: History, earlier: Period, later: Period) {
+  require epoch_day(later.first) == epoch_day(earlier.last) + 1
+
+  claim if explain(policy, history, earlier) returns before
+      and explain(policy, history, later) returns after {
+    after.opens_with(before)
+  }
+
+  timeline.joins_up(policy, history, earlier, later)
+  if explain(policy, history, earlier) returns before
+      and explain(policy, history, later) returns after {
+    balance.ranks_settle_terms(before, after)
+  }
 }
 
 // Tests whether a new vacation can be covered without harm to those in `history`. This approves
@@ -113,6 +130,14 @@ export fn assess(policy: Policy, history: History, request: Vacation) -> Assessm
   }
 
   proposed = timeline.statement()
+
+  // This step keeps the proof quick.
+  prove every approved: History {
+    if approved.adds(request, history) and explain(policy, approved, timeline.period) returns then {
+      proposed == then
+    }
+  }
+
   Assessment {
     verdict: verdict.decide(planned, proposed, request.period),
     cost: costs.sum(),

@@ -12,6 +12,8 @@ const ranks_in_day = 4_000_000
 
 // Leave with a lower rank is spent first: the soonest to expire, and of that the oldest.
 pub spec fn rank_of(term: Term) -> Int {
+  claim -ranks_in_day * ranks_in_day < result < 2 * ranks_in_day * ranks_in_day
+
   expiry = if term.expires is some(last) { epoch_day(last) } else { ranks_in_day }
   expiry * ranks_in_day + days_since_year_0(term.earned_on)
 }
@@ -68,4 +70,53 @@ pub spec fn left_from(held: [Held], days: [Day], rank: Int) -> Int {
   usable = left_from(held, earlier, usable_on(day.date))
   lasting = left_from(held, earlier, outlasting(day.date))
   min(left_from(held, earlier, rank) + granted_from(day, rank), at_end_of(day, usable, lasting))
+}
+
+// Stopping after the `earlier` days, and going on from what was left, changes nothing.
+pub proof fn resumes(held: [Held], earlier: [Day], left: [Held], later: [Day], rank: Int) {
+  require every each: Int { held_from(left, each) == left_from(held, earlier, each) }
+  require Int.min_value() <= rank <= Int.max_value()
+  decreases later.size
+
+  claim left_from(left, later, rank) == left_from(held, earlier + later, rank)
+
+  if later.last() is some(day) {
+    rest = later[..later.size - 1]
+    resumes(held, earlier, left, rest, rank)
+    resumes(held, earlier, left, rest, usable_on(day.date))
+    resumes(held, earlier, left, rest, outlasting(day.date))
+    prove (earlier + later)[..earlier.size + rest.size] == earlier + rest
+  } else {
+    prove earlier + later == earlier
+  }
+}
+
+// Two balances that agree from every rank on have the same leave of each term.
+pub proof fn ranks_settle_terms(before: Statement, after: Statement) {
+  require before.adds_up() and after.adds_up()
+  require every rank: Int { opening_from(after, rank) == remaining_from(before, rank) }
+
+  claim after.opens_with(before)
+
+  lowest = -ranks_in_day * ranks_in_day
+  prove opening_from(after, lowest) == after.totals.opening
+  prove remaining_from(before, lowest) == before.totals.remaining
+  prove every term: Term {
+    after.portions.sum(each => if each.term == term { each.totals.opening } else { 0 })
+      == before.portions.sum(each => if each.term == term { each.totals.remaining } else { 0 })
+  } by {
+    term_is_one_rank(after, term)
+    term_is_one_rank(before, term)
+  }
+}
+
+proof fn term_is_one_rank(statement: Statement, term: Term) {
+  spec rank = rank_of(term)
+
+  claim statement.portions.sum(each => if each.term == term { each.totals.opening } else { 0 })
+    == opening_from(statement, rank) - opening_from(statement, rank + 1)
+  claim statement.portions.sum(each => if each.term == term { each.totals.remaining } else { 0 })
+    == remaining_from(statement, rank) - remaining_from(statement, rank + 1)
+
+  prove every each in statement.portions { (each.term == term) == (rank_of(each.term) == rank) }
 }

@@ -195,3 +195,11 @@ pub spec fn Statement.vacation_on(self, date: Date) -> Int {
   @lines.sum(line => if line.date == date and line.kind is :used { line.minutes } else { 0 })
     + @shortfalls.sum(short => if short.date == date { short.minutes } else { 0 })
 }
+
+// Whether this opens with just what `before` left, in total and of each term.
+pub spec fn Statement.opens_with(self, before: Statement) -> Bool {
+  @totals.opening == before.totals.remaining and every term: Term {
+    @portions.sum(each => if each.term == term { each.totals.opening } else { 0 })
+      == before.portions.sum(each => if each.term == term { each.totals.remaining } else { 0 })
+  }
+}

@@ -3,6 +3,7 @@
 part proofs/timeline
 
 import time { Date, epoch_day }
+import ./balance { held_from, left_from }
 import ./earning
 import ./history { History, Opening, Vacation }
 import ./ledger { Day, Held }
@@ -30,6 +31,10 @@ pub fn Timeline.new(policy: Policy, history: History, period: Period) -> Timelin
 
   claim if succeeds { result.period == period }
   claim if succeeds {
+    result.is_cut_from(earning.ledger_days(policy, history, period.last), history)
+  }
+
+  claim if succeeds {
     every day in result.days { day.vacation == history.vacation_on(day.date) }
   }
 
@@ -51,8 +56,13 @@ pub fn Timeline.new(policy: Policy, history: History, period: Period) -> Timelin
   check_opening(history, period.first)
   opening = history.opening else Opening { date: history.hired, held: [] }
   var all = earning.ledger_days(policy, history, period.last)
+  spec whole = all
   days = all.split_off(all.partition_point(day => day.date < period.first))
   earlier = all[all.partition_point(day => day.date < opening.date)..]
+  prove all.size == days_before(whole, history, period.first) and days == whole[all.size..]
+  prove all.size - earlier.size == days_before(whole, history, opening.date)
+  prove earlier
+    == whole[days_before(whole, history, opening.date)..days_before(whole, history, period.first)]
   prove ledger.has_each_date(earlier, opening.date, last) or period.first <= last
   prove if period.first <= last {
     earlier.size == max(0, epoch_day(period.first) - epoch_day(opening.date))
@@ -64,6 +74,7 @@ pub fn Timeline.new(policy: Policy, history: History, period: Period) -> Timelin
   past = ledger.replay(Period { first: opening.date, last: eve.date }, opening.held, earlier)
   held =
     past.portions.map(portion => Held { term: portion.term, minutes: portion.totals.remaining })
+  prove every rank: Int { held_from(held, rank) == balance.remaining_from(past, rank) }
   Timeline { period, held, days }
 }
 

@@ -75,3 +75,50 @@ proof fn approval_adds_cost(history: History, request: Vacation, approved: Histo
   prove approved.vacations.sum(each => each.asks_on(date))
     == history.vacations.sum(each => each.asks_on(date)) + request.asks_on(date)
 }
+
+// The leave that's left after one period's days is what the next period's timeline holds.
+pub proof fn joins_up(policy: Policy, history: History, earlier: Period, later: Period) {
+  require epoch_day(later.first) == epoch_day(earlier.last) + 1
+
+  claim if Timeline.new(policy, history, earlier) returns before
+      and Timeline.new(policy, history, later) returns after {
+    every rank: Int {
+      held_from(after.held, rank) == left_from(before.held, before.days, rank)
+    }
+  }
+
+  earning.only_adds_days(policy, history, earlier.last, later.last)
+  if Timeline.new(policy, history, earlier) returns before
+      and Timeline.new(policy, history, later) returns after
+      and earning.ledger_days(policy, history, earlier.last) returns short
+      and earning.ledger_days(policy, history, later.last) returns long {
+    opening = history.opening else Opening { date: history.hired, held: [] }
+    first = days_before(short, history, opening.date)
+    cut = days_before(short, history, earlier.first)
+    prove first <= cut and days_before(long, history, opening.date) == first or short.size == 0
+    prove days_before(long, history, later.first) == short.size
+    prove long[days_before(long, history, opening.date)..short.size]
+      == short[first..cut] + short[cut..]
+    prove every rank: Int {
+      held_from(after.held, rank) == left_from(before.held, before.days, rank)
+    } by {
+      balance.resumes(opening.held, short[first..cut], before.held, short[cut..], rank)
+    }
+  }
+}
+
+// How many of the employment's first `days` come before `date`.
+spec fn days_before(days: [Day], history: History, date: Date) -> Int {
+  min(max(epoch_day(date) - epoch_day(history.hired), 0), days.size)
+}
+
+// Whether this has the leave that's left after the days from the opening balance up to its period,
+// and the rest of the days.
+spec fn Timeline.is_cut_from(self, all: [Day], history: History) -> Bool {
+  opening = history.opening else Opening { date: history.hired, held: [] }
+  first = days_before(all, history, opening.date)
+  cut = days_before(all, history, @period.first)
+  first <= cut and @days == all[cut..] and every rank: Int {
+    held_from(@held, rank) == left_from(opening.held, all[first..cut], rank)
+  }
+}
