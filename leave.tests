@@ -29,6 +29,15 @@ test "a statement includes what's lost at the end of its last day" {
     == Totals { opening: 14_000, earned: 1000, expired: 12_000, remaining: 3000 }
 }
 
+test "a carry-over limit of zero takes all that's left, even on a first day or the calendar's last" {
+  policy = Policy { ..usual_policy(), carry_over_limit: 0 }
+  year = each(2027, 9999)
+  (hired, earned) = each(("{year}-01-01", 12_000), ("{year}-12-31", 32))
+  statement = explain(policy, full_timer(hired), span("{year}-01-01", "{year}-12-31"))
+  expect statement.totals == Totals { earned, expired: earned }
+  expect statement.lines.all(line => line.kind is :earned | :forfeited)
+}
+
 test "a leaver's balance stays as it was on their last day" {
   history = History { ..full_timer("2026-01-01"), last_day: on("2026-06-15") }
   expect in_year(2026, history).totals == Totals { earned: 5500, remaining: 5500 }
@@ -201,4 +210,35 @@ test "a request has to be within the employment, and after the opening balance" 
     opened("2027-01-05", []),
     off("2027-01-04", "2027-01-05"),
   ) fails :before_opening(_)
+}
+
+test "each problem says what's wrong, and counts opening portions from 1" {
+  date = on("2027-03-01")
+  problems: List<Problem> = [
+    :left_before_hired,
+    :no_hours_when_hired,
+    :conflicting_hours(date),
+    :no_first_allowance,
+    :conflicting_allowances(6),
+    :opening_outside_employment,
+    :opening_not_yet_earned(0),
+    :opening_already_expired(1),
+    :before_opening(date),
+    :request_outside_employment,
+    :already_on_vacation(date),
+  ]
+
+  expect problems.map(problem => problem_text(problem)) == [
+    "the last day of employment is before the hire date",
+    "no working hours are in force on the hire date",
+    "two different sets of working hours begin on 2027-03-01",
+    "the policy has no allowance that applies after 0 months",
+    "two different allowances apply after 6 months",
+    "the opening balance is dated outside the employment",
+    "opening portion 1 wasn't earned before the opening date",
+    "opening portion 2 expired before the opening date",
+    "the balance isn't known before 2027-03-01",
+    "the request has days outside the employment",
+    "the request overlaps an approved vacation on 2027-03-01",
+  ]
 }

@@ -46,3 +46,9 @@ test "a refusal says when and by how much" {
   expect verdict_text(:uncovers_approved(gap))
     == "Refused: it takes 1:01 hours that approved vacation needs from 2027-08-02."
 }
+
+test "a single minute is listed as remaining" {
+  statement = ledger.replay(span("2027-01-01", "2027-01-01"), [held(1, "2026-11-30", none)], [])
+  expect statement_text(statement)
+    .ends_with("will be spent\n0:01  leave of 2026-11-30, never expires\n")
+}

@@ -135,8 +135,13 @@ fn any_period(edit rng: Rng, earliest: Date, longest: Int) -> Period {
   Period { first, last: days_after(first, rng.below(longest)) }
 }
 
+// Zero is common in real policies, so it's drawn often.
 fn maybe_below(edit rng: Rng, limit: Int) -> Int? {
-  if rng.below(2) == 0 { none } else { rng.below(limit) }
+  match rng.below(6) {
+    0 | 1 => none
+    2 => 0
+    else => rng.below(limit)
+  }
 }
 
 fn any_policy(edit rng: Rng) -> Policy {
@@ -222,6 +227,22 @@ test "a statement has the model's lines and shortfalls" (seed: u64) {
     expect same.sum(portion => portion.totals.remaining)
       == model.pot.filter(each => each.term == held.term).sum(each => each.minutes)
   }
+}
+
+test "a long career has the model's lines, with many allowances and a long carry-over" (seed: u64) {
+  var rng = random.new(seed)
+  var policy = any_policy(edit rng)
+  history = History { ..any_history(edit rng), last_day: none }
+  for year in 3..7 {
+    policy.allowances.insert(rng.below(3), Allowance {
+      after_months: year * 12 + rng.below(12),
+      minutes: rng.below(20_000),
+    })
+  }
+
+  policy.carry_over_months = rng.below(61)
+  period = Period { first: first_known(history), last: on("2030-12-31") }
+  expect leave.explain(policy, history, period).lines == lived(policy, history, period).lines
 }
 
 test "a verdict says what happens in the model if the request is approved" (seed: u64) {
