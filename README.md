@@ -60,7 +60,8 @@ Of every statement that's returned:
   hours, holidays and absences.
 - A day is only listed as uncovered if the balance ends that day at zero, with none lost on it.
 
-A period opens with just what the one before it left, in total and of each portion.
+A period opens with just what the one before it left, in total and of each portion. One that begins on
+the date of an opening balance opens with that balance's total.
 
 A call returns a problem exactly when the records or the request have one, and the one that it names is real.
 

@@ -18,6 +18,11 @@ export fn explain(policy: Policy, history: History, period: Period) -> Statement
     uses nothing {
   claim if succeeds { result.period == period and result.is_sound() }
 
+  // On the date of an opening balance, it opens with all of that.
+  claim if succeeds and history.opening is some(opening) and opening.date == period.first {
+    result.totals.opening == opening.held.sum(each => each.minutes)
+  }
+
   // No leave remains that has passed its last day, unless the employee had left by then.
   claim if succeeds {
     result.only_holds_leave_beyond(history.last_change_by(period.last))
@@ -30,8 +35,7 @@ export fn explain(policy: Policy, history: History, period: Period) -> Statement
     }
   }
 
-  // **Good records get an answer.** It fails exactly when the records have a problem, and names
-  // one.
+  // **Good records get an answer.** It fails exactly when they have a problem, which it names.
   claim if fails problem { problem.is_in_records(policy, history, period.first) }
   claim if succeeds {
     every problem: Problem { not problem.is_in_records(policy, history, period.first) }

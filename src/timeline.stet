@@ -30,6 +30,10 @@ pub fn Timeline.new(policy: Policy, history: History, period: Period) -> Timelin
   }
 
   claim if succeeds { result.period == period }
+  claim if succeeds and history.opening is some(given) and given.date == period.first {
+    result.held == given.held
+  }
+
   claim if succeeds {
     result.is_cut_from(earning.ledger_days(policy, history, period.last), history)
   }
