@@ -85,9 +85,6 @@ pub proof fn resumes(held: [Held], earlier: [Day], left: [Held], later: [Day], r
     resumes(held, earlier, left, rest, rank)
     resumes(held, earlier, left, rest, usable_on(day.date))
     resumes(held, earlier, left, rest, outlasting(day.date))
-    prove (earlier + later)[..earlier.size + rest.size] == earlier + rest
-  } else {
-    prove earlier + later == earlier
   }
 }
 
@@ -100,7 +97,6 @@ pub proof fn ranks_settle_terms(before: Statement, after: Statement) {
 
   lowest = -ranks_in_day * ranks_in_day
   prove opening_from(after, lowest) == after.totals.opening
-  prove remaining_from(before, lowest) == before.totals.remaining
   prove every term: Term {
     after.portions.sum(each => if each.term == term { each.totals.opening } else { 0 })
       == before.portions.sum(each => if each.term == term { each.totals.remaining } else { 0 })

@@ -68,11 +68,6 @@ pub fn vacation_minutes(history: History, work: [WorkDay]) -> List<Size> {
   limits =
     history.vacations.map(each => Amount { period: each.period, per_day: each.daily_limit() })
   booked = daily_sums(history.hired, work.size, limits)
-  prove every i, day in work {
-    booked[i] == history.vacations.sum(each => each.asks_on(day.date))
-  } by {
-    asked_minutes_add_up(history.vacations, limits, history.hired, i, day.date)
-  }
 
   // However many vacations overlap, a day can't cost more than its working time.
   List.filled_by(work.size, at => Size(min(booked[at], work[at].due)))
@@ -85,12 +80,6 @@ fn count_absences(first: Date, days: Size, absences: [Absence]) -> List<Int> {
   }
 
   ones = absences.map(each => Amount { period: each.period, per_day: 1 })
-  prove every i in 0..days {
-    (sum_on(ones, first, i) > 0) == absences.any(each => covers(each.period, first, i))
-  } by {
-    absences_add_up(absences, ones, first, i)
-  }
-
   daily_sums(first, days, ones)
 }
 
@@ -139,7 +128,6 @@ fn daily_sums(first: Date, days: Size, amounts: [Amount]) -> List<Int> {
 
   var sums = List.filled(days + 1, 0)
   for at, Amount { period, per_day } in amounts {
-    invariant sums.size == days + 1
     invariant every i in 0..days { sums[..i + 1].sum() == sum_on(amounts[..at], first, i) }
 
     sums[(period.first.day_number() - first.day_number()).clamp(0, days)] += per_day
@@ -149,7 +137,6 @@ fn daily_sums(first: Date, days: Size, amounts: [Amount]) -> List<Int> {
   spec changes = sums
   sums.truncate(days)
   for i in 1..sums.size {
-    invariant sums.size == days
     invariant every k, sum in sums {
       sum == if k < i { changes[..k + 1].sum() } else { changes[k] }
     }

@@ -103,13 +103,10 @@ fn Rules.apply_to_years(self, work: [WorkDay]) -> List<Day> {
   var days = List<Day>()
   years = work.chunks_by(day => @months.last_in_year(day.date))
   for at, year in years {
-    invariant days.size <= work.size and every i, day in days { day.date == work[i].date }
+    // The years that are left are those of the work that's left.
     invariant years[at..] == work[days.size..].chunks_by(day => @months.last_in_year(day.date))
-    invariant @is_between_years(work, days.size) and @goes_by_years(days, work)
 
     proof @first_year(work[days.size..])
-    prove year == work[days.size..days.size + year.size]
-    prove @is_year(work, days.size, days.size + year.size)
     days.append(@apply_to(year))
   }
 

@@ -70,6 +70,9 @@ pub fn replay(period: Period, held: [Held], days: [Day]) -> Statement {
 
     invariant every rank: Int { ledger.left_from(rank) == left_from(held, days[..at], rank) }
 
+    // Each earlier day has another date, so this one's vacation isn't added to it.
+    prove every earlier in days[..at] { earlier.date < day.date }
+    prove ledger.statement.vacation_on(day.date) == 0
     ledger.pass(day)
   }
 
@@ -200,8 +203,8 @@ fn Ledger.pass(edit self, day: Day) {
   @today = day.date
   @expire_overdue()
   if day.grant is some(grant) { @earn(grant) }
-  prove @balance()
-    == (old self).left_from(usable_on(day.date)) + granted_from(day, usable_on(day.date))
+
+  // What expired overnight had a lower rank than the grant, so it may as well have gone afterward.
   prove every rank: Int {
     @left_from(rank) == min((old self).left_from(rank) + granted_from(day, rank), @balance())
   } by {
@@ -209,14 +212,7 @@ fn Ledger.pass(edit self, day: Day) {
   }
 
   @spend(day.vacation)
-  prove every rank: Int {
-    @left_from(rank) == min((old self).left_from(rank) + granted_from(day, rank), @balance())
-  }
-
   @expire_todays()
-  prove every rank: Int {
-    @left_from(rank) == min((old self).left_from(rank) + granted_from(day, rank), @balance())
-  }
 
   // The excess comes out of what would expire soonest, so the employee keeps what lasts longest.
   if day.carry_over_limit is some(limit) and @balance() > limit {
@@ -290,19 +286,13 @@ fn Ledger.expire_overdue(edit self) {
   claim @has_no_shortfall_from(@today) and every line in @statement.lines { line.date < @today }
   claim @keeps_the_last_of(old self) and @balance() == (old self).left_from(usable_on(@today))
 
-  proof @splits_at_next()
   while @next_expiry() is some(last) and last < @today {
-    invariant not is_over(@next_expiry(), @statement.period.first)
-    invariant @has_no_shortfall_from(@today)
-      and every line in @statement.lines { line.date < @today }
-    invariant @today == old @today and @has_added(old self, 0, 0)
     invariant @keeps_the_last_of(old self) and @balance() >= (old self).left_from(usable_on(@today))
 
     @expire_next(last)
   }
 
   proof @splits_at(usable_on(@today))
-  prove @left_from(usable_on(@today)) == @balance()
 }
 
 fn Ledger.expire_todays(edit self) {
@@ -312,18 +302,9 @@ fn Ledger.expire_todays(edit self) {
   claim not is_over(@next_expiry(), @today) and @next_expiry() != @today
   claim @keeps_the_last_of(old self) and @balance() == (old self).left_from(outlasting(@today))
 
-  proof @splits_at_next()
-  while @next_expiry() == @today {
-    invariant not is_over(@next_expiry(), @today)
-    invariant @today == old @today and @has_added(old self, 0, 0)
-    invariant @keeps_the_last_of(old self)
-      and @balance() >= (old self).left_from(outlasting(@today))
-
-    @expire_next(@today)
-  }
+  while @next_expiry() == @today { @expire_next(@today) }
 
   proof @splits_at(outlasting(@today))
-  prove @left_from(outlasting(@today)) == @balance()
 }
 
 fn Ledger.expire_next(edit self, date: Date) {
@@ -354,11 +335,7 @@ fn Ledger.draw(edit self, kind: LineKind, minutes: Int) {
   while left > 0 {
     invariant 0 <= left and @balance() == old @balance() - minutes + left
     invariant @has_added(old self, 0, if kind is :used { minutes - left } else { 0 })
-    invariant @today == old @today and not is_over(@next_expiry(), @today)
-    invariant if old @next_expiry() != @today { @next_expiry() != @today }
-    invariant @statement.shortfalls == old @statement.shortfalls
     invariant if kind is :used and (old self).has_lost_nothing_today() { @has_lost_nothing_today() }
-    invariant @keeps_the_last_of(old self)
 
     part = min(left, @statement.portions[@next].totals.remaining)
     @draw_on_next(@today, kind, part)

@@ -63,6 +63,8 @@ pub fn Timeline.new(policy: Policy, history: History, period: Period) -> Timelin
   spec whole = all
   days = all.split_off(all.partition_point(day => day.date < period.first))
   earlier = all[all.partition_point(day => day.date < opening.date)..]
+
+  // The dates are consecutive, so each one gives its own position.
   prove all.size == days_before(whole, history, period.first) and days == whole[all.size..]
   prove all.size - earlier.size == days_before(whole, history, opening.date)
   prove earlier
@@ -73,11 +75,16 @@ pub fn Timeline.new(policy: Policy, history: History, period: Period) -> Timelin
   }
 
   prove every i, day in earlier { epoch_day(day.date) == epoch_day(opening.date) + i }
+  prove earlier.size > 0 or opening.held.is_empty() or opening.date == period.first <= last
   eve = earlier.last() else return Timeline { period, held: opening.held, days }
 
   past = ledger.replay(Period { first: opening.date, last: eve.date }, opening.held, earlier)
   held =
     past.portions.map(portion => Held { term: portion.term, minutes: portion.totals.remaining })
+
+  // What's held outlasts the eve, which is the day before the period or a leaver's last day.
+  prove epoch_day(eve.date) == min(epoch_day(period.first) - 1, epoch_day(last))
+  prove every each in held { each.minutes == 0 or each.term.outlasts(eve.date) }
   prove every rank: Int { held_from(held, rank) == balance.remaining_from(past, rank) }
   Timeline { period, held, days }
 }

@@ -77,8 +77,6 @@ pub fn daily_costs(history: History, request: Vacation) -> List<Size> fails Prob
       costs[epoch_day(date) - epoch_day(first)] == history.cost_on(request, date)
         and history.vacation_on(date) + history.cost_on(request, date) <= history.due_on(date)
     }
-  } by {
-    prove work[epoch_day(date) - epoch_day(history.hired)].date == date
   }
 
   costs

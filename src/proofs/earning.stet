@@ -45,8 +45,6 @@ pub proof fn only_adds_days(policy: Policy, history: History, sooner: Date, late
       prove short.size == count and count <= long.size
       prove every i, day in short { day == Day { ..some_days[i], vacation: day.vacation } }
       prove every i, day in long { day == Day { ..more_days[i], vacation: day.vacation } }
-      prove every i, day in short { day == long[i] }
-      prove short == long[..short.size]
     }
   }
 }
@@ -105,7 +103,6 @@ proof fn Rules.same_years(
 
   claim every i in start..count { some_days[i] == more_days[i] }
 
-  @first_year(some_work[start..])
   end = start + some_work[start..].chunks_by(day => @months.last_in_year(day.date))[0].size
   prove @is_year(some_work, start, end) and end < some_work.size
   prove @is_year(more_work, start, end)

@@ -69,11 +69,6 @@ proof fn approval_adds_cost(history: History, request: Vacation, approved: Histo
   require not Problem.already_on_vacation(date).is_in_request(history, request)
 
   claim approved.vacation_on(date) == history.vacation_on(date) + history.cost_on(request, date)
-
-  prove approved.due_on(date) == history.due_on(date)
-  prove history.vacations.sum(each => each.asks_on(date)) >= 0
-  prove approved.vacations.sum(each => each.asks_on(date))
-    == history.vacations.sum(each => each.asks_on(date)) + request.asks_on(date)
 }
 
 // The leave that's left after one period's days is what the next period's timeline holds.
