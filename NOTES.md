@@ -15,12 +15,15 @@
 
 ## Rules that must always hold
 1. **No minute goes missing.** My opening leave plus what I earned equals what I used, what expired
-   and what remains, in whole minutes, and the statement's lines add up to those figures.
+   and what remains, in whole minutes, and the statement's lines add up to those figures. Each period
+   opens with what the one before it left.
 2. **The leave that expires soonest is spent first.**
 3. **I only spend leave that I have:** none before it's earned, none after it expires, and none twice.
+   While I'm employed, leave that has expired is off my balance.
 4. **A new request never takes leave from a vacation that's already approved.**
 5. **A request that my leave covers isn't refused.**
 6. **A full year of work earns the full allowance,** however it's split up and rounded.
+7. **Good records get an answer.** A problem is only returned if it's really there.
 
 ## Other rules
 Earning:

@@ -48,22 +48,25 @@ Time and memory grow with the days since the hire date. A 40-year history takes 
 that fills the years 0 to 9999 with vacation takes about 3 s and 1 GB, and its text 9 s more.
 
 ## What's proved
+The claims are in [leave.stet](leave.stet), and the terms that they use are in src/statement.stet,
+src/history.stet and src/problem.stet.
+
 Of every statement that's returned:
 - Opening plus earned leave equals used, expired and remaining leave, in total and for each portion,
   and none of those is negative. The portions and the lines add up to the totals, and each portion's
-  own lines add up to its figures. Opening portions with the same two dates count as one there.
+  own lines add up to its figures.
 - The lines are in date order and inside the period, and each one's balance follows from the last.
 - No line uses leave while the statement shows other leave, earned by then, that expires sooner.
 - No line uses leave before it's earned or after it expires, and the balance is never negative.
-- No leave remains that has passed its last day, unless the employee had left by then.
-- Each day's used and uncovered minutes come to the vacation that the history has on that day, by its
-  hours, holidays and absences.
+- No leave remains that has passed its last day, unless the employee had left before that day.
+- Each day's used and uncovered minutes come to the vacation that the history has on that day, by
+  its hours, holidays and absences.
 - A day is only listed as uncovered if the balance ends that day at zero, with none lost on it.
 
-A period opens with just what the one before it left, in total and of each portion. One that begins on
-the date of an opening balance opens with that balance's total.
-
-A call returns a problem exactly when the records or the request have one, and the one that it names is real.
+Of `leave_explain` for one policy and history:
+- A period opens with just what the one before it left, in total and of each portion. This compares
+  two calls, so leave.h doesn't list it.
+- A period that begins on the date of an opening balance opens with that balance's total.
 
 Of every verdict:
 - Its statement is the one that `leave_explain` gives with the request among the vacations, and its
@@ -72,19 +75,31 @@ Of every verdict:
 - It's `covered` exactly when the uncovered days and minutes are the same with the request as
   without it. The leave used then goes up by the request's whole cost.
 
-Within the calculation, rounding each month loses no more than rounding the year once.
+Both calls return a problem exactly when the records or the request have one of those in
+src/problem.stet, and the one that they name is real.
+
+Where the proofs stop:
+- A line names its portion by two dates, so opening portions that share both count as one above.
+- They take each credit, expiry date and carry-over limit as it was worked out. Of the earning, just
+  this is proved: it doesn't depend on vacations or on the period that's asked for, and rounding each
+  month loses no more than rounding the year once.
+- They cover the calls that return, and not one that's stopped or runs out of memory.
+- They're about the Stet source. The code that passes values to and from C is trusted.
 
 ## What's only tested
-The proofs don't say that the amounts and dates follow from the policy and the history. So these are
-tested, by examples and against a slow model of their own (tests/model.tests):
-- how much is earned and when, including that a full year earns the full allowance
-- expiry dates and the carry-over limit
-- a refusal's reason, date and amount
+These are tested by examples, and against a slow model of their own (tests/model.tests):
+- how much is earned and when
+- expiry dates, when the carry-over limit applies, and that a leaver's balance stays as it was
+- a refusal's reason, date and amount, and that the day it names is really worse off
 
-Other tests cover that no other order of spending would cover vacations that this one doesn't (with
-no carry-over limit), the wording, and the callers in C.
+Other tests cover that a full year earns the full allowance however it's split up, that no other
+order of spending would cover vacations that this one doesn't (with no carry-over limit), the
+wording, and the callers in C. slow/release.sh checks that the commands above give a header that
+says "proved".
 
-The ranges of what C passes in are checked on every call. So are overflow, indexes and the order of
-days, wherever the compiler didn't rule out a fault.
+## What's checked on every call
+A call stops if one of these fails: the ranges of what C passes in; overflow, indexes and the order
+of days, wherever the compiler didn't rule out a fault; and that a refused request leaves some day
+uncovered.
 
 [NOTES.md](NOTES.md) has the open questions, and the finer rules.
