@@ -44,6 +44,18 @@ test "a leaver's balance stays as it was on their last day" {
   expect in_year(each(2027, 2030), history).totals == Totals { opening: 5500, remaining: 5500 }
 }
 
+test "someone who leaves as the year ends carries nothing over, and so loses nothing to the limit" {
+  policy = Policy { ..usual_policy(), carry_over_limit: 2400 }
+  (last_day, totals) = each(
+    ("2027-12-30", Totals { earned: 11_967, remaining: 11_967 }),
+    ("2027-12-31", Totals { earned: 12_000, remaining: 12_000 }),
+    ("2028-01-01", Totals { earned: 12_032, expired: 9600, remaining: 2432 }),
+  )
+
+  history = History { ..full_timer("2027-01-01"), last_day: on(last_day) }
+  expect explain(policy, history, span("2027-01-01", "2028-12-31")).totals == totals
+}
+
 test "an opening balance stands for all that was credited and taken before it" {
   var history = opened("2027-01-15", [held(700, "2026-12-31", "2027-01-15")])
   history.vacations.push(off("2027-01-11", "2027-01-15"))
