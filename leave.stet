@@ -28,6 +28,11 @@ export fn explain(policy: Policy, history: History, period: Period) -> Statement
     result.only_holds_leave_beyond(history.last_change_by(period.last))
   }
 
+  // **Leave is only forfeited on the way into a new year,** and only what's over the limit.
+  claim if succeeds {
+    every line in result.lines { line.keeps_to_limit(policy.limit_after(history, line.date)) }
+  }
+
   // Each day is charged the vacation that the history has on it, as used or as uncovered.
   claim if succeeds {
     every date: Date {

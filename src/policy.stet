@@ -1,7 +1,7 @@
 // The employer's rules on earning, carrying over and losing leave.
 
-import time
-import ./history { minutes_in_day }
+import time { Date }
+import ./history { History, minutes_in_day }
 
 pub type WeekMinutes = Int where 1 <= it <= 7 * minutes_in_day
 pub type YearMinutes = Int where 0 <= it <= 366 * minutes_in_day
@@ -28,4 +28,24 @@ pub data Policy {
   carry_over_months: Size?,
   // The most minutes that pass into a new leave year, or none for no limit.
   carry_over_limit: Size?,
+}
+
+// The carry-over limit, if this employee passes from `date` into a new leave year.
+pub spec fn Policy.limit_after(self, history: History, date: Date) -> Size? {
+  stays = history.is_employed_on(date) and history.last_day != date
+  if stays and @year_start(history.hired).follows(date) { @carry_over_limit } else { none }
+}
+
+pub spec fn Policy.year_start(self, hired: Date) -> MonthDay {
+  if @year is :from_date(start) { start } else { MonthDay { month: hired.month, day: hired.day } }
+}
+
+// Whether this is the day after `date`.
+pub spec fn MonthDay.follows(self, date: Date) -> Bool {
+  days = time.days_in_month(date.year, date.month)
+  if date.day == days {
+    @day == 1 and @month == date.month % 12 + 1
+  } else {
+    @month == date.month and min(@day, days) == date.day + 1
+  }
 }

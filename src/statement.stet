@@ -140,6 +140,11 @@ pub spec fn Statement.keeps_to_terms(self) -> Bool {
   }
 }
 
+// Whether this line forfeits nothing, or only leave that's over `limit`.
+pub spec fn Line.keeps_to_limit(self, limit: Int?) -> Bool {
+  @kind is not :forfeited or limit is some(kept) and @balance >= kept
+}
+
 // **Expired leave is gone.** Whatever remains can still be used after `date`.
 pub spec fn Statement.only_holds_leave_beyond(self, date: Date) -> Bool {
   every portion in @portions { portion.totals.remaining == 0 or portion.term.outlasts(date) }

@@ -70,13 +70,17 @@ fn rate_on(policy: Policy, history: History, date: Date) -> Int {
   allowance.minutes * week_on(history, date).sum()
 }
 
-// Returns the model at the end of `period`, with just that period's lines and shortfalls.
-fn lived(policy: Policy, history: History, period: Period) -> Model {
-  anchor = match policy.year {
+// A day on which a leave year begins, no later than the hire date.
+fn first_year_start(policy: Policy, history: History) -> Date {
+  match policy.year {
     :from_date(start) => Date { year: 2020, month: start.month, day: start.day }
     :from_hire_date => history.hired
   }
+}
 
+// Returns the model at the end of `period`, with just that period's lines and shortfalls.
+fn lived(policy: Policy, history: History, period: Period) -> Model {
+  anchor = first_year_start(policy, history)
   scale = 28 * 29 * 30 * 31
   last = history.last_day else on("9999-12-31")
   var credits = List<Held>(), year_ends = List<Date>()
@@ -120,7 +124,7 @@ fn lived(policy: Policy, history: History, period: Period) -> Model {
 
     ending = model.pot.sum(held => if held.term.expires == date { held.minutes } else { 0 })
     _ = model.remove(date, :expired, ending)
-    if year_ends.has(date) and policy.carry_over_limit is some(limit) {
+    if year_ends.has(date) and date < last and policy.carry_over_limit is some(limit) {
       _ = model.remove(date, :forfeited, model.balance() - limit)
     }
   }
@@ -242,6 +246,15 @@ test "a long career has the model's lines, with many allowances and a long carry
 
   policy.carry_over_months = rng.below(61)
   period = Period { first: first_known(history), last: on("2030-12-31") }
+  expect leave.explain(policy, history, period).lines == lived(policy, history, period).lines
+}
+
+test "someone who leaves at the turn of a month or a year has the model's lines" (seed: u64) {
+  var rng = random.new(seed)
+  (policy, staying) = (any_policy(edit rng), any_history(edit rng))
+  turn = months_after(first_year_start(policy, staying), 72 + each(-1, 0, 1))
+  history = History { ..staying, last_day: days_after(turn, each(-2, -1, 0)) }
+  period = Period { first: first_known(history), last: days_after(turn, 400) }
   expect leave.explain(policy, history, period).lines == lived(policy, history, period).lines
 }
 
