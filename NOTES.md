@@ -42,6 +42,7 @@ Spending and losing:
   the day it's credited and on the day it expires, and a statement includes its last day's losses.
 - Of portions that expire together, the oldest is spent first. Those that never expire go last.
 - The carry-over limit applies to the whole balance, and takes the leave that would expire soonest.
+  It doesn't apply to someone who leaves on the leave year's last day, since they carry nothing over.
 - After the last day of employment, nothing is earned, used or lost, so the balance stays to be settled.
 - A vacation costs its days' working minutes. Holidays, days of any other absence and days outside
   the employment cost nothing. Vacations that overlap add up, to at most the day's working minutes.

@@ -35,7 +35,9 @@ pub fn ledger_days(policy: Policy, history: History, through: Date) -> List<Day>
     every day in result { day.vacation == history.vacation_on(day.date) }
   }
 
-  rules = Rules.new(policy, history.hired)
+  claim if succeeds { only_limits_carry_over(result, policy, history) }
+
+  rules = Rules.new(policy, history.hired, history.last_day)
 
   // What's credited in advance depends on the rest of its year.
   work = calendar.work_days(history, through.plus_days(366) else end_of_calendar)
@@ -43,6 +45,13 @@ pub fn ledger_days(policy: Policy, history: History, through: Date) -> List<Day>
   days.truncate(days.partition_point(day => day.date <= through))
   book_vacations(edit days, calendar.vacation_minutes(history, work[..days.size]))
   days
+}
+
+// Whether a day only has a limit if the employee carries leave over from it, and then the policy's.
+pub spec fn only_limits_carry_over(days: [Day], policy: Policy, history: History) -> Bool {
+  every day in days {
+    day.carry_over_limit is none or day.carry_over_limit == policy.limit_after(history, day.date)
+  }
 }
 
 fn book_vacations(edit days: List<Day>, minutes: [Size]) {
@@ -57,16 +66,21 @@ fn book_vacations(edit days: List<Day>, minutes: [Size]) {
 // An allowance, from the day on which one employee has served long enough for it.
 data Rate { from: Date, minutes: Int }
 
-// A policy as it applies to someone who was hired on a given day.
-type Rules { policy: Policy, months: LeaveMonths, rates: List<Rate> }
+// A policy as it applies to one spell of employment.
+type Rules { policy: Policy, months: LeaveMonths, rates: List<Rate>, leaves_on: Date? }
 
-fn Rules.new(policy: Policy, hired: Date) -> Rules fails Problem {
+fn Rules.new(policy: Policy, hired: Date, leaves_on: Date?) -> Rules fails Problem {
   year_start = match policy.year {
     :from_date(start) => start
     :from_hire_date => MonthDay { month: hired.month, day: hired.day }
   }
 
-  Rules { policy, months: LeaveMonths { year_start }, rates: rates_in_order(policy, hired) }
+  Rules {
+    policy,
+    months: LeaveMonths { year_start },
+    rates: rates_in_order(policy, hired),
+    leaves_on,
+  }
 }
 
 fn rates_in_order(policy: Policy, hired: Date) -> List<Rate> fails Problem {
@@ -99,6 +113,7 @@ fn rates_in_order(policy: Policy, hired: Date) -> List<Rate> fails Problem {
 fn Rules.apply_to_years(self, work: [WorkDay]) -> List<Day> {
   claim result.size == work.size and every i, day in result { day.date == work[i].date }
   claim @goes_by_years(result, work)
+  claim @only_limits_year_ends(result)
 
   var days = List<Day>()
   years = work.chunks_by(day => @months.last_in_year(day.date))
@@ -116,6 +131,7 @@ fn Rules.apply_to_years(self, work: [WorkDay]) -> List<Day> {
 // `year` has all the days of employment in one leave year.
 fn Rules.apply_to(self, year: [WorkDay]) -> List<Day> {
   claim result.size == year.size and every i, day in result { day.date == year[i].date }
+  claim @only_limits_year_ends(result)
 
   var days = year.map(day => Day { date: day.date })
   last_month = @months.last_in_year(year[0].date)
@@ -124,8 +140,12 @@ fn Rules.apply_to(self, year: [WorkDay]) -> List<Day> {
     if minutes > 0 { days[at].grant = Grant { minutes, expires } }
   }
 
+  // Someone who leaves as the year ends carries nothing over, so their whole balance is settled.
   edit last = days[days.size - 1]
-  if @months.last_day(last_month) == last.date { last.carry_over_limit = @policy.carry_over_limit }
+  if @months.last_day(last_month) == last.date and @leaves_on != last.date {
+    last.carry_over_limit = @policy.carry_over_limit
+  }
+
   days
 }
 

@@ -46,6 +46,7 @@ pub fn replay(period: Period, held: [Held], days: [Day]) -> Statement {
   claim result.totals.earned == days.sum(day => day.grant?.minutes else 0)
   claim vacation_in(result) == days.sum(day => day.vacation)
   claim shows_vacation_of(result, days)
+  claim keeps_to_limits(result.lines, days)
 
   // Which leave is there at the start and the end.
   claim every rank: Int { opening_from(result, rank) == held_from(held, rank) }
@@ -61,6 +62,7 @@ pub fn replay(period: Period, held: [Held], days: [Day]) -> Statement {
     invariant ledger.statement.totals.earned == days[..at].sum(each => each.grant?.minutes else 0)
     invariant vacation_in(ledger.statement) == days[..at].sum(each => each.vacation)
     invariant shows_vacation_of(ledger.statement, days[..at])
+    invariant keeps_to_limits(ledger.statement.lines, days)
     invariant at == 0 or ledger.statement.only_holds_leave_beyond(days[at - 1].date)
     invariant days.is_empty() or not is_over(ledger.next_expiry(), period.first)
     invariant at > 0 or ledger == Ledger.open(period, held)
@@ -94,6 +96,15 @@ pub spec fn shows_vacation_of(statement: Statement, days: [Day]) -> Bool {
   (every day in days { statement.vacation_on(day.date) == day.vacation }) and every date: Date {
     statement.vacation_on(date) == 0
       or days.size > 0 and days[0].date <= date <= days[days.size - 1].date
+  }
+}
+
+// Whether leave is only forfeited on a day that has a limit, and only down to that.
+pub spec fn keeps_to_limits(lines: [Line], days: [Day]) -> Bool {
+  every line in lines {
+    line.kind is not :forfeited or any day in days {
+      day.date == line.date and line.keeps_to_limit(day.carry_over_limit)
+    }
   }
 }
 
@@ -191,6 +202,7 @@ fn Ledger.pass(edit self, day: Day) {
 
   claim @today == day.date and @has_added(old self, day.grant?.minutes else 0, day.vacation)
   claim @statement.only_holds_leave_beyond(day.date)
+  claim @only_forfeits_over(old self, day.carry_over_limit)
   claim @balance() == at_end_of(
     day,
     (old self).left_from(usable_on(day.date)),
@@ -232,6 +244,7 @@ fn Ledger.earn(edit self, grant: Grant) {
 
   claim @has_no_shortfall_from(@today) and @has_lost_nothing_today()
   claim @today == old @today and @has_added(old self, grant.minutes, 0)
+  claim @only_forfeits_over(old self, none)
   claim not is_over(@next_expiry(), @today) and @balance() == old @balance() + grant.minutes
   claim every rank: Int {
     @left_from(rank) == (old self).left_from(rank) + granted_from(Day { date: @today, grant }, rank)
@@ -263,6 +276,7 @@ fn Ledger.spend(edit self, minutes: Size) {
   // Vacation only goes uncovered once all the leave is gone.
   claim @statement.totals.used == old @statement.totals.used + min(minutes, old @balance())
   claim @today == old @today and @has_added(old self, 0, minutes)
+  claim @only_forfeits_over(old self, none)
   claim not is_over(@next_expiry(), @today)
   claim @keeps_the_last_of(old self) and @balance() == max(old @balance() - minutes, 0)
 
@@ -285,6 +299,7 @@ fn Ledger.expire_overdue(edit self) {
   claim @today == old @today and @has_added(old self, 0, 0) and not is_over(@next_expiry(), @today)
   claim @has_no_shortfall_from(@today) and every line in @statement.lines { line.date < @today }
   claim @keeps_the_last_of(old self) and @balance() == (old self).left_from(usable_on(@today))
+  claim @only_forfeits_over(old self, none)
 
   while @next_expiry() is some(last) and last < @today {
     invariant @keeps_the_last_of(old self) and @balance() >= (old self).left_from(usable_on(@today))
@@ -301,6 +316,7 @@ fn Ledger.expire_todays(edit self) {
   claim @today == old @today and @has_added(old self, 0, 0)
   claim not is_over(@next_expiry(), @today) and @next_expiry() != @today
   claim @keeps_the_last_of(old self) and @balance() == (old self).left_from(outlasting(@today))
+  claim @only_forfeits_over(old self, none)
 
   while @next_expiry() == @today { @expire_next(@today) }
 
@@ -313,6 +329,7 @@ fn Ledger.expire_next(edit self, date: Date) {
   claim @today == old @today and @has_added(old self, 0, 0)
   claim not is_over(@next_expiry(), date)
   claim @keeps_the_last_of(old self) and @balance() >= (old self).left_from(outlasting(date))
+  claim @only_forfeits_over(old self, none)
 
   proof @splits_at_next()
   @draw_on_next(date, :expired, @statement.portions[@next].totals.remaining)
@@ -329,6 +346,7 @@ fn Ledger.draw(edit self, kind: LineKind, minutes: Int) {
   claim if kind is :used and (old self).has_lost_nothing_today() { @has_lost_nothing_today() }
 
   claim @keeps_the_last_of(old self)
+  claim @only_forfeits_over(old self, if kind is :forfeited { @balance() } else { none })
 
   proof @splits_at_next()
   var left = minutes
@@ -336,6 +354,7 @@ fn Ledger.draw(edit self, kind: LineKind, minutes: Int) {
     invariant 0 <= left and @balance() == old @balance() - minutes + left
     invariant @has_added(old self, 0, if kind is :used { minutes - left } else { 0 })
     invariant if kind is :used and (old self).has_lost_nothing_today() { @has_lost_nothing_today() }
+    invariant @only_forfeits_over(old self, if kind is :forfeited { @balance() } else { none })
 
     part = min(left, @statement.portions[@next].totals.remaining)
     @draw_on_next(@today, kind, part)
@@ -358,6 +377,7 @@ fn Ledger.draw_on_next(edit self, date: Date, kind: LineKind, minutes: Int) {
   claim if @next_expiry() is some(last) { old @next_expiry() is some(was) and was <= last }
 
   claim @keeps_the_last_of(old self)
+  claim @only_forfeits_over(old self, if kind is :forfeited { @balance() } else { none })
 
   proof @splits_at_next()
   edit portion = @statement.portions[@next]

@@ -25,6 +25,8 @@ pub fn LeaveMonths.length(self, number: Int) -> Int {
 
 // Returns none if that's after the year 9999, where the calendar ends.
 pub fn LeaveMonths.last_day(self, number: Int) -> Date? {
+  claim if result is some(last) and number.floor_mod(12) == 11 { @year_start.follows(last) }
+
   start = @start(number)
   if start.day == 1 { return Date.of(start.year, start.month, @length(number)) }
   next = @start(number + 1)

@@ -42,6 +42,7 @@ pub fn Timeline.new(policy: Policy, history: History, period: Period) -> Timelin
     every day in result.days { day.vacation == history.vacation_on(day.date) }
   }
 
+  claim if succeeds { earning.only_limits_carry_over(result.days, policy, history) }
   claim if succeeds {
     ledger.has_each_date(result.days, max(period.first, history.hired), last)
   }

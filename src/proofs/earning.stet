@@ -26,7 +26,7 @@ pub proof fn only_adds_days(policy: Policy, history: History, sooner: Date, late
   horizon = sooner.plus_days(366) else end_of_calendar
   further = later.plus_days(366) else end_of_calendar
   count = max(0, epoch_day(history.last_change_by(sooner)) - epoch_day(history.hired) + 1)
-  if Rules.new(policy, history.hired) returns rules
+  if Rules.new(policy, history.hired, history.last_day) returns rules
       and calendar.work_days(history, horizon) returns some_work
       and calendar.work_days(history, further) returns more_work
       and rules.apply_to_years(some_work) returns some_days
@@ -46,6 +46,15 @@ pub proof fn only_adds_days(policy: Policy, history: History, sooner: Date, late
       prove every i, day in short { day == Day { ..some_days[i], vacation: day.vacation } }
       prove every i, day in long { day == Day { ..more_days[i], vacation: day.vacation } }
     }
+  }
+}
+
+spec fn Rules.only_limits_year_ends(self, days: [Day]) -> Bool {
+  every day in days {
+    day.carry_over_limit is none
+      or day.carry_over_limit == @policy.carry_over_limit
+        and @months.year_start.follows(day.date)
+        and day.date != @leaves_on
   }
 }
 

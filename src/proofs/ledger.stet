@@ -17,6 +17,15 @@ spec fn Ledger.has_added(self, before: Ledger, earned: Int, vacation: Int) -> Bo
     }
 }
 
+// Whether all that's been forfeited since `before` was over `limit`, and went today.
+spec fn Ledger.only_forfeits_over(self, before: Ledger, limit: Int?) -> Bool {
+  every line in @statement.lines {
+    line.kind is not :forfeited
+      or before.statement.lines.has(line)
+      or line.date == @today and line.keeps_to_limit(limit)
+  }
+}
+
 spec fn Ledger.left_from(self, rank: Int) -> Int { remaining_from(@statement, rank) }
 
 // Whether all that has gone since `before` was the leave that's first in the order of spending.
