@@ -64,6 +64,15 @@ pub proof fn periods_join_up(policy: Policy, history: History, earlier: Period, 
   timeline.joins_up(policy, history, earlier, later)
   if explain(policy, history, earlier) returns before
       and explain(policy, history, later) returns after {
+    // These steps keep the proof quick.
+    first = Timeline.new(policy, history, earlier)
+    second = Timeline.new(policy, history, later)
+    prove before == first.statement() and after == second.statement()
+    prove every rank: Int {
+      balance.remaining_from(before, rank) == balance.left_from(first.held, first.days, rank)
+        and balance.opening_from(after, rank) == balance.held_from(second.held, rank)
+    }
+
     balance.ranks_settle_terms(before, after)
   }
 }

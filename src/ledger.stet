@@ -54,6 +54,7 @@ pub fn replay(period: Period, held: [Held], days: [Day]) -> Statement {
 
   var ledger = Ledger.open(period, held)
   for at, day in days {
+    // These say what the days so far have done, which is why the claims hold after the last one.
     invariant every line in ledger.statement.lines { at > 0 and line.date <= days[at - 1].date }
     invariant every short in ledger.statement.shortfalls {
       at > 0 and short.date <= days[at - 1].date
@@ -354,7 +355,6 @@ fn Ledger.draw(edit self, kind: LineKind, minutes: Int) {
     invariant 0 <= left and @balance() == old @balance() - minutes + left
     invariant @has_added(old self, 0, if kind is :used { minutes - left } else { 0 })
     invariant if kind is :used and (old self).has_lost_nothing_today() { @has_lost_nothing_today() }
-    invariant @only_forfeits_over(old self, if kind is :forfeited { @balance() } else { none })
 
     part = min(left, @statement.portions[@next].totals.remaining)
     @draw_on_next(@today, kind, part)

@@ -70,7 +70,6 @@ pub fn Timeline.new(policy: Policy, history: History, period: Period) -> Timelin
   prove all.size - earlier.size == days_before(whole, history, opening.date)
   prove earlier
     == whole[days_before(whole, history, opening.date)..days_before(whole, history, period.first)]
-  prove ledger.has_each_date(earlier, opening.date, last) or period.first <= last
   prove if period.first <= last {
     earlier.size == max(0, epoch_day(period.first) - epoch_day(opening.date))
   }

@@ -43,7 +43,6 @@ pub proof fn only_adds_days(policy: Policy, history: History, sooner: Date, late
     if ledger_days(policy, history, sooner) returns short
         and ledger_days(policy, history, later) returns long {
       prove short.size == count and count <= long.size
-      prove every i, day in short { day == Day { ..some_days[i], vacation: day.vacation } }
       prove every i, day in long { day == Day { ..more_days[i], vacation: day.vacation } }
     }
   }
