@@ -1,15 +1,30 @@
 # Notes
 
 ## Open questions
+The figures are for a full-timer who earns 200 hours in a calendar year.
+- **Does leave that's good through a leaver's last day stay to be settled?** No, it expires that
+  evening. So if leave ends with its year, someone who took none has 199:27 hours to settle on
+  leaving on December 30, and none on December 31. It could stay, as leave over the carry-over limit
+  does. Until that's decided, the caller can settle the last day's `expired` lines too.
+- **Can December's leave be used if nothing carries over?** With monthly earning, only on December
+  31, when it's both credited and lost. A month could be credited on its first day instead.
 - **An approved vacation is already short without the request. Is the request refused?** Only if it
   makes some day shorter. A request that uses leave which would expire first harms nothing, so it's
   covered, and the statement beside the verdict still lists the old shortfall.
 - **May a balance go below zero?** No. Vacation that the balance doesn't cover on its day is listed
-  as uncovered, and isn't taken out of leave that's earned later. The caller settles it. An
-  opening balance can't be negative either.
+  as uncovered, and isn't taken out of leave that's earned later. The caller settles it. So
+  a newcomer with 160 uncovered hours in January still has 200 to spend that year. An opening balance
+  can't be negative either.
 - **What about a rehire, or a change of policy?** A call has one spell of employment and one policy.
   The caller passes what remained under the old one as an opening balance. Service counts from the
-  hire date that's passed.
+  hire date that's passed. That's only right at the start of a leave year, or if credits fall on the
+  same days under both. A switch on July 1 gives a year of 100 hours if it's to credit in advance,
+  and 300 if it's to monthly. The caller has to correct the opening balance, unless policies get dates.
+- **Do the weekends between unpaid days earn leave?** Yes, unless the absence includes them. A year
+  of unpaid leave that's recorded from each Monday to Friday earns 56:56 hours, and recorded as one
+  period earns none. Earning could go by working days instead.
+- **Should any twelve months earn exactly the allowance?** Only a leave year does. Twelve months from
+  February 15, 2027 earn 199:42 hours, since the second February has more days to share its twelfth.
 - **Does long sickness put off expiry, or a change of hours revalue leave that's already earned?**
   Some laws say so. Here neither does.
 
@@ -22,8 +37,9 @@
    While I'm employed, leave that has expired is off my balance.
 4. **A new request never takes leave from a vacation that's already approved.**
 5. **A request that my leave covers isn't refused.**
-6. **A full year of work earns the full allowance,** however it's split up and rounded.
+6. **A full leave year of work earns the full allowance,** however it's split up and rounded.
 7. **Good records get an answer.** A problem is only returned if it's really there.
+8. **I only forfeit leave when I pass into a new leave year,** and only what's over the carry-over limit.
 
 ## Other rules
 Earning:

@@ -42,6 +42,7 @@ Amounts are whole minutes, and a period includes both of its dates.
   Records that contradict each other come back as a `leave_Problem`.
 - **A verdict is about the history that you passed.** Store an approval before you assess the same
   employee's next request, or both may count on the same leave.
+- **Record a long absence as one period,** with its weekends. Leave is earned by the calendar day.
 - Free each result with its `leave_drop_` function. Threads may call at the same time.
 
 Time and memory grow with the days since the hire date. A 40-year history takes about 4 ms. One
@@ -49,7 +50,7 @@ that fills the years 0 to 9999 with vacation takes about 3 s and 1 GB, and its t
 
 ## What's proved
 The claims are in [leave.stet](leave.stet), and the terms that they use are in src/statement.stet,
-src/history.stet and src/problem.stet.
+src/history.stet, src/policy.stet and src/problem.stet.
 
 Of every statement that's returned:
 - Opening plus earned leave equals used, expired and remaining leave, in total and for each portion,
@@ -59,6 +60,8 @@ Of every statement that's returned:
 - No line uses leave while the statement shows other leave, earned by then, that expires sooner.
 - No line uses leave before it's earned or after it expires, and the balance is never negative.
 - No leave remains that has passed its last day, unless the employee had left before that day.
+- Leave is only forfeited to the carry-over limit on a leave year's last day, by someone who stays
+  on, and never so as to leave less than the limit.
 - Each day's used and uncovered minutes come to the vacation that the history has on that day, by
   its hours, holidays and absences.
 - A day is only listed as uncovered if the balance ends that day at zero, with none lost on it.
@@ -80,19 +83,20 @@ src/problem.stet, and the one that they name is real.
 
 Where the proofs stop:
 - A line names its portion by two dates, so opening portions that share both count as one above.
-- They take each credit, expiry date and carry-over limit as it was worked out. Of the earning, just
-  this is proved: it doesn't depend on vacations or on the period that's asked for, and rounding each
-  month loses no more than rounding the year once.
+- They take each credit and expiry date as it was worked out, so a wrong one would pass. Of the
+  earning, just this is proved: it doesn't depend on vacations or on the period that's asked for, and
+  rounding each month loses no more than rounding the year once.
 - They cover the calls that return, and not one that's stopped or runs out of memory.
 - They're about the Stet source. The code that passes values to and from C is trusted.
 
 ## What's only tested
 These are tested by examples, and against a slow model of their own (tests/model.tests):
 - how much is earned and when
-- expiry dates, when the carry-over limit applies, and that a leaver's balance stays as it was
+- expiry dates, that no year's end skips the carry-over limit, and that a leaver's balance stays as
+  it was
 - a refusal's reason, date and amount, and that the day it names is really worse off
 
-Other tests cover that a full year earns the full allowance however it's split up, that no other
+Other tests cover that a full leave year earns the allowance however it's split up, that no other
 order of spending would cover vacations that this one doesn't (with no carry-over limit), the
 wording, and the callers in C. slow/release.sh checks that the commands above give a header that
 says "proved".
