@@ -24,9 +24,10 @@ export fn explain(policy: Policy, history: History, period: Period) -> Statement
   }
 
   // No leave remains that has passed its last day, unless the employee had left by then.
-  claim if succeeds {
-    result.only_holds_leave_beyond(history.last_change_by(period.last))
-  }
+  claim if succeeds { result.holds_no_expired_leave(history.last_day) }
+
+  // **A leaver keeps all that they could have used on their last day.**
+  claim if succeeds and history.last_day is some(last) { result.is_settled_on(last) }
 
   // **Leave is only forfeited on the way into a new year,** and only what's over the limit.
   claim if succeeds {
@@ -82,9 +83,7 @@ pub proof fn periods_join_up(policy: Policy, history: History, earlier: Period, 
 export fn assess(policy: Policy, history: History, request: Vacation) -> Assessment fails Problem
     uses nothing {
   claim if succeeds { result.statement.is_sound() }
-  claim if succeeds {
-    result.statement.only_holds_leave_beyond(history.last_change_by(result.statement.period.last))
-  }
+  claim if succeeds { result.statement.holds_no_expired_leave(history.last_day) }
 
   // The statement is the one that `explain` gives once the request is among the vacations.
   claim if succeeds {

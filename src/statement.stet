@@ -145,9 +145,31 @@ pub spec fn Line.keeps_to_limit(self, limit: Int?) -> Bool {
   @kind is not :forfeited or limit is some(kept) and @balance >= kept
 }
 
-// **Expired leave is gone.** Whatever remains can still be used after `date`.
+// **Expired leave is gone.** Whatever remains can still be used after the period or, once the
+// employee has left, could be used on their last day.
+pub spec fn Statement.holds_no_expired_leave(self, last_day: Date?) -> Bool {
+  if last_day is some(last) and last <= @period.last {
+    @only_holds_leave_good_on(last)
+  } else {
+    @only_holds_leave_beyond(@period.last)
+  }
+}
+
 pub spec fn Statement.only_holds_leave_beyond(self, date: Date) -> Bool {
   every portion in @portions { portion.totals.remaining == 0 or portion.term.outlasts(date) }
+}
+
+pub spec fn Statement.only_holds_leave_good_on(self, date: Date) -> Bool {
+  every portion in @portions {
+    portion.totals.remaining == 0 or portion.term.outlasts(date) or portion.term.expires == date
+  }
+}
+
+// Whether no leave is lost on `last_day`, and nothing at all changes after it.
+pub spec fn Statement.is_settled_on(self, last_day: Date) -> Bool {
+  every line in @lines {
+    line.date < last_day or line.date == last_day and line.kind is :earned | :used
+  }
 }
 
 pub spec fn Term.outlasts(self, date: Date) -> Bool {

@@ -8,7 +8,7 @@ import ../src/fixtures { on }
 import ../src/history { Absence, History, Hours, Opening, Vacation }
 import ../src/ledger { Held }
 import ../src/policy { Allowance, Earning, MonthDay, Policy }
-import ../src/statement { Line, LineKind, Period, Shortfall, Term }
+import ../src/statement { Line, LineKind, Period, Shortfall, Term, Totals }
 
 type Model { pot: List<Held> = [], lines: List<Line> = [], shortfalls: List<Shortfall> = [] }
 
@@ -122,9 +122,10 @@ fn lived(policy: Policy, history: History, period: Period) -> Model {
       model.shortfalls.push(Shortfall { date, minutes: short })
     }
 
+    if date == last { break }
     ending = model.pot.sum(held => if held.term.expires == date { held.minutes } else { 0 })
     _ = model.remove(date, :expired, ending)
-    if year_ends.has(date) and date < last and policy.carry_over_limit is some(limit) {
+    if year_ends.has(date) and policy.carry_over_limit is some(limit) {
       _ = model.remove(date, :forfeited, model.balance() - limit)
     }
   }
@@ -256,6 +257,28 @@ test "someone who leaves at the turn of a month or a year has the model's lines"
   history = History { ..staying, last_day: days_after(turn, each(-2, -1, 0)) }
   period = Period { first: first_known(history), last: days_after(turn, 400) }
   expect leave.explain(policy, history, period).lines == lived(policy, history, period).lines
+}
+
+test "a leaver has all the leave to settle that they could have used on their last day" (
+  seed: u64,
+) {
+  var rng = random.new(seed)
+  (policy, staying) = (any_policy(edit rng), History { ..any_history(edit rng), last_day: none })
+  first = first_known(staying)
+  expiries = leave.explain(policy, staying, Period { first, last: days_after(first, 400) }).portions
+    .filter_map(portion => portion.term.expires)
+  last = max(first, days_after(rng.choice(expiries) else first, each(-1, 0, 1)))
+  history = History { ..staying, last_day: last }
+  career = Period { first, last: days_after(last, 400) }
+  expect leave.explain(policy, history, career).lines == lived(policy, history, career).lines
+
+  final = leave.explain(policy, history, Period { first: last, last }).totals
+  unspent = final.opening + final.earned - final.used
+  expect final.remaining == unspent
+
+  later = any_period(edit rng, days_after(last, 1), 700)
+  expect leave.explain(policy, history, later).totals
+    == Totals { opening: unspent, remaining: unspent }
 }
 
 test "a verdict says what happens in the model if the request is approved" (seed: u64) {
