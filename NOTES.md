@@ -2,10 +2,6 @@
 
 ## Open questions
 The figures are for a full-timer who earns 200 hours in a calendar year.
-- **Does leave that's good through a leaver's last day stay to be settled?** No, it expires that
-  evening. So if leave ends with its year, someone who took none has 199:27 hours to settle on
-  leaving on December 30, and none on December 31. It could stay, as leave over the carry-over limit
-  does. Until that's decided, the caller can settle the last day's `expired` lines too.
 - **Can December's leave be used if nothing carries over?** With monthly earning, only on December
   31, when it's both credited and lost. A month could be credited on its first day instead.
 - **An approved vacation is already short without the request. Is the request refused?** Only if it
@@ -40,6 +36,7 @@ The figures are for a full-timer who earns 200 hours in a calendar year.
 6. **A full leave year of work earns the full allowance,** however it's split up and rounded.
 7. **Good records get an answer.** A problem is only returned if it's really there.
 8. **I only forfeit leave when I pass into a new leave year,** and only what's over the carry-over limit.
+9. **When I leave, all the unspent leave that I could have used on my last day is there to be settled.**
 
 ## Other rules
 Earning:
@@ -59,7 +56,9 @@ Spending and losing:
 - Of portions that expire together, the oldest is spent first. Those that never expire go last.
 - The carry-over limit applies to the whole balance, and takes the leave that would expire soonest.
   It doesn't apply to someone who leaves on the leave year's last day, since they carry nothing over.
-- After the last day of employment, nothing is earned, used or lost, so the balance stays to be settled.
+- Leave that can still be used on the last day of employment doesn't expire, even if it's an opening
+  portion, and still shows its own expiry date. After that day nothing is earned, used or lost, so
+  every later statement has the same balance to be settled.
 - A vacation costs its days' working minutes. Holidays, days of any other absence and days outside
   the employment cost nothing. Vacations that overlap add up, to at most the day's working minutes.
 - Leave that would expire after the year 9999 never expires.

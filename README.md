@@ -59,7 +59,9 @@ Of every statement that's returned:
 - The lines are in date order and inside the period, and each one's balance follows from the last.
 - No line uses leave while the statement shows other leave, earned by then, that expires sooner.
 - No line uses leave before it's earned or after it expires, and the balance is never negative.
-- No leave remains that has passed its last day, unless the employee had left before that day.
+- No leave remains that has passed its last day, unless the employee had left by that day.
+- A leaver loses nothing on their last day, and their balance doesn't change after it. So all the
+  unspent leave that they could have used on that day stays to be settled.
 - Leave is only forfeited to the carry-over limit on a leave year's last day, by someone who stays
   on, and never so as to leave less than the limit.
 - Each day's used and uncovered minutes come to the vacation that the history has on that day, by
@@ -92,8 +94,7 @@ Where the proofs stop:
 ## What's only tested
 These are tested by examples, and against a slow model of their own (tests/model.tests):
 - how much is earned and when
-- expiry dates, that no year's end skips the carry-over limit, and that a leaver's balance stays as
-  it was
+- expiry dates, and that no year's end skips the carry-over limit
 - a refusal's reason, date and amount, and that the day it names is really worse off
 
 Other tests cover that a full leave year earns the allowance however it's split up, that no other

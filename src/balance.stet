@@ -58,7 +58,8 @@ pub spec fn granted_from(day: Day, rank: Int) -> Int {
 // how much outlasts it.
 pub spec fn at_end_of(day: Day, usable: Int, lasting: Int) -> Int {
   unspent = max(usable + granted_from(day, usable_on(day.date)) - day.vacation, 0)
-  unexpired = min(unspent, lasting + granted_from(day, outlasting(day.date)))
+  lasts = lasting + granted_from(day, outlasting(day.date))
+  unexpired = if day.ends_employment { unspent } else { min(unspent, lasts) }
   if day.carry_over_limit is some(limit) { min(unexpired, limit) } else { unexpired }
 }
 

@@ -36,6 +36,7 @@ pub fn ledger_days(policy: Policy, history: History, through: Date) -> List<Day>
   }
 
   claim if succeeds { only_limits_carry_over(result, policy, history) }
+  claim if succeeds { ledger.marks_last_day(result, history.last_day) }
 
   rules = Rules.new(policy, history.hired, history.last_day)
 
@@ -113,7 +114,7 @@ fn rates_in_order(policy: Policy, hired: Date) -> List<Rate> fails Problem {
 fn Rules.apply_to_years(self, work: [WorkDay]) -> List<Day> {
   claim result.size == work.size and every i, day in result { day.date == work[i].date }
   claim @goes_by_years(result, work)
-  claim @only_limits_year_ends(result)
+  claim @only_limits_year_ends(result) and ledger.marks_last_day(result, @leaves_on)
 
   var days = List<Day>()
   years = work.chunks_by(day => @months.last_in_year(day.date))
@@ -131,9 +132,9 @@ fn Rules.apply_to_years(self, work: [WorkDay]) -> List<Day> {
 // `year` has all the days of employment in one leave year.
 fn Rules.apply_to(self, year: [WorkDay]) -> List<Day> {
   claim result.size == year.size and every i, day in result { day.date == year[i].date }
-  claim @only_limits_year_ends(result)
+  claim @only_limits_year_ends(result) and ledger.marks_last_day(result, @leaves_on)
 
-  var days = year.map(day => Day { date: day.date })
+  var days = year.map(day => Day { date: day.date, ends_employment: day.date == @leaves_on })
   last_month = @months.last_in_year(year[0].date)
   expires = @expiry(last_month)
   for (at, minutes) in @credits(year) {

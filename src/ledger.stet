@@ -21,6 +21,8 @@ pub data Day {
   date: Date,
   grant: Grant? = none,
   vacation: Size = 0,
+  // Leave that's good through the last day of employment doesn't expire. It stays to be settled.
+  ends_employment: Bool = false,
   carry_over_limit: Size? = none,
 } where not is_over(grant?.expires, date)
 
@@ -35,7 +37,7 @@ pub fn replay(period: Period, held: [Held], days: [Day]) -> Statement {
   }
 
   claim result.is_sound()
-  claim if days.last() is some(last) { result.only_holds_leave_beyond(last.date) }
+  claim if days.last() is some(last) { ends_with(result, last) } else { result.lines.is_empty() }
   claim every portion in result.portions {
     days.size > 0 or held.has(Held { term: portion.term, minutes: portion.totals.remaining })
   }
@@ -64,7 +66,7 @@ pub fn replay(period: Period, held: [Held], days: [Day]) -> Statement {
     invariant vacation_in(ledger.statement) == days[..at].sum(each => each.vacation)
     invariant shows_vacation_of(ledger.statement, days[..at])
     invariant keeps_to_limits(ledger.statement.lines, days)
-    invariant at == 0 or ledger.statement.only_holds_leave_beyond(days[at - 1].date)
+    invariant at == 0 or ends_with(ledger.statement, days[at - 1])
     invariant days.is_empty() or not is_over(ledger.next_expiry(), period.first)
     invariant at > 0 or ledger == Ledger.open(period, held)
     invariant every rank: Int {
@@ -88,6 +90,10 @@ pub spec fn has_each_date(days: [Day], first: Date, last: Date) -> Bool {
     and every i, day in days { epoch_day(day.date) == epoch_day(first) + i }
 }
 
+pub spec fn marks_last_day(days: [Day], last_day: Date?) -> Bool {
+  every day in days { day.ends_employment == (day.date == last_day) }
+}
+
 pub spec fn vacation_in(statement: Statement) -> Int {
   statement.totals.used + statement.shortfalls.sum(shortfall => shortfall.minutes)
 }
@@ -98,6 +104,13 @@ pub spec fn shows_vacation_of(statement: Statement, days: [Day]) -> Bool {
     statement.vacation_on(date) == 0
       or days.size > 0 and days[0].date <= date <= days[days.size - 1].date
   }
+}
+
+// Whether the leave that's over by the end of `day` is gone, and none of what a leaver keeps.
+pub spec fn ends_with(statement: Statement, day: Day) -> Bool {
+  if not day.ends_employment { return statement.only_holds_leave_beyond(day.date) }
+  statement.only_holds_leave_good_on(day.date)
+    and (day.carry_over_limit is not none or statement.is_settled_on(day.date))
 }
 
 // Whether leave is only forfeited on a day that has a limit, and only down to that.
@@ -202,7 +215,7 @@ fn Ledger.pass(edit self, day: Day) {
     and not is_over(@next_expiry(), @statement.period.first)
 
   claim @today == day.date and @has_added(old self, day.grant?.minutes else 0, day.vacation)
-  claim @statement.only_holds_leave_beyond(day.date)
+  claim ends_with(@statement, day)
   claim @only_forfeits_over(old self, day.carry_over_limit)
   claim @balance() == at_end_of(
     day,
@@ -225,7 +238,7 @@ fn Ledger.pass(edit self, day: Day) {
   }
 
   @spend(day.vacation)
-  @expire_todays()
+  if not day.ends_employment { @expire_todays() }
 
   // The excess comes out of what would expire soonest, so the employee keeps what lasts longest.
   if day.carry_over_limit is some(limit) and @balance() > limit {
@@ -278,7 +291,7 @@ fn Ledger.spend(edit self, minutes: Size) {
   claim @statement.totals.used == old @statement.totals.used + min(minutes, old @balance())
   claim @today == old @today and @has_added(old self, 0, minutes)
   claim @only_forfeits_over(old self, none)
-  claim not is_over(@next_expiry(), @today)
+  claim not is_over(@next_expiry(), @today) and @has_lost_nothing_today()
   claim @keeps_the_last_of(old self) and @balance() == max(old @balance() - minutes, 0)
 
   covered = min(minutes, @balance())

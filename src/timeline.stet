@@ -43,18 +43,14 @@ pub fn Timeline.new(policy: Policy, history: History, period: Period) -> Timelin
   }
 
   claim if succeeds { earning.only_limits_carry_over(result.days, policy, history) }
+  claim if succeeds { ledger.marks_last_day(result.days, history.last_day) }
   claim if succeeds {
     ledger.has_each_date(result.days, max(period.first, history.hired), last)
   }
 
   claim if succeeds {
     every each in result.held {
-      each.minutes == 0
-        or (if period.first <= last {
-          not ledger.is_over(each.term.expires, period.first)
-        } else {
-          each.term.outlasts(last)
-        })
+      each.minutes == 0 or not ledger.is_over(each.term.expires, min(period.first, last))
     }
   }
 
@@ -82,9 +78,15 @@ pub fn Timeline.new(policy: Policy, history: History, period: Period) -> Timelin
   held =
     past.portions.map(portion => Held { term: portion.term, minutes: portion.totals.remaining })
 
-  // What's held outlasts the eve, which is the day before the period or a leaver's last day.
+  // The eve is the day before the period, or a leaver's last day. What's held outlasts the first,
+  // or was good on the second.
   prove epoch_day(eve.date) == min(epoch_day(period.first) - 1, epoch_day(last))
-  prove every each in held { each.minutes == 0 or each.term.outlasts(eve.date) }
+  prove every each in held {
+    each.minutes == 0
+      or each.term.outlasts(eve.date)
+      or eve.date == history.last_day and each.term.expires == eve.date
+  }
+
   prove every rank: Int { held_from(held, rank) == balance.remaining_from(past, rank) }
   Timeline { period, held, days }
 }
