@@ -78,6 +78,23 @@ pub proof fn periods_join_up(policy: Policy, history: History, earlier: Period, 
   }
 }
 
+// **Unpaid leave earns the same, however it's recorded:** as one period, working day by working day,
+// or in any other pieces. All else in the statement is the same too.
+pub proof fn pieces_make_no_difference(
+  policy: Policy,
+  a: History,
+  b: History,
+  away: Period,
+  period: Period,
+) {
+  require a.only_differs_in_absences_during(away, b)
+  require a.is_unpaid_throughout(away) and b.is_unpaid_throughout(away)
+
+  claim if explain(policy, a, period) returns in_a and explain(policy, b, period) returns in_b {
+    in_a == in_b
+  }
+}
+
 // Tests whether a new vacation can be covered without harm to those in `history`. This approves
 // nothing: to do that, add the request to the history's vacations before you assess another.
 export fn assess(policy: Policy, history: History, request: Vacation) -> Assessment fails Problem

@@ -66,9 +66,44 @@ pub spec fn History.hours_on(self, date: Date) -> Hours? {
   )
 }
 
+// Any other day of employment is a day off. Being away doesn't make it one.
+pub spec fn History.is_working_day(self, date: Date) -> Bool {
+  @is_employed_on(date)
+    and not @holidays.has(date)
+    and @hours_on(date) is some(hours)
+    and hours.week[date.weekday() - 1] > 0
+}
+
+pub spec fn History.is_absent_on(self, date: Date) -> Bool {
+  @absences.any(each => each.period.has(date))
+}
+
+// Whether `date` is in an absence that earns no leave.
+pub spec fn History.is_unpaid_on(self, date: Date) -> Bool {
+  @absences.any(each => each.period.has(date) and not each.earns_leave)
+}
+
+// Whether the nearest working day on or before `date` is unpaid.
+pub spec fn History.is_unpaid_behind(self, date: Date) -> Bool {
+  any day: Date {
+    day <= date and @is_working_day(day) and @is_unpaid_on(day) and every other: Date {
+      if day < other <= date { not @is_working_day(other) }
+    }
+  }
+}
+
+// Whether the nearest working day on or after `date` is unpaid.
+pub spec fn History.is_unpaid_ahead(self, date: Date) -> Bool {
+  any day: Date {
+    date <= day and @is_working_day(day) and @is_unpaid_on(day) and every other: Date {
+      if date <= other < day { not @is_working_day(other) }
+    }
+  }
+}
+
 // The length of the working week that `date` earns leave for.
 pub spec fn History.earning_week_on(self, date: Date) -> Int {
-  if @absences.any(each => each.period.has(date) and not each.earns_leave) { return 0 }
+  if @is_unpaid_on(date) or @is_unpaid_behind(date) and @is_unpaid_ahead(date) { return 0 }
   hours = @hours_on(date) else return 0
   hours.week.sum()
 }
@@ -76,7 +111,7 @@ pub spec fn History.earning_week_on(self, date: Date) -> Int {
 // The minutes that the employee would work on `date` if they took no vacation.
 pub spec fn History.due_on(self, date: Date) -> Int {
   if not @is_employed_on(date) or @holidays.has(date) { return 0 }
-  if @absences.any(each => each.period.has(date)) { return 0 }
+  if @is_absent_on(date) { return 0 }
   hours = @hours_on(date) else return 0
   hours.week[date.weekday() - 1]
 }
@@ -97,6 +132,21 @@ pub spec fn History.cost_on(self, request: Vacation, date: Date) -> Int {
 
 pub spec fn History.only_differs_in_vacations(self, other: History) -> Bool {
   self == History { ..other, vacations: @vacations }
+}
+
+// Whether `away` runs from one working day to another, and all of its working days are unpaid.
+pub spec fn History.is_unpaid_throughout(self, away: Period) -> Bool {
+  @is_working_day(away.first) and @is_working_day(away.last) and every date: Date {
+    if away.has(date) and @is_working_day(date) { @is_unpaid_on(date) }
+  }
+}
+
+pub spec fn History.only_differs_in_absences_during(self, away: Period, other: History) -> Bool {
+  self == History { ..other, absences: @absences } and every date: Date {
+    away.has(date)
+      or @is_absent_on(date) == other.is_absent_on(date)
+        and @is_unpaid_on(date) == other.is_unpaid_on(date)
+  }
 }
 
 // Whether this is `before` with the request approved, wherever in the list that's put.

@@ -62,9 +62,31 @@ fn time_off(history: History, date: Date) -> Int {
   min(due, vacations.sum(each => each.minutes_per_day else due))
 }
 
+fn is_day_off(history: History, date: Date) -> Bool {
+  history.holidays.has(date) or week_on(history, date)[date.weekday() - 1] == 0
+}
+
+// The days that earn nothing, in the whole of the employment.
+fn unearning_days(history: History) -> Set<Date> {
+  end = history.absences.map(each => each.period.last).max() else history.hired
+  var found = Set<Date>(), days_off = List<Date>(), was_unpaid = false
+  for date in history.hired.through(min(end, history.last_day else end)) {
+    is_unpaid = history.absences.any(each => covers(each.period, date) and not each.earns_leave)
+    if is_unpaid { found.add(date) }
+    if is_day_off(history, date) {
+      days_off.push(date)
+    } else {
+      if was_unpaid and is_unpaid { found.extend(days_off) }
+      days_off.clear()
+      was_unpaid = is_unpaid
+    }
+  }
+
+  found
+}
+
 // The year's allowance times the week's minutes.
 fn rate_on(policy: Policy, history: History, date: Date) -> Int {
-  if history.absences.any(each => covers(each.period, date) and not each.earns_leave) { return 0 }
   reached = policy.allowances.filter(each => months_after(history.hired, each.after_months) <= date)
   allowance = reached.max_by(each => each.after_months) else panic("there's a first allowance")
   allowance.minutes * week_on(history, date).sum()
@@ -83,6 +105,7 @@ fn lived(policy: Policy, history: History, period: Period) -> Model {
   anchor = first_year_start(policy, history)
   scale = 28 * 29 * 30 * 31
   last = history.last_day else on("9999-12-31")
+  unearning = unearning_days(history)
   var credits = List<Held>(), year_ends = List<Date>()
   for year in 0..12 {
     if months_after(anchor, year * 12) > period.last { break }
@@ -95,7 +118,8 @@ fn lived(policy: Policy, history: History, period: Period) -> Model {
       dates = months_after(anchor, month).through(days_after(months_after(anchor, month + 1), -1))
       worked = dates.filter(date => history.hired <= date <= last)
       end = worked.last() else continue
-      exact += worked.sum(date => rate_on(policy, history, date)) * (scale / dates.size)
+      earning = worked.filter(date => not unearning.has(date))
+      exact += earning.sum(date => rate_on(policy, history, date)) * (scale / dates.size)
       minutes = exact / (scale * 12 * policy.full_time_week) - credited
       credited += minutes
       if policy.earning is :monthly {
@@ -279,6 +303,68 @@ test "a leaver has all the leave to settle that they could have used on their la
   later = any_period(edit rng, days_after(last, 1), 700)
   expect leave.explain(policy, history, later).totals
     == Totals { opening: unspent, remaining: unspent }
+}
+
+// Short absences follow each other closely, with holidays or years of no hours between some of
+// them.
+fn any_broken_history(edit rng: Rng) -> History {
+  var history = any_history(edit rng)
+  history.hours = [any_hours(edit rng, history.hired)]
+  var date = days_after(history.hired, rng.below(2) * rng.below(400))
+  for _ in 0..12 {
+    last = days_after(date, rng.below(4))
+    history.absences.push(Absence {
+      period: Period { first: date, last },
+      earns_leave: rng.below(5) == 0,
+    })
+
+    date = days_after(last, 1 + rng.below(3))
+    match rng.below(8) {
+      0 | 1 => {
+        date = days_after(date, rng.below(40))
+        history.holidays.extend(days_after(last, rng.below(2)).through(days_after(date, -1)))
+      }
+      2 => {
+        history.hours.push(Hours { from: date, week: [0; 7] })
+        date = days_after(date, 1 + rng.below(800))
+        if rng.below(8) > 0 { history.hours.push(any_hours(edit rng, date)) }
+      }
+      else => {}
+    }
+  }
+
+  history
+}
+
+test "days off between absences earn as in the model, wherever the statement ends" (seed: u64) {
+  var rng = random.new(seed)
+  (policy, broken) = (any_policy(edit rng), any_broken_history(edit rng))
+  ends = broken.absences.map(each => min(each.period.last, on("2029-12-31")))
+  first = first_known(broken)
+  last = max(first, days_after(rng.choice(ends) else first, rng.below(40)))
+  var history = broken
+  if rng.below(4) == 0 { history.last_day = days_after(last, rng.below(4)) }
+  period = Period { first, last }
+  expect leave.explain(policy, history, period).lines == lived(policy, history, period).lines
+}
+
+test "unpaid leave earns the same as one period, or working day by working day" (seed: u64) {
+  var rng = random.new(seed)
+  (policy, history) = (any_policy(edit rng), any_broken_history(edit rng))
+  around = any_period(edit rng, history.hired, 900)
+  working = around.first.through(min(around.last, history.last_day else around.last))
+    .filter(date => not is_day_off(history, date))
+  first = working.first() else return
+
+  var whole = copy history, pieces = copy history
+  away = Period { first, last: working[working.size - 1] }
+  whole.absences.push(Absence { period: away, earns_leave: false })
+  for date in working {
+    pieces.absences.push(Absence { period: Period { first: date, last: date }, earns_leave: false })
+  }
+
+  period = any_period(edit rng, first_known(history), 700)
+  expect leave.explain(policy, pieces, period) == leave.explain(policy, whole, period)
 }
 
 test "a verdict says what happens in the model if the request is approved" (seed: u64) {
