@@ -16,9 +16,6 @@ The figures are for a full-timer who earns 200 hours in a calendar year.
   hire date that's passed. That's only right at the start of a leave year, or if credits fall on the
   same days under both. A switch on July 1 gives a year of 100 hours if it's to credit in advance,
   and 300 if it's to monthly. The caller has to correct the opening balance, unless policies get dates.
-- **Do the weekends between unpaid days earn leave?** Yes, unless the absence includes them. A year
-  of unpaid leave that's recorded from each Monday to Friday earns 56:56 hours, and recorded as one
-  period earns none. Earning could go by working days instead.
 - **Should any twelve months earn exactly the allowance?** Only a leave year does. Twelve months from
   February 15, 2027 earn 199:42 hours, since the second February has more days to share its twelfth.
 - **Does long sickness put off expiry, or a change of hours revalue leave that's already earned?**
@@ -37,11 +34,19 @@ The figures are for a full-timer who earns 200 hours in a calendar year.
 7. **Good records get an answer.** A problem is only returned if it's really there.
 8. **I only forfeit leave when I pass into a new leave year,** and only what's over the carry-over limit.
 9. **When I leave, all the unspent leave that I could have used on my last day is there to be settled.**
+10. **Unpaid leave from one working day to another earns the same,** whether it's recorded as one
+    period or working day by working day.
 
 ## Other rules
 Earning:
 - Each month of the leave year earns a twelfth of the allowance, spread evenly over its calendar
   days. A leave year that begins on a 15th has months from the 15th to the 14th.
+- A day of employment is a day off if it's a holiday, or the hours in force give it no working time.
+  Any other is a working day, even if the employee was away.
+- An unbroken run of days off earns nothing if the working days just before and after it are both in
+  absences that earn no leave, whatever other absence is recorded on it. That holds however long the
+  run is, across the end of a month or a leave year, and whichever period the statement is for. In
+  any other run, a day only earns nothing if it's in such an absence itself.
 - A week that's longer than full time earns more than the allowance, in proportion.
 - A fraction of a minute passes to the next month, and is dropped at the end of the leave year.
 - A leaver's last month is credited on their last day.

@@ -42,7 +42,9 @@ Amounts are whole minutes, and a period includes both of its dates.
   Records that contradict each other come back as a `leave_Problem`.
 - **A verdict is about the history that you passed.** Store an approval before you assess the same
   employee's next request, or both may count on the same leave.
-- **Record a long absence as one period,** with its weekends. Leave is earned by the calendar day.
+- **Unpaid leave can be recorded whole, or by the week or the working day.** Weekends and holidays
+  between two unpaid working days earn nothing. So recording an unpaid Monday can lower a credit
+  that fell on the weekend before it.
 - Free each result with its `leave_drop_` function. Threads may call at the same time.
 
 Time and memory grow with the days since the hire date. A 40-year history takes about 4 ms. One
@@ -73,6 +75,10 @@ Of `leave_explain` for one policy and history:
   two calls, so leave.h doesn't list it.
 - A period that begins on the date of an opening balance opens with that balance's total.
 
+Of `leave_explain` for two histories:
+- Unpaid leave from one working day to another gives the same statement, whether it's recorded as
+  one period, working day by working day, or in other pieces. leave.h doesn't list this either.
+
 Of every verdict:
 - Its statement is the one that `leave_explain` gives with the request among the vacations, and its
   cost is the vacation that this adds.
@@ -86,8 +92,10 @@ src/problem.stet, and the one that they name is real.
 Where the proofs stop:
 - A line names its portion by two dates, so opening portions that share both count as one above.
 - They take each credit and expiry date as it was worked out, so a wrong one would pass. Of the
-  earning, just this is proved: it doesn't depend on vacations or on the period that's asked for, and
-  rounding each month loses no more than rounding the year once.
+  earning, just this is proved: it doesn't depend on vacations, on the period that's asked for or on
+  how unpaid leave is split up, and rounding each month loses no more than rounding the year once.
+- The days that earn nothing are proved to be just the unpaid ones, and the days off between two
+  unpaid working days. Turning the days into credits is only tested.
 - They cover the calls that return, and not one that's stopped or runs out of memory.
 - They're about the Stet source. The code that passes values to and from C is trusted.
 

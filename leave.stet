@@ -3,6 +3,7 @@
 
 import time { Date, epoch_day }
 import ./src/balance
+import ./src/calendar
 import ./src/history { History, Vacation }
 import ./src/ledger
 import ./src/policy { Policy }
@@ -78,8 +79,8 @@ pub proof fn periods_join_up(policy: Policy, history: History, earlier: Period, 
   }
 }
 
-// **Unpaid leave earns the same, however it's recorded:** as one period, working day by working day,
-// or in any other pieces. All else in the statement is the same too.
+// **Unpaid leave earns the same, however it's recorded:** as one period, working day by working
+// day, or in any other pieces. All else in the statement is the same too.
 pub proof fn pieces_make_no_difference(
   policy: Policy,
   a: History,
@@ -93,6 +94,9 @@ pub proof fn pieces_make_no_difference(
   claim if explain(policy, a, period) returns in_a and explain(policy, b, period) returns in_b {
     in_a == in_b
   }
+
+  calendar.ignores_pieces(a, b, away)
+  timeline.goes_by_work(policy, a, b, period)
 }
 
 // Tests whether a new vacation can be covered without harm to those in `history`. This approves

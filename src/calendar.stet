@@ -37,25 +37,97 @@ pub fn work_days(history: History, through: Date) -> List<WorkDay> fails Problem
   }
 
   if history.last_day is some(last) and last < history.hired { fail :left_before_hired }
-  hours = hours_in_order(history)
+  schedule = Schedule { hours: hours_in_order(history), holidays: Set.of(history.holidays) }
 
   dates = history.hired.through(min(through, history.last_day else through))
   absent = count_absences(history.hired, dates.size, history.absences)
-  unearning =
-    count_absences(history.hired, dates.size, history.absences.filter(each => not each.earns_leave))
-  holidays = Set.of(history.holidays)
+  earns_nothing = unearning_days(history, schedule, dates)
 
   List.filled_by(dates.size, at => {
     date = dates[at]
-    begun = hours.partition_point(each => each.from <= date)
-    week = hours[begun - 1].week
-    prove history.hours_on(date) == hours[begun - 1] by {
-      latest_is_in_force(history, hours, date, begun)
+    proof schedule.follows(history, date)
+    week = schedule.week_on(date)
+    due = if absent[at] > 0 or schedule.holidays.has(date) { 0 } else { week[date.weekday() - 1] }
+    WorkDay { date, earning_week: if earns_nothing[at] { 0 } else { week.sum() }, due }
+  })
+}
+
+// Returns whether each of the employment's first `dates` earns nothing: it's unpaid, or it's a day
+// off between two unpaid working days.
+fn unearning_days(history: History, schedule: Schedule, dates: [Date]) -> List<Bool> {
+  proved require schedule.is_from(history)
+  proved require every i, date in dates {
+    epoch_day(date) == epoch_day(history.hired) + i and history.is_employed_on(date)
+  }
+
+  claim result.size == dates.size
+  claim every i, date in dates { result[i] == history.earns_nothing_on(date) }
+
+  absences = history.absences.filter(each => not each.earns_leave)
+  unpaid = count_absences(history.hired, dates.size, absences).map(count => count > 0)
+
+  // `goes_on` says whether the latest working day and the next one are both unpaid.
+  var earns_nothing = List<Bool>(), goes_on = false
+  for at, date in dates {
+    invariant earns_nothing.size == at
+    invariant every i in 0..at { earns_nothing[i] == history.earns_nothing_on(dates[i]) }
+    invariant goes_on == (at > 0 and stays_unpaid_after(history, dates[at - 1]))
+
+    proof schedule.follows(history, date)
+    proof if at > 0 { steps_to(history, dates[at - 1], date) } else { starts_on(history, date) }
+    if unpaid[at] and schedule.has_work_on(date) {
+      // The last run of days off may end any time after `dates` do.
+      goes_on = next_working_day(history, schedule, date) is some(next)
+        and (unpaid.get(next.day_number() - history.hired.day_number())
+          else absences.any(each => each.period.has(next)))
     }
 
-    due = if absent[at] > 0 or holidays.has(date) { 0 } else { week[date.weekday() - 1] }
-    WorkDay { date, earning_week: if unearning[at] > 0 { 0 } else { week.sum() }, due }
-  })
+    earns_nothing.push(unpaid[at] or goes_on)
+  }
+
+  earns_nothing
+}
+
+fn next_working_day(history: History, schedule: Schedule, after: Date) -> Date? {
+  proved require schedule.is_from(history) and history.hired <= after
+
+  claim if result is some(next) { after < next and history.is_working_day(next) }
+  claim every day: Date {
+    if after < day and history.is_working_day(day) { result is some(next) and next <= day }
+  }
+
+  var date = try after.plus_days(1)
+  while history.is_employed_on(date) {
+    invariant after < date
+    invariant every day: Date {
+      if after < day < date { not history.is_working_day(day) }
+    }
+
+    decreases epoch_day(Date { year: 9999, month: 12, day: 31 }) - epoch_day(date)
+
+    proof schedule.follows(history, date)
+    proof schedule.lasts(history, date)
+    if schedule.has_work_on(date) { return date }
+
+    // Hours with no working time may last until the calendar ends, so they're passed in one step.
+    has_no_hours = schedule.week_on(date).sum() == 0
+    date = try if has_no_hours { schedule.next_change(date) } else { date.plus_days(1) }
+  }
+
+  none
+}
+
+// A history's hours and holidays, arranged to be looked up by date.
+type Schedule { hours: List<Hours>, holidays: Set<Date> }
+
+fn Schedule.begun_by(self, date: Date) -> Size { @hours.partition_point(each => each.from <= date) }
+
+fn Schedule.week_on(self, date: Date) -> [DayMinutes; 7] { @hours[@begun_by(date) - 1].week }
+
+fn Schedule.next_change(self, after: Date) -> Date? { @hours.get(@begun_by(after))?.from }
+
+fn Schedule.has_work_on(self, date: Date) -> Bool {
+  @week_on(date)[date.weekday() - 1] > 0 and not @holidays.has(date)
 }
 
 // Returns how many minutes of each day in `work` are taken as vacation.

@@ -31,6 +31,46 @@ test "an absence gives back a vacation's days, and only one that earns nothing s
   expect first_week(history).map(day => day.earning_week) == [2400, 2400, 0, 0, 2400, 2400, 2400]
 }
 
+fn unpaid_on(date: Str) -> Absence { Absence { period: span(date, date), earns_leave: false } }
+
+fn weekend_earns(history: History) -> List<Int> {
+  first_week(history)[5..].map(day => day.earning_week)
+}
+
+test "days off between unpaid days earn nothing, whatever other absence is recorded" {
+  sick = Absence { period: span("2027-01-08", "2027-01-11"), earns_leave: true }
+  absences = [unpaid_on("2027-01-11"), sick, unpaid_on("2027-01-08")]
+  expect weekend_earns(History { ..away(), absences }) == [0, 0]
+}
+
+test "an unpaid day off doesn't stand in for the working day on its side" {
+  absences = [unpaid_on("2027-01-08"), unpaid_on("2027-01-10")]
+  expect weekend_earns(History { ..away(), absences }) == [2400, 0]
+}
+
+test "days off at the start of the employment earn leave" {
+  absences = [unpaid_on("2027-01-08"), unpaid_on("2027-01-11")]
+  history = History { ..away(), hired: on("2027-01-09"), absences }
+  expect first_week(history).map(day => day.earning_week) == [2400, 2400]
+}
+
+test "days off are followed to the next working day, however far off it is" {
+  absences = [unpaid_on("2027-01-08"), unpaid_on("9999-12-31")]
+  var history = History { ..away(), absences }
+  history.hours.push(weekdays("2027-01-11", 0))
+  expect weekend_earns(history) == [2400, 2400]
+
+  history.hours.push(weekdays("9999-12-30", 480))
+  expect weekend_earns(history) == [2400, 2400]
+
+  history.holidays.push(on("9999-12-30"))
+  expect weekend_earns(history) == [0, 0]
+  expect weekend_earns(History { ..history, last_day: on("9999-12-30") }) == [2400, 2400]
+
+  history.holidays.push(on("9999-12-31"))
+  expect weekend_earns(history) == [2400, 2400]
+}
+
 test "parts of a day add up, but never to more than the day" {
   part = Vacation { period: span("2027-01-04", "2027-01-06"), minutes_per_day: 200 }
   vacations = [

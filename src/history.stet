@@ -18,7 +18,7 @@ pub data Hours {
   week: [DayMinutes; 7],
 }
 
-// Whole days off that aren't vacation. Typically sickness earns leave, and unpaid leave doesn't.
+// Whole days away that aren't vacation. Typically sickness earns leave, and unpaid leave doesn't.
 pub data Absence { period: Period, earns_leave: Bool }
 
 pub data Vacation {
@@ -101,9 +101,13 @@ pub spec fn History.is_unpaid_ahead(self, date: Date) -> Bool {
   }
 }
 
+pub spec fn History.earns_nothing_on(self, date: Date) -> Bool {
+  @is_unpaid_on(date) or @is_unpaid_behind(date) and @is_unpaid_ahead(date)
+}
+
 // The length of the working week that `date` earns leave for.
 pub spec fn History.earning_week_on(self, date: Date) -> Int {
-  if @is_unpaid_on(date) or @is_unpaid_behind(date) and @is_unpaid_ahead(date) { return 0 }
+  if @earns_nothing_on(date) { return 0 }
   hours = @hours_on(date) else return 0
   hours.week.sum()
 }
@@ -152,4 +156,11 @@ pub spec fn History.only_differs_in_absences_during(self, away: Period, other: H
 // Whether this is `before` with the request approved, wherever in the list that's put.
 pub spec fn History.adds(self, request: Vacation, before: History) -> Bool {
   @only_differs_in_vacations(before) and is_permutation(@vacations, before.vacations + [request])
+}
+
+// Whether every day earns the same in both, and a vacation on it costs the same.
+pub spec fn History.works_like(self, other: History) -> Bool {
+  self == History { ..other, absences: @absences } and every date: Date {
+    @earning_week_on(date) == other.earning_week_on(date) and @due_on(date) == other.due_on(date)
+  }
 }

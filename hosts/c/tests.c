@@ -126,6 +126,39 @@ static void test_longest_history(void) {
   free(vacations);
 }
 
+static leave_Date day_after(leave_Date date) {
+  static const int lengths[] = {31, 28, 31, 30, 31, 30, 31, 31, 30, 31, 30, 31};
+  bool is_leap = date.year % 4 == 0 && (date.year % 100 != 0 || date.year % 400 == 0);
+  int length = lengths[date.month - 1] + (is_leap && date.month == 2);
+  if (date.day < length) return (leave_Date){date.year, date.month, date.day + 1};
+  if (date.month < 12) return (leave_Date){date.year, date.month + 1, 1};
+  return (leave_Date){date.year + 1, 1, 1};
+}
+
+// Each working day from Monday, January 3 of the year 0 until the calendar ends is its own absence.
+static void test_longest_unpaid_leave(void) {
+  enum { DAYS = 3652423 };
+  leave_Absence *absences = calloc(DAYS, sizeof *absences);
+  assert(absences);
+  leave_Date hired = {0, 1, 3}, date = hired;
+  int count = 0;
+  for (int i = 0; i < DAYS; i++, date = day_after(date)) {
+    if (i % 7 < 5) absences[count++] = (leave_Absence){.period = {date, date}, .earns_leave = false};
+  }
+
+  leave_Hours weekdays = {.from = hired, .week = {{480, 480, 480, 480, 480, 0, 0}}};
+  leave_History away = {
+      .hired = hired,
+      .hours = {.data = &weekdays, .size = 1},
+      .absences = {.data = absences, .size = count},
+  };
+  leave_Period career = {hired, {9999, 12, 31}};
+  leave_StatementOrProblem result = leave_explain(&policy, &away, &career);
+  assert(result.kind == leave_StatementOrProblem_ok && result.ok.totals.earned == 0);
+  leave_drop_Statement(&result.ok);
+  free(absences);
+}
+
 int main(void) {
   test_impossible_values();
   test_statement_fields();
@@ -133,4 +166,5 @@ int main(void) {
   test_nothing_leaks();
   test_threads_share_records();
   test_longest_history();
+  test_longest_unpaid_leave();
 }

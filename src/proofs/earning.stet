@@ -14,6 +14,18 @@ pub proof fn ignores_vacations(policy: Policy, a: History, b: History, through: 
   calendar.ignores_vacations(a, b, horizon)
 }
 
+pub proof fn goes_by_work(policy: Policy, a: History, b: History, through: Date) {
+  require a.works_like(b)
+
+  claim if ledger_days(policy, a, through) returns in_a
+      and ledger_days(policy, b, through) returns in_b {
+    in_a == in_b
+  }
+
+  calendar.goes_by_work(a, b, through.plus_days(366) else end_of_calendar)
+  prove every date: Date { a.vacation_on(date) == b.vacation_on(date) }
+}
+
 // Looking further ahead doesn't change what happens on the earlier days.
 pub proof fn only_adds_days(policy: Policy, history: History, sooner: Date, later: Date) {
   require sooner <= later

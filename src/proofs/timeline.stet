@@ -35,6 +35,17 @@ pub proof fn ignores_later_vacations(policy: Policy, a: History, b: History, per
   earning.ignores_vacations(policy, a, b, period.last)
 }
 
+pub proof fn goes_by_work(policy: Policy, a: History, b: History, period: Period) {
+  require a.works_like(b)
+
+  claim if Timeline.new(policy, a, period) returns in_a
+      and Timeline.new(policy, b, period) returns in_b {
+    in_a == in_b
+  }
+
+  earning.goes_by_work(policy, a, b, period.last)
+}
+
 // Adding a request's costs to a timeline gives the timeline of the history with it approved.
 pub proof fn Timeline.is_as_if_approved(
   self,
