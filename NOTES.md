@@ -1,25 +1,7 @@
 # Notes
 
 ## Open questions
-The figures are for a full-timer who earns 200 hours in a calendar year.
-- **Can December's leave be used if nothing carries over?** With monthly earning, only on December
-  31, when it's both credited and lost. A month could be credited on its first day instead.
-- **An approved vacation is already short without the request. Is the request refused?** Only if it
-  makes some day shorter. A request that uses leave which would expire first harms nothing, so it's
-  covered, and the statement beside the verdict still lists the old shortfall.
-- **May a balance go below zero?** No. Vacation that the balance doesn't cover on its day is listed
-  as uncovered, and isn't taken out of leave that's earned later. The caller settles it. So
-  a newcomer with 160 uncovered hours in January still has 200 to spend that year. An opening balance
-  can't be negative either.
-- **What about a rehire, or a change of policy?** A call has one spell of employment and one policy.
-  The caller passes what remained under the old one as an opening balance. Service counts from the
-  hire date that's passed. That's only right at the start of a leave year, or if credits fall on the
-  same days under both. A switch on July 1 gives a year of 100 hours if it's to credit in advance,
-  and 300 if it's to monthly. The caller has to correct the opening balance, unless policies get dates.
-- **Should any twelve months earn exactly the allowance?** Only a leave year does. Twelve months from
-  February 15, 2027 earn 199:42 hours, since the second February has more days to share its twelfth.
-- **Does long sickness put off expiry, or a change of hours revalue leave that's already earned?**
-  Some laws say so. Here neither does.
+There are none.
 
 ## Rules that must always hold
 1. **No minute goes missing.** My opening leave plus what I earned equals what I used, what expired
@@ -49,7 +31,9 @@ Earning:
   any other run, a day only earns nothing if it's in such an absence itself.
 - A week that's longer than full time earns more than the allowance, in proportion.
 - A fraction of a minute passes to the next month, and is dropped at the end of the leave year.
-- A leaver's last month is credited on their last day.
+- Only a leave year earns exactly the allowance. Another twelve months may earn a little more or less.
+- With monthly earning, a month's leave is credited on its last day. So if nothing carries over, the
+  year's last credit can only be used on that day. A leaver's last month is credited on their last day.
 - Leave that's credited in advance follows that whole year's history. So recording shorter hours,
   unpaid leave or a last day reduces the credit, and may uncover vacation that's already taken.
 - An opening balance replaces all credits and vacations before its date, and is never reworked.
@@ -66,10 +50,20 @@ Spending and losing:
   every later statement has the same balance to be settled.
 - A vacation costs its days' working minutes. Holidays, days of any other absence and days outside
   the employment cost nothing. Vacations that overlap add up, to at most the day's working minutes.
+- A balance doesn't go below zero, and an opening balance can't be negative. Vacation that the
+  balance doesn't cover on its day is listed as uncovered, and isn't charged later. The caller settles it.
+- Sickness doesn't put off expiry, and new hours don't revalue leave that's already earned.
 - Leave that would expire after the year 9999 never expires.
 
 Requests:
 - A request may be in the past. One with no working time in it is covered, and costs nothing.
+- An approved vacation that's already short only stops a request that makes some day shorter. The
+  statement beside a `covered` verdict still lists the old shortfall.
 - A request gets a problem, and no verdict, if it's outside the employment, begins before the opening
   balance, or together with approved vacation comes to more than a day's working minutes.
+
+Limits:
+- A call has one spell of employment and one policy. After a rehire or a change of policy, the caller
+  passes what remained as an opening balance. Service counts from the hire date that's passed.
+- Hours have to be in force on the hire date, even with an opening balance.
 - A statement can't begin before the opening balance.

@@ -45,6 +45,9 @@ Amounts are whole minutes, and a period includes both of its dates.
 - **Unpaid leave can be recorded whole, or by the week or the working day.** Weekends and holidays
   between two unpaid working days earn nothing. So recording an unpaid Monday can lower a credit
   that fell on the weekend before it.
+- **A call has one policy.** After a change of policy, pass what remained as an opening balance, and
+  **correct that balance if the way of crediting changes in mid-year.** Otherwise a switch on July 1
+  turns a calendar year's 200 hours into 100 if it's to credit in advance, and 300 if it's to monthly.
 - Free each result with its `leave_drop_` function. Threads may call at the same time.
 
 Time and memory grow with the days since the hire date. A 40-year history takes about 4 ms. One
@@ -115,4 +118,4 @@ A call stops if one of these fails: the ranges of what C passes in; overflow, in
 of days, wherever the compiler didn't rule out a fault; and that a refused request leaves some day
 uncovered.
 
-[NOTES.md](NOTES.md) has the open questions, and the finer rules.
+[NOTES.md](NOTES.md) has the finer rules, and the limits.
