@@ -87,6 +87,11 @@ pub fn Timeline.new(policy: Policy, history: History, period: Period) -> Timelin
       or eve.date == history.last_day and each.term.expires == eve.date
   }
 
+  // This step keeps the proof quick.
+  prove every each in held {
+    each.minutes == 0 or not ledger.is_over(each.term.expires, min(period.first, last))
+  }
+
   prove every rank: Int { held_from(held, rank) == balance.remaining_from(past, rank) }
   Timeline { period, held, days }
 }

@@ -39,6 +39,8 @@ spec fn stays_unpaid_after(history: History, date: Date) -> Bool {
   }
 }
 
+// A working day starts afresh, and a day off has the same working days on its sides as its eve
+// does.
 proof fn steps_to(history: History, eve: Date, date: Date) {
   require epoch_day(date) == epoch_day(eve) + 1
 
@@ -52,6 +54,7 @@ proof fn steps_to(history: History, eve: Date, date: Date) {
   }
 }
 
+// There's no working day before the hire date.
 proof fn starts_on(history: History, date: Date) {
   require date == history.hired
 
@@ -93,6 +96,7 @@ pub proof fn ignores_pieces(a: History, b: History, away: Period) {
 
   prove every date: Date { a.earns_nothing_on(date) == b.earns_nothing_on(date) } by {
     if away.has(date) {
+      // The day earns nothing in either history.
       earns_nothing_during(a, away, date)
       earns_nothing_during(b, away, date)
     } else {
@@ -100,8 +104,6 @@ pub proof fn ignores_pieces(a: History, b: History, away: Period) {
       prove a.is_unpaid_ahead(date) == b.is_unpaid_ahead(date)
     }
   }
-
-  prove every date: Date { a.due_on(date) == b.due_on(date) }
 }
 
 proof fn earns_nothing_during(history: History, away: Period, date: Date) {

@@ -23,7 +23,6 @@ pub proof fn goes_by_work(policy: Policy, a: History, b: History, through: Date)
   }
 
   calendar.goes_by_work(a, b, through.plus_days(366) else end_of_calendar)
-  prove every date: Date { a.vacation_on(date) == b.vacation_on(date) }
 }
 
 // Looking further ahead doesn't change what happens on the earlier days.
