@@ -33,7 +33,8 @@ Earning:
 - A fraction of a minute passes to the next month, and is dropped at the end of the leave year.
 - Only a leave year earns exactly the allowance. Another twelve months may earn a little more or less.
 - With monthly earning, a month's leave is credited on its last day. So if nothing carries over, the
-  year's last credit can only be used on that day. A leaver's last month is credited on their last day.
+  year's last credit can only be used on that day.
+- A leaver's last month is credited on their last day.
 - Leave that's credited in advance follows that whole year's history. So recording shorter hours,
   unpaid leave or a last day reduces the credit, and may uncover vacation that's already taken.
 - An opening balance replaces all credits and vacations before its date, and is never reworked.
@@ -42,6 +43,7 @@ Earning:
 Spending and losing:
 - A day's order is credit, vacation, expiry, and then the carry-over limit. So leave can be used on
   the day it's credited and on the day it expires, and a statement includes its last day's losses.
+  Someone's last day of employment has none.
 - Of portions that expire together, the oldest is spent first. Those that never expire go last.
 - The carry-over limit applies to the whole balance, and takes the leave that would expire soonest.
   It doesn't apply to someone who leaves on the leave year's last day, since they carry nothing over.
@@ -51,7 +53,8 @@ Spending and losing:
 - A vacation costs its days' working minutes. Holidays, days of any other absence and days outside
   the employment cost nothing. Vacations that overlap add up, to at most the day's working minutes.
 - A balance doesn't go below zero, and an opening balance can't be negative. Vacation that the
-  balance doesn't cover on its day is listed as uncovered, and isn't charged later. The caller settles it.
+  balance doesn't cover on its day is listed as uncovered, and isn't charged later. The caller
+  settles it.
 - Sickness doesn't put off expiry, and new hours don't revalue leave that's already earned.
 - Leave that would expire after the year 9999 never expires.
 
