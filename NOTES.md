@@ -8,16 +8,21 @@ There are none.
    and what remains, in whole minutes, and the statement's lines add up to those figures. Each period
    opens with what the one before it left.
 2. **The leave that expires soonest is spent first.**
-3. **I only spend leave that I have:** none before it's earned, none after it expires, and none twice.
-   While I'm employed, leave that has expired is off my balance.
-4. **A new request never takes leave from a vacation that's already approved.**
-5. **A request that my leave covers isn't refused.**
+3. **I only spend leave that I have or may borrow:** no portion before it's earned, none after it
+   expires, and none twice. While I'm employed, leave that has expired is off my balance.
+4. **No request that's covered, by borrowing or not, leaves an approved vacation less covered or adds
+   to what I owe when I leave.**
+5. **A request that my leave and my borrowing limit cover isn't refused,** unless it would break rule 4.
 6. **A full leave year of work earns the full allowance,** however it's split up and rounded.
 7. **Good records get an answer.** A problem is only returned if it's really there.
 8. **I only forfeit leave when I pass into a new leave year,** and only what's over the carry-over limit.
 9. **When I leave, all the unspent leave that I could have used on my last day is there to be settled.**
 10. **Unpaid leave from one working day to another earns the same,** whether it's recorded as one
     period or working day by working day.
+11. **No debt goes missing.** What I owed at the start, plus what I borrowed, less what I repaid, is
+    what I owe at the end, and the next period opens with it.
+12. **I never owe leave and hold leave at the end of the same day.**
+13. **Borrowing never takes my debt over the limit.**
 
 ## Other rules
 Earning:
@@ -36,14 +41,15 @@ Earning:
   year's last credit can only be used on that day.
 - A leaver's last month is credited on their last day.
 - Leave that's credited in advance follows that whole year's history. So recording shorter hours,
-  unpaid leave or a last day reduces the credit, and may uncover vacation that's already taken.
+  unpaid leave or a last day reduces the credit, and vacation that's already taken may then be
+  borrowed or uncovered.
 - An opening balance replaces all credits and vacations before its date, and is never reworked.
   A credit on or after that date is given in full, even for a month that began earlier.
 
 Spending and losing:
-- A day's order is credit, vacation, expiry, and then the carry-over limit. So leave can be used on
-  the day it's credited and on the day it expires, and a statement includes its last day's losses.
-  Someone's last day of employment has none.
+- A day's order is credit, repayment, vacation, expiry, and then the carry-over limit. So leave can be
+  used on the day it's credited and on the day it expires, and a statement includes its last day's
+  losses. Someone's last day of employment has none.
 - Of portions that expire together, the oldest is spent first. Those that never expire go last.
 - The carry-over limit applies to the whole balance, and takes the leave that would expire soonest.
   It doesn't apply to someone who leaves on the leave year's last day, since they carry nothing over.
@@ -52,21 +58,41 @@ Spending and losing:
   every later statement has the same balance to be settled.
 - A vacation costs its days' working minutes. Holidays, days of any other absence and days outside
   the employment cost nothing. Vacations that overlap add up, to at most the day's working minutes.
-- A balance doesn't go below zero, and an opening balance can't be negative. Vacation that the
-  balance doesn't cover on its day is listed as uncovered, and isn't charged later. The caller
-  settles it.
+- A day's vacation spends held leave, and then borrows what the borrowing limit still allows. The
+  rest is listed as uncovered, and isn't charged later. The caller settles it.
 - Sickness doesn't put off expiry, and new hours don't revalue leave that's already earned.
 - Leave that would expire after the year 9999 never expires.
 
+Borrowing:
+- The borrowing limit is the most minutes that may be owed, 0 or more, whatever the employee's hours.
+- Every credit first repays what's owed. Only the rest of it can be spent, expire or be forfeited.
+- A debt never expires, and passes whole into a new leave year. A leaver's stays to be settled.
+- An opening balance may owe as much as a portion may hold, even over the borrowing limit. Nothing
+  more is then borrowed until the debt is under the limit. It's a problem if it both owes and holds
+  more than 0 minutes.
+- A debt is a negative balance. Borrowed minutes count as used on the vacation's day. A portion shows
+  what it repaid apart from what was used of it, and is listed even if all of it went to repay.
+- A borrowed line follows the day's used lines, lowers the balance and names no portion. A repaid line
+  follows the earned line, which shows the whole credit. It names that portion, and leaves the balance.
+- The text gives the total borrowed, the total repaid and what's owed at the end, each unless it's 0.
+  A repaid line's minutes have no sign there.
+
 Requests:
+- The verdict compares what happens with the request and without it, and is the first that applies:
+  1. More is uncovered: `not_enough_leave` if that begins during the request, or `uncovers_approved`.
+  2. More is owed at the end of the last day of employment, however far off: `owes_on_leaving`.
+  3. Some day ends with more owed: `covered_by_borrowing`, with the first such day, and the largest
+     whole debt at the end of any such day.
+  4. Otherwise it's `covered`, even if other vacations borrow.
 - A request may be in the past. One with no working time in it is covered, and costs nothing.
 - An approved vacation that's already short only stops a request that makes some day shorter. The
-  statement beside a `covered` verdict still lists the old shortfall.
+  statement beside a covered request still lists the old shortfall.
 - A request gets a problem, and no verdict, if it's outside the employment, begins before the opening
   balance, or together with approved vacation comes to more than a day's working minutes.
 
 Limits:
 - A call has one spell of employment and one policy. After a rehire or a change of policy, the caller
-  passes what remained as an opening balance. Service counts from the hire date that's passed.
+  passes what remained or was owed as an opening balance. Service counts from the hire date that's
+  passed. A new borrowing limit is a change of policy too, or else it applies to past vacations.
 - Hours have to be in force on the hire date, even with an opening balance.
 - A statement can't begin before the opening balance.
