@@ -17,7 +17,9 @@ import ./src/wording
 // of its last.
 export fn explain(policy: Policy, history: History, period: Period) -> Statement fails Problem
     uses nothing {
-  claim if succeeds { result.period == period and result.is_sound() }
+  claim if succeeds {
+    result.period == period and result.is_sound(policy.borrowing_limit)
+  }
 
   // On the date of an opening balance, it opens with all of that.
   claim if succeeds and history.opening is some(opening) and opening.date == period.first {
@@ -71,8 +73,10 @@ pub proof fn periods_join_up(policy: Policy, history: History, earlier: Period, 
     second = Timeline.new(policy, history, later)
     prove before == first.statement() and after == second.statement()
     prove every rank: Int {
-      balance.remaining_from(before, rank) == balance.left_from(first.held, first.days, rank)
-        and balance.opening_from(after, rank) == balance.held_from(second.held, rank)
+      balance.remaining_from(before, rank)
+          == balance.left_from(first.held, first.debt, first.days, rank)
+        and balance.opening_from(after, rank)
+          == balance.held_from(second.held, rank) - second.debt.owed
     }
 
     balance.ranks_settle_terms(before, after)
@@ -103,7 +107,7 @@ pub proof fn pieces_make_no_difference(
 // nothing: to do that, add the request to the history's vacations before you assess another.
 export fn assess(policy: Policy, history: History, request: Vacation) -> Assessment fails Problem
     uses nothing {
-  claim if succeeds { result.statement.is_sound() }
+  claim if succeeds { result.statement.is_sound(policy.borrowing_limit) }
   claim if succeeds { result.statement.holds_no_expired_leave(history.last_day) }
 
   // The statement is the one that `explain` gives once the request is among the vacations.

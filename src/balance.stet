@@ -1,10 +1,11 @@
 // Says what leave is left after some days, without portions or lines. Only proofs use this.
 //
 // Leave always goes in one order, so a balance is known from how much of it is at each rank in that
-// order or later. Each function here gives that amount, for any rank.
+// order or later. Each function here gives that amount, for any rank. A debt is the same negative
+// amount at every rank.
 
 import time { Date, epoch_day }
-import ./ledger { Day, Held }
+import ./ledger { Day, Debt, Held }
 import ./statement { Statement, Term }
 
 // More days than the calendar has.
@@ -39,10 +40,12 @@ pub spec fn held_from(held: [Held], rank: Int) -> Int {
 
 pub spec fn opening_from(statement: Statement, rank: Int) -> Int {
   statement.portions.sum(each => if rank_of(each.term) >= rank { each.totals.opening } else { 0 })
+    + min(statement.totals.opening, 0)
 }
 
 pub spec fn remaining_from(statement: Statement, rank: Int) -> Int {
   statement.portions.sum(each => if rank_of(each.term) >= rank { each.totals.remaining } else { 0 })
+    + min(statement.totals.remaining, 0)
 }
 
 pub spec fn granted_from(day: Day, rank: Int) -> Int {
@@ -56,36 +59,50 @@ pub spec fn granted_from(day: Day, rank: Int) -> Int {
 
 // The whole balance at the end of a day, given how much of the morning's can be used that day, and
 // how much outlasts it.
-pub spec fn at_end_of(day: Day, usable: Int, lasting: Int) -> Int {
-  unspent = max(usable + granted_from(day, usable_on(day.date)) - day.vacation, 0)
-  lasts = lasting + granted_from(day, outlasting(day.date))
+pub spec fn at_end_of(day: Day, usable: Int, lasting: Int, borrowing_limit: Int) -> Int {
+  credited = usable + granted_from(day, usable_on(day.date))
+  unspent = max(credited - day.vacation, min(credited, -borrowing_limit))
+  lasts = max(lasting, 0) + granted_from(day, outlasting(day.date))
   unexpired = if day.ends_employment { unspent } else { min(unspent, lasts) }
   if day.carry_over_limit is some(limit) { min(unexpired, limit) } else { unexpired }
 }
 
-pub spec fn left_from(held: [Held], days: [Day], rank: Int) -> Int {
+pub spec fn left_from(held: [Held], debt: Debt, days: [Day], rank: Int) -> Int {
   decreases days.size
 
-  day = days.last() else return held_from(held, rank)
+  day = days.last() else return held_from(held, rank) - debt.owed
   earlier = days[..days.size - 1]
-  usable = left_from(held, earlier, usable_on(day.date))
-  lasting = left_from(held, earlier, outlasting(day.date))
-  min(left_from(held, earlier, rank) + granted_from(day, rank), at_end_of(day, usable, lasting))
+  usable = left_from(held, debt, earlier, usable_on(day.date))
+  lasting = left_from(held, debt, earlier, outlasting(day.date))
+  most = max(left_from(held, debt, earlier, rank), 0) + granted_from(day, rank)
+  min(most, at_end_of(day, usable, lasting, debt.limit))
 }
 
 // Stopping after the `earlier` days, and going on from what was left, changes nothing.
-pub proof fn resumes(held: [Held], earlier: [Day], left: [Held], later: [Day], rank: Int) {
-  require every each: Int { held_from(left, each) == left_from(held, earlier, each) }
+pub proof fn resumes(
+  held: [Held],
+  debt: Debt,
+  earlier: [Day],
+  left: [Held],
+  unpaid: Debt,
+  later: [Day],
+  rank: Int,
+) {
+  require unpaid.limit == debt.limit
+  require every each: Int {
+    held_from(left, each) - unpaid.owed == left_from(held, debt, earlier, each)
+  }
+
   require Int.min_value() <= rank <= Int.max_value()
   decreases later.size
 
-  claim left_from(left, later, rank) == left_from(held, earlier + later, rank)
+  claim left_from(left, unpaid, later, rank) == left_from(held, debt, earlier + later, rank)
 
   if later.last() is some(day) {
     rest = later[..later.size - 1]
-    resumes(held, earlier, left, rest, rank)
-    resumes(held, earlier, left, rest, usable_on(day.date))
-    resumes(held, earlier, left, rest, outlasting(day.date))
+    resumes(held, debt, earlier, left, unpaid, rest, rank)
+    resumes(held, debt, earlier, left, unpaid, rest, usable_on(day.date))
+    resumes(held, debt, earlier, left, unpaid, rest, outlasting(day.date))
   }
 }
 

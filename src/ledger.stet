@@ -8,10 +8,15 @@ import ./balance {
   at_end_of, granted_from, held_from, left_from, opening_from, outlasting, rank_of, remaining_from,
   usable_on,
 }
-import ./statement { Line, LineKind, Period, Portion, Shortfall, Statement, Term, Totals }
+import ./statement { Line, LineKind, Period, Portion, Shortfall, Statement, Term, Totals, owed_at }
 
 // Leave that's left from before a statement begins.
 pub data Held { term: Term, minutes: Int } where minutes >= 0
+
+pub type BorrowingLimit = Int where it >= 0
+
+// What's owed from before a statement begins, and the most that borrowing may take that to.
+pub data Debt { owed: Size = 0, limit: BorrowingLimit = 0 }
 
 // Leave that's newly earned. It never expires if `expires` is none.
 pub data Grant { minutes: Int, expires: Date? } where minutes > 0
@@ -26,9 +31,9 @@ pub data Day {
   carry_over_limit: Size? = none,
 } where not is_over(grant?.expires, date)
 
-// Applies `days` to the leave that was `held` when the period began. Quiet days may be left out,
-// except for the last, since no leave expires after that one.
-pub fn replay(period: Period, held: [Held], days: [Day]) -> Statement {
+// Applies `days` to the leave that was `held`, or the `debt`, when the period began. Quiet days may
+// be left out, except for the last, since no leave expires after that one.
+pub fn replay(period: Period, held: [Held], days: [Day], debt: Debt = Debt {}) -> Statement {
   require held.all(each => each.term.earned_on < period.first)
   require days.all(day => period.has(day.date))
   require every i in 1..days.size { days[i - 1].date < days[i].date }
@@ -36,7 +41,9 @@ pub fn replay(period: Period, held: [Held], days: [Day]) -> Statement {
     each.minutes == 0 or not is_over(each.term.expires, period.first)
   }
 
-  claim result.is_sound()
+  proved require debt.owed == 0 or every each in held { each.minutes == 0 }
+
+  claim result.is_sound(debt.limit)
   claim if days.last() is some(last) { ends_with(result, last) } else { result.lines.is_empty() }
   claim every portion in result.portions {
     days.size > 0 or held.has(Held { term: portion.term, minutes: portion.totals.remaining })
@@ -44,17 +51,22 @@ pub fn replay(period: Period, held: [Held], days: [Day]) -> Statement {
 
   // Nothing that was passed in is left out.
   claim result.period == period
-  claim result.totals.opening == held.sum(each => each.minutes)
+  claim result.totals.opening == held.sum(each => each.minutes) - debt.owed
   claim result.totals.earned == days.sum(day => day.grant?.minutes else 0)
   claim vacation_in(result) == days.sum(day => day.vacation)
   claim shows_vacation_of(result, days)
   claim keeps_to_limits(result.lines, days)
 
   // Which leave is there at the start and the end.
-  claim every rank: Int { opening_from(result, rank) == held_from(held, rank) }
-  claim every rank: Int { remaining_from(result, rank) == left_from(held, days, rank) }
+  claim every rank: Int {
+    opening_from(result, rank) == held_from(held, rank) - debt.owed
+  }
 
-  var ledger = Ledger.open(period, held)
+  claim every rank: Int {
+    remaining_from(result, rank) == left_from(held, debt, days, rank)
+  }
+
+  var ledger = Ledger.open(period, held, debt)
   for at, day in days {
     // These say what the days so far have done, which is why the claims hold after the last one.
     invariant every line in ledger.statement.lines { at > 0 and line.date <= days[at - 1].date }
@@ -68,12 +80,14 @@ pub fn replay(period: Period, held: [Held], days: [Day]) -> Statement {
     invariant keeps_to_limits(ledger.statement.lines, days)
     invariant at == 0 or ends_with(ledger.statement, days[at - 1])
     invariant days.is_empty() or not is_over(ledger.next_expiry(), period.first)
-    invariant at > 0 or ledger == Ledger.open(period, held)
+    invariant at > 0 or ledger == Ledger.open(period, held, debt)
     invariant every rank: Int {
-      opening_from(ledger.statement, rank) == held_from(held, rank)
+      opening_from(ledger.statement, rank) == held_from(held, rank) - debt.owed
     }
 
-    invariant every rank: Int { ledger.left_from(rank) == left_from(held, days[..at], rank) }
+    invariant every rank: Int {
+      ledger.left_from(rank) == left_from(held, debt, days[..at], rank)
+    }
 
     // Each earlier day has another date, so this one's vacation isn't added to it.
     prove every earlier in days[..at] { earlier.date < day.date }
@@ -138,16 +152,19 @@ spec fn is_older_twin(a: Term, b: Term) -> Bool {
 }
 
 // A statement that's being written.
-type Ledger { statement: Statement, today: Date, next: Size = 0 }
+type Ledger { statement: Statement, borrowing_limit: BorrowingLimit, today: Date, next: Size = 0 }
   claim @statement.adds_up()
   claim @statement.lines_explain_totals()
   claim @statement.lines_explain_portions()
   claim @statement.lines_are_in_order()
   claim @statement.keeps_to_terms()
   claim @statement.spends_soonest_first()
-  claim @statement.is_only_short_when_empty()
+  claim @statement.only_borrows_within(@borrowing_limit)
+  claim @statement.repays_first()
+  claim @statement.is_only_short_at(@borrowing_limit)
   // The portions before `next` are empty, and the rest are in the order of spending.
   claim @next <= @statement.portions.size
+  claim (@next < @statement.portions.size) == (@statement.totals.remaining > 0)
   claim every i, portion in @statement.portions { (portion.totals.remaining > 0) == (i >= @next) }
   claim every j, later in @statement.portions {
     every i in @next..j { not expires_before(later.term, @statement.portions[i].term) }
@@ -169,22 +186,28 @@ type Ledger { statement: Statement, today: Date, next: Size = 0 }
     }
   }
 
-fn Ledger.open(period: Period, held: [Held]) -> Ledger {
+fn Ledger.open(period: Period, held: [Held], debt: Debt) -> Ledger {
+  proved require debt.owed == 0 or every each in held { each.minutes == 0 }
   proved require held.all(each => each.term.earned_on < period.first)
 
   claim result.today == period.first and result.statement.period == period
   claim result.statement.lines.is_empty() and result.statement.shortfalls.is_empty()
-  claim result.statement.totals.opening == held.sum(each => each.minutes)
+  claim result.borrowing_limit == debt.limit
+  claim result.statement.totals.opening == held.sum(each => each.minutes) - debt.owed
   claim every rank: Int {
-    opening_from(result.statement, rank) == held_from(held, rank)
+    opening_from(result.statement, rank) == held_from(held, rank) - debt.owed
   }
 
-  claim every rank: Int { result.left_from(rank) == held_from(held, rank) }
+  claim every rank: Int { result.left_from(rank) == held_from(held, rank) - debt.owed }
 
   portions = in_spending_order(held)
     .map(each => Portion { term: each.term, totals: untouched(each.minutes) })
-  totals = untouched(held.sum(each => each.minutes))
-  Ledger { statement: Statement { period, totals, portions }, today: period.first }
+  totals = untouched(held.sum(each => each.minutes) - debt.owed)
+  Ledger {
+    statement: Statement { period, totals, portions },
+    borrowing_limit: debt.limit,
+    today: period.first,
+  }
 }
 
 fn in_spending_order(held: [Held]) -> List<Held> {
@@ -221,9 +244,11 @@ fn Ledger.pass(edit self, day: Day) {
     day,
     (old self).left_from(usable_on(day.date)),
     (old self).left_from(outlasting(day.date)),
+    @borrowing_limit,
   )
   claim every rank: Int {
-    @left_from(rank) == min((old self).left_from(rank) + granted_from(day, rank), @balance())
+    @left_from(rank)
+      == min(max((old self).left_from(rank), 0) + granted_from(day, rank), @balance())
   }
 
   @today = day.date
@@ -232,7 +257,8 @@ fn Ledger.pass(edit self, day: Day) {
 
   // What expired overnight had a lower rank than the grant, so it may as well have gone afterward.
   prove every rank: Int {
-    @left_from(rank) == min((old self).left_from(rank) + granted_from(day, rank), @balance())
+    @left_from(rank)
+      == min(max((old self).left_from(rank), 0) + granted_from(day, rank), @balance())
   } by {
     (old self).shrinks(usable_on(day.date), rank)
   }
@@ -250,7 +276,8 @@ fn Ledger.balance(self) -> Int { @statement.totals.remaining }
 
 fn Ledger.next_expiry(self) -> Date? { (try @statement.portions.get(@next)).term.expires }
 
-// The new portion is spent after any older ones that expire on the same day.
+// The credit first repays what's owed. The rest of it is spent after any older portions that expire
+// on the same day.
 fn Ledger.earn(edit self, grant: Grant) {
   proved require not is_over(grant.expires, @today) and not is_over(@next_expiry(), @today)
   proved require every line in @statement.lines { line.date < @today }
@@ -261,47 +288,76 @@ fn Ledger.earn(edit self, grant: Grant) {
   claim @only_forfeits_over(old self, none)
   claim not is_over(@next_expiry(), @today) and @balance() == old @balance() + grant.minutes
   claim every rank: Int {
-    @left_from(rank) == (old self).left_from(rank) + granted_from(Day { date: @today, grant }, rank)
+    @left_from(rank) == min(
+      max((old self).left_from(rank), 0) + granted_from(Day { date: @today, grant }, rank),
+      @balance(),
+    )
   }
 
   minutes = grant.minutes
+  repaid = min(minutes, owed_at(@balance()))
+  remaining = minutes - repaid
   term = Term { earned_on: @today, expires: grant.expires }
   edit portions = @statement.portions
   var at = portions.size
   while at > @next and expires_before(term, portions[at - 1].term) { at -= 1 }
-  portions.insert(at, Portion { term, totals: Totals { earned: minutes, remaining: minutes } })
+  portions.insert(at, Portion { term, totals: Totals { earned: minutes, repaid, remaining } })
+  if remaining == 0 { @next += 1 }
 
   edit totals = @statement.totals
   totals.earned += minutes
+  totals.repaid += repaid
   totals.remaining += minutes
-  @statement.lines.push(Line {
-    date: @today,
-    kind: :earned,
-    minutes,
-    term,
-    balance: totals.remaining,
-  })
+  line = Line { date: @today, kind: :earned, minutes, term, balance: totals.remaining }
+  @statement.lines.push(line)
+  if repaid > 0 {
+    @statement.lines.push(Line { ..line, kind: :repaid, minutes: repaid })
+  }
 }
 
 fn Ledger.spend(edit self, minutes: Size) {
   proved require not is_over(@next_expiry(), @today)
   proved require @has_no_shortfall_from(@today) and @has_lost_nothing_today()
 
-  // Vacation only goes uncovered once all the leave is gone.
-  claim @statement.totals.used == old @statement.totals.used + min(minutes, old @balance())
+  // Vacation only goes uncovered once all the leave is gone, and no more can be borrowed.
+  claim @statement.totals.used
+    == old @statement.totals.used + min(minutes, max(old @balance() + @borrowing_limit, 0))
   claim @today == old @today and @has_added(old self, 0, minutes)
   claim @only_forfeits_over(old self, none)
   claim not is_over(@next_expiry(), @today) and @has_lost_nothing_today()
-  claim @keeps_the_last_of(old self) and @balance() == max(old @balance() - minutes, 0)
+  claim @keeps_the_last_of(old self)
+  claim @balance() == max(old @balance() - minutes, min(old @balance(), -@borrowing_limit))
 
-  covered = min(minutes, @balance())
-  @draw(:used, covered)
+  used = min(minutes, max(@balance(), 0))
+  @draw(:used, used)
+
+  // An opening debt may be over the limit.
+  borrowed = min(minutes - used, max(@borrowing_limit - owed_at(@balance()), 0))
+  if borrowed > 0 { @borrow(borrowed) }
+
+  covered = used + borrowed
   prove @statement.balance_after(@today) == @balance()
   if covered < minutes {
     proof each_is_within_sum(@statement.portions)
     prove every portion in @statement.portions { portion.totals.remaining == 0 }
     @statement.shortfalls.push(Shortfall { date: @today, minutes: minutes - covered })
   }
+}
+
+fn Ledger.borrow(edit self, minutes: Int) {
+  proved require @balance() <= 0 and 0 < minutes <= @borrowing_limit + @balance()
+  proved require @has_no_shortfall_from(@today) and @has_lost_nothing_today()
+
+  claim @today == old @today and @has_added(old self, 0, minutes)
+  claim @has_no_shortfall_from(@today) and @has_lost_nothing_today()
+  claim @keeps_the_last_of(old self) and @balance() == old @balance() - minutes
+  claim @only_forfeits_over(old self, none)
+
+  edit totals = @statement.totals
+  totals.borrowed += minutes
+  deduct(edit totals, :used, minutes)
+  balance = totals.remaining
+  @statement.lines.push(Line { date: @today, kind: :borrowed, minutes, term: none, balance })
 }
 
 // Takes off the leave that ended on the quiet days before today.
@@ -351,7 +407,7 @@ fn Ledger.expire_next(edit self, date: Date) {
 
 fn Ledger.draw(edit self, kind: LineKind, minutes: Int) {
   proved require kind is :used | :forfeited
-  proved require 0 <= minutes <= @balance() and not is_over(@next_expiry(), @today)
+  proved require 0 <= minutes <= max(@balance(), 0) and not is_over(@next_expiry(), @today)
 
   claim @today == old @today and @has_added(old self, 0, if kind is :used { minutes } else { 0 })
   claim @balance() == old @balance() - minutes and not is_over(@next_expiry(), @today)
@@ -375,12 +431,12 @@ fn Ledger.draw(edit self, kind: LineKind, minutes: Int) {
   }
 }
 
-// Every minute that leaves the balance goes through here.
+// Every minute that's used or lost from a portion goes through here.
 fn Ledger.draw_on_next(edit self, date: Date, kind: LineKind, minutes: Int) {
   proved require @statement.portions.get(@next) is some(next)
     and 0 < minutes <= next.totals.remaining
   proved require match kind {
-    :earned => false
+    :earned | :borrowed | :repaid => false
     :expired => @next_expiry() == date and @statement.period.first <= date <= @today
     :used | :forfeited => date == @today and not is_over(@next_expiry(), date)
   }

@@ -5,9 +5,10 @@ fn in_2027(opening: [Held], days: [Day]) -> Statement {
 }
 
 fn story(statement: Statement) -> List<Text> {
-  statement.lines.map(
-    line => "{line.date} {line.kind.name} {line.minutes} of {line.term.earned_on}"
-  )
+  statement.lines.map(line => {
+    term = line.term else panic("these tests borrow nothing")
+    "{line.date} {line.kind.name} {line.minutes} of {term.earned_on}"
+  })
 }
 
 test "leave is spent by expiry, then by age, and leave that never expires goes last" {

@@ -2,6 +2,7 @@
 
 import time { Date }
 import ./history { History, minutes_in_day }
+import ./ledger { BorrowingLimit }
 
 pub type WeekMinutes = Int where 1 <= it <= 7 * minutes_in_day
 pub type YearMinutes = Int where 0 <= it <= 366 * minutes_in_day
@@ -28,6 +29,8 @@ pub data Policy {
   carry_over_months: Size?,
   // The most minutes that pass into a new leave year, or none for no limit.
   carry_over_limit: Size?,
+  // The most minutes that may be owed, whatever the employee's hours. With 0, nothing is borrowed.
+  borrowing_limit: BorrowingLimit = 0,
 }
 
 // The carry-over limit, if this employee passes from `date` into a new leave year.

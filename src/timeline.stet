@@ -6,17 +6,19 @@ import time { Date, epoch_day }
 import ./balance { held_from, left_from }
 import ./earning
 import ./history { History, Opening, Vacation }
-import ./ledger { Day, Held }
+import ./ledger { Day, Debt, Held }
 import ./policy { Policy }
 import ./problem { Problem }
-import ./statement { Period, Statement }
+import ./statement { Period, Statement, owed_at }
 import ./verdict
 
 pub type Timeline {
   pub readonly period: Period,
   pub readonly held: List<Held>,
+  pub readonly debt: Debt,
   pub readonly days: List<Day>,
 }
+  claim @debt.owed == 0 or every each in @held { each.minutes == 0 }
   claim @days.is_empty() or every each in @held {
     each.minutes == 0 or not ledger.is_over(each.term.expires, @period.first)
   }
@@ -29,9 +31,12 @@ pub fn Timeline.new(policy: Policy, history: History, period: Period) -> Timelin
     every problem: Problem { not problem.is_in_records(policy, history, period.first) }
   }
 
-  claim if succeeds { result.period == period }
+  claim if succeeds {
+    result.period == period and result.debt.limit == policy.borrowing_limit
+  }
+
   claim if succeeds and history.opening is some(given) and given.date == period.first {
-    result.held == given.held
+    result.held == given.held and result.debt.owed == 0
   }
 
   claim if succeeds {
@@ -56,6 +61,7 @@ pub fn Timeline.new(policy: Policy, history: History, period: Period) -> Timelin
 
   check_opening(history, period.first)
   opening = history.opening else Opening { date: history.hired, held: [] }
+  debt = Debt { limit: policy.borrowing_limit }
   var all = earning.ledger_days(policy, history, period.last)
   spec whole = all
   days = all.split_off(all.partition_point(day => day.date < period.first))
@@ -72,9 +78,9 @@ pub fn Timeline.new(policy: Policy, history: History, period: Period) -> Timelin
 
   prove every i, day in earlier { epoch_day(day.date) == epoch_day(opening.date) + i }
   prove earlier.size > 0 or opening.held.is_empty() or opening.date == period.first <= last
-  eve = earlier.last() else return Timeline { period, held: opening.held, days }
+  eve = earlier.last() else return Timeline { period, held: opening.held, debt, days }
 
-  past = ledger.replay(Period { first: opening.date, last: eve.date }, opening.held, earlier)
+  past = ledger.replay(Period { first: opening.date, last: eve.date }, opening.held, earlier, debt)
   held =
     past.portions.map(portion => Held { term: portion.term, minutes: portion.totals.remaining })
 
@@ -92,8 +98,12 @@ pub fn Timeline.new(policy: Policy, history: History, period: Period) -> Timelin
     each.minutes == 0 or not ledger.is_over(each.term.expires, min(period.first, last))
   }
 
-  prove every rank: Int { held_from(held, rank) == balance.remaining_from(past, rank) }
-  Timeline { period, held, days }
+  owed = owed_at(past.totals.remaining)
+  prove every rank: Int {
+    held_from(held, rank) - owed == balance.remaining_from(past, rank)
+  }
+
+  Timeline { period, held, debt: Debt { ..debt, owed }, days }
 }
 
 // Adds these minutes of vacation to the period's first days.
@@ -109,13 +119,14 @@ pub fn Timeline.add_vacation(edit self, costs: [Size]) {
 pub spec fn Timeline.adds(self, costs: [Size], before: Timeline) -> Bool {
   @period == before.period
     and @held == before.held
+    and @debt == before.debt
     and ledger.only_differ_in_vacation(@days, before.days)
     and every i, day in @days {
       day.vacation == before.days[i].vacation + (costs.get(i) else 0)
     }
 }
 
-pub fn Timeline.statement(self) -> Statement { ledger.replay(@period, @held, @days) }
+pub fn Timeline.statement(self) -> Statement { ledger.replay(@period, @held, @days, @debt) }
 
 fn check_opening(history: History, first: Date) fails Problem {
   claim if fails problem { problem.is_in_opening(history, first) }

@@ -1,7 +1,7 @@
 // Puts statements and verdicts into English, for an employee to read.
 
 import unicode
-import ./statement { Line, LineKind, Portion, Shortfall, Statement, Term, Totals }
+import ./statement { Line, LineKind, Portion, Shortfall, Statement, Term, Totals, owed_at }
 import ./verdict { Verdict }
 
 pub fn statement_text(statement: Statement) -> Text {
@@ -12,6 +12,7 @@ pub fn statement_text(statement: Statement) -> Text {
 
   "Leave from {period.first} to {period.last}, in hours and minutes\n"
     + section("Summary", total_rows(totals), [:left, :right])
+    + section("Borrowing", debt_rows(totals), [:left, :right])
     + section("Changes, and the balance after each", changes, [:left, :left, :right, :right])
     + section("What remains, in the order it will be spent", remaining, [:right])
     + section("Vacation that no leave covers", uncovered, [:left, :right])
@@ -41,10 +42,19 @@ fn total_rows(totals: Totals) -> List<List<Text>> {
   ]
 }
 
+fn debt_rows(totals: Totals) -> List<List<Text>> {
+  var rows = List<List<Text>>()
+  owed = owed_at(totals.remaining)
+  if totals.borrowed > 0 { rows.push(["borrowed", hours(totals.borrowed)]) }
+  if totals.repaid > 0 { rows.push(["repaid", hours(totals.repaid)]) }
+  if owed > 0 { rows.push(["owed at the end", hours(owed)]) }
+  rows
+}
+
 fn line_row(line: Line) -> List<Text> {
-  sign = if line.kind is :earned { "+" } else { "-" }
-  change = "{sign}{hours(line.minutes)}"
-  ["{line.date}", label(line.kind), change, hours(line.balance), term_text(line.term)]
+  change = "{sign(line.kind)}{hours(line.minutes)}"
+  term = line.term else return ["{line.date}", label(line.kind), change, hours(line.balance)]
+  ["{line.date}", label(line.kind), change, hours(line.balance), term_text(term)]
 }
 
 fn portion_row(portion: Portion) -> List<Text> {
@@ -60,6 +70,15 @@ table label(kind: LineKind) -> Str {
   :used      => "used"
   :expired   => "expired"
   :forfeited => "over carry-over limit"
+  :borrowed  => "borrowed"
+  :repaid    => "repaid"
+}
+
+// How a line moves the balance.
+table sign(kind: LineKind) -> Str {
+  :earned                                      => "+"
+  :repaid                                      => ""
+  :used or :borrowed or :expired or :forfeited => "-"
 }
 
 fn term_text(term: Term) -> Text {
@@ -67,4 +86,7 @@ fn term_text(term: Term) -> Text {
   "leave of {term.earned_on}, good through {last}"
 }
 
-fn hours(minutes: Size) -> Text { "{minutes / 60}:{(minutes % 60).zero_pad(2)}" }
+fn hours(minutes: Int) -> Text {
+  minus = if minutes < 0 { "-" } else { "" }
+  "{minus}{minutes.abs() / 60}:{(minutes.abs() % 60).zero_pad(2)}"
+}

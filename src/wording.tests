@@ -1,5 +1,5 @@
 import ./fixtures { held, on, span }
-import ./ledger { Day, Grant }
+import ./ledger { Day, Debt, Grant }
 import ./verdict { Gap }
 
 test "a statement says what happened to each portion" {
@@ -37,6 +37,50 @@ test "a statement says what happened to each portion" {
     2027-06-01  0:30
 
     """
+}
+
+test "a statement shows what's borrowed, repaid and owed" {
+  days = [
+    Day { date: on("2027-01-04"), vacation: 130 },
+    Day { date: on("2027-01-31"), grant: Grant { minutes: 60, expires: none } },
+  ]
+
+  opening = [held(30, "2026-11-30", none)]
+  statement = ledger.replay(span("2027-01-01", "2027-01-31"), opening, days, Debt { limit: 100 })
+  expect statement_text(statement) == """
+    Leave from 2027-01-01 to 2027-01-31, in hours and minutes
+
+    Summary
+      opening     0:30
+    + earned      1:00
+    - used        2:10
+    - expired     0:00
+    = remaining  -0:40
+
+    Borrowing
+    borrowed         1:40
+    repaid           1:00
+    owed at the end  0:40
+
+    Changes, and the balance after each
+    2027-01-04  used      -0:30   0:00  leave of 2026-11-30, never expires
+    2027-01-04  borrowed  -1:40  -1:40
+    2027-01-31  earned    +1:00  -0:40  leave of 2027-01-31, never expires
+    2027-01-31  repaid     1:00  -0:40  leave of 2027-01-31, never expires
+
+    """
+}
+
+test "each figure of borrowing is left out if it's 0" {
+  date = on("2027-01-04")
+  (day, rows) = each(
+    (Day { date }, "owed at the end  0:01\n"),
+    (Day { date, vacation: 1 }, "borrowed         0:01\nowed at the end  0:02\n"),
+    (Day { date, grant: Grant { minutes: 1, expires: none } }, "repaid  0:01\n"),
+  )
+
+  statement = ledger.replay(span("2027-01-01", "2027-01-31"), [], [day], Debt { owed: 1, limit: 2 })
+  expect statement_text(statement).cut_text("\nChanges").0.ends_with("\nBorrowing\n{rows}")
 }
 
 test "a refusal says when and by how much" {

@@ -10,11 +10,16 @@ import ../src/ledger { Held }
 import ../src/policy { Allowance, Earning, MonthDay, Policy }
 import ../src/statement { Line, LineKind, Period, Shortfall, Term, Totals }
 
-type Model { pot: List<Held> = [], lines: List<Line> = [], shortfalls: List<Shortfall> = [] }
+type Model {
+  pot: List<Held> = [],
+  owed: Int = 0,
+  lines: List<Line> = [],
+  shortfalls: List<Shortfall> = [],
+}
 
-fn Model.balance(self) -> Int { @pot.sum(held => held.minutes) }
+fn Model.balance(self) -> Int { @pot.sum(held => held.minutes) - @owed }
 
-fn Model.note(edit self, date: Date, kind: LineKind, minutes: Int, term: Term) {
+fn Model.note(edit self, date: Date, kind: LineKind, minutes: Int, term: Term?) {
   @pot.retain(held => held.minutes > 0)
   if minutes > 0 {
     @lines.push(Line { date, kind, minutes, term, balance: @balance() })
@@ -139,9 +144,22 @@ fn lived(policy: Policy, history: History, period: Period) -> Model {
     if credits.first_where(held => held.term.earned_on == date) is some(held) {
       model.pot.push(held)
       model.note(date, :earned, held.minutes, held.term)
+      repaid = min(model.owed, held.minutes)
+      if repaid > 0 { model.pot[model.pot.size - 1].minutes -= repaid }
+      model.owed -= repaid
+      model.note(date, :repaid, repaid, held.term)
     }
 
-    short = model.remove(date, :used, time_off(history, date))
+    rest = model.remove(date, :used, time_off(history, date))
+    borrowed = if model.owed < policy.borrowing_limit {
+      min(rest, policy.borrowing_limit - model.owed)
+    } else {
+      0
+    }
+
+    model.owed += borrowed
+    model.note(date, :borrowed, borrowed, none)
+    short = rest - borrowed
     if short > 0 and date >= period.first {
       model.shortfalls.push(Shortfall { date, minutes: short })
     }
@@ -191,6 +209,7 @@ fn any_policy(edit rng: Rng) -> Policy {
     earning: Earning.all[rng.below(2)],
     carry_over_months: maybe_below(edit rng, 16).map(months => Size(months)),
     carry_over_limit: maybe_below(edit rng, 5000).map(minutes => Size(minutes)),
+    borrowing_limit: maybe_below(edit rng, 5000) else rng.below(2) * Int.max_value(),
   }
 }
 
@@ -404,7 +423,8 @@ test "a verdict says what happens in the model if the request is approved" (seed
 
 test "a statement's remaining leave can stand in for the history before it" (seed: u64) {
   var rng = random.new(seed)
-  (policy, history) = (any_policy(edit rng), History { ..any_history(edit rng), last_day: none })
+  policy = Policy { ..any_policy(edit rng), borrowing_limit: 0 }  // An opening balance can't owe.
+  history = History { ..any_history(edit rng), last_day: none }
   past = any_period(edit rng, first_known(history), 100)
   next = Period { first: days_after(past.last, 1), last: days_after(past.last, 500) }
   held = leave.explain(policy, history, past).portions

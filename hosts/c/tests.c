@@ -45,7 +45,8 @@ static void test_statement_fields(void) {
 
   leave_Line line = result.ok.lines.data[3];
   assert(line.kind == leave_LineKind_expired && is_date(line.date, 2027, 3, 1));
-  assert(line.minutes == 20 && line.balance == 2000 && is_date(line.term.earned_on, 2026, 6, 1));
+  assert(line.minutes == 20 && line.balance == 2000);
+  assert(line.term.is_some && is_date(line.term.value.earned_on, 2026, 6, 1));
   assert(result.ok.portions.size == 13 && result.ok.portions.data[0].totals.used == 480);
   assert(held.minutes == 500);
   leave_drop_Statement(&result.ok);

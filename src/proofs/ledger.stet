@@ -5,6 +5,7 @@ part of ledger
 // Whether this has just so much more earned leave and vacation than `before`.
 spec fn Ledger.has_added(self, before: Ledger, earned: Int, vacation: Int) -> Bool {
   @statement.period == before.statement.period
+    and @borrowing_limit == before.borrowing_limit
     and @statement.totals.opening == before.statement.totals.opening
     and @statement.totals.earned == before.statement.totals.earned + earned
     and vacation_in(@statement) == vacation_in(before.statement) + vacation
@@ -39,7 +40,7 @@ spec fn Ledger.has_no_shortfall_from(self, date: Date) -> Bool {
 }
 
 spec fn Ledger.has_lost_nothing_today(self) -> Bool {
-  every line in @statement.lines { line.date < @today or line.kind is :earned | :used }
+  every line in @statement.lines { line.date < @today or not line.is_loss() }
 }
 
 proof fn each_is_within_sum(portions: [Portion]) {

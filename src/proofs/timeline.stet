@@ -29,7 +29,9 @@ pub proof fn ignores_later_vacations(policy: Policy, a: History, b: History, per
 
   claim if Timeline.new(policy, a, period) returns in_a
       and Timeline.new(policy, b, period) returns in_b {
-    in_a.held == in_b.held and ledger.only_differ_in_vacation(in_a.days, in_b.days)
+    in_a.held == in_b.held
+      and in_a.debt == in_b.debt
+      and ledger.only_differ_in_vacation(in_a.days, in_b.days)
   }
 
   earning.ignores_vacations(policy, a, b, period.last)
@@ -82,14 +84,15 @@ proof fn approval_adds_cost(history: History, request: Vacation, approved: Histo
   claim approved.vacation_on(date) == history.vacation_on(date) + history.cost_on(request, date)
 }
 
-// The leave that's left after one period's days is what the next period's timeline holds.
+// The leave that's left after one period's days is what the next period's timeline holds or owes.
 pub proof fn joins_up(policy: Policy, history: History, earlier: Period, later: Period) {
   require epoch_day(later.first) == epoch_day(earlier.last) + 1
 
   claim if Timeline.new(policy, history, earlier) returns before
       and Timeline.new(policy, history, later) returns after {
     every rank: Int {
-      held_from(after.held, rank) == left_from(before.held, before.days, rank)
+      held_from(after.held, rank) - after.debt.owed
+        == left_from(before.held, before.debt, before.days, rank)
     }
   }
 
@@ -99,6 +102,7 @@ pub proof fn joins_up(policy: Policy, history: History, earlier: Period, later: 
       and earning.ledger_days(policy, history, earlier.last) returns short
       and earning.ledger_days(policy, history, later.last) returns long {
     opening = history.opening else Opening { date: history.hired, held: [] }
+    debt = Debt { limit: policy.borrowing_limit }
     first = days_before(short, history, opening.date)
     cut = days_before(short, history, earlier.first)
     prove first <= cut and days_before(long, history, opening.date) == first or short.size == 0
@@ -106,9 +110,18 @@ pub proof fn joins_up(policy: Policy, history: History, earlier: Period, later: 
     prove long[days_before(long, history, opening.date)..short.size]
       == short[first..cut] + short[cut..]
     prove every rank: Int {
-      held_from(after.held, rank) == left_from(before.held, before.days, rank)
+      held_from(after.held, rank) - after.debt.owed
+        == left_from(before.held, before.debt, before.days, rank)
     } by {
-      balance.resumes(opening.held, short[first..cut], before.held, short[cut..], rank)
+      balance.resumes(
+        opening.held,
+        debt,
+        short[first..cut],
+        before.held,
+        before.debt,
+        short[cut..],
+        rank,
+      )
     }
   }
 }
@@ -122,9 +135,10 @@ spec fn days_before(days: [Day], history: History, date: Date) -> Int {
 // and the rest of the days.
 spec fn Timeline.is_cut_from(self, all: [Day], history: History) -> Bool {
   opening = history.opening else Opening { date: history.hired, held: [] }
+  debt = Debt { limit: @debt.limit }
   first = days_before(all, history, opening.date)
   cut = days_before(all, history, @period.first)
   first <= cut and @days == all[cut..] and every rank: Int {
-    held_from(@held, rank) == left_from(opening.held, all[first..cut], rank)
+    held_from(@held, rank) - @debt.owed == left_from(opening.held, debt, all[first..cut], rank)
   }
 }

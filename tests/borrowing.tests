@@ -1,0 +1,119 @@
+// Examples of borrowing. Unless one says otherwise, the employee earns 1,000 minutes at the end of
+// each month from January 2027, and may owe 2,400.
+
+import ../leave { explain, statement_text }
+import ../src/fixtures { full_timer, off, on, span, usual_policy }
+import ../src/history { History, Opening, Vacation }
+import ../src/policy { Policy }
+import ../src/statement { Statement, Totals }
+
+fn lending() -> Policy { Policy { ..usual_policy(), borrowing_limit: 2400 } }
+
+fn taking(vacations: [Vacation]) -> History { History { ..full_timer("2027-01-01"), vacations } }
+
+fn week_in_february() -> History { taking([off("2027-02-15", "2027-02-19")]) }
+
+fn story(statement: Statement) -> List<Text> {
+  statement.lines.map(line => "{line.date} {line.kind.name} {line.minutes} ({line.balance})")
+}
+
+fn uncovered(statement: Statement) -> List<Text> {
+  statement.shortfalls.map(short => "{short.date} {short.minutes}")
+}
+
+test "a vacation borrows once the held leave is gone, and the next credits repay it" {
+  statement = explain(lending(), week_in_february(), span("2027-01-01", "2027-03-31"))
+  expect statement.totals
+    == Totals { earned: 3000, used: 2400, remaining: 600, borrowed: 1400, repaid: 1400 }
+  expect story(statement) == [
+    "2027-01-31 earned 1000 (1000)",
+    "2027-02-15 used 480 (520)",
+    "2027-02-16 used 480 (40)",
+    "2027-02-17 used 40 (0)",
+    "2027-02-17 borrowed 440 (-440)",
+    "2027-02-18 borrowed 480 (-920)",
+    "2027-02-19 borrowed 480 (-1400)",
+    "2027-02-28 earned 1000 (-400)",
+    "2027-02-28 repaid 1000 (-400)",
+    "2027-03-31 earned 1000 (600)",
+    "2027-03-31 repaid 400 (600)",
+  ]
+
+  expect statement.lines.all(line => (line.term is none) == (line.kind is :borrowed))
+  expect statement.lines[10].term == statement.portions[2].term
+  expect statement.portions.map(portion => portion.totals) == [
+    Totals { earned: 1000, used: 1000 },
+    Totals { earned: 1000, repaid: 1000 },
+    Totals { earned: 1000, repaid: 400, remaining: 600 },
+  ]
+}
+
+test "a period opens with the debt that the last one left" {
+  february = explain(lending(), week_in_february(), span("2027-02-01", "2027-02-28"))
+  expect february.totals.opening == 1000 and february.totals.remaining == -400
+  expect statement_text(february).contains("= remaining  -6:40\n")
+  expect statement_text(february).contains("owed at the end   6:40\n")
+  expect explain(lending(), week_in_february(), span("2027-03-01", "2027-03-31")).totals
+    == Totals { opening: -400, earned: 1000, remaining: 600, repaid: 400 }
+}
+
+fn whole_allowance(borrowing_limit: Int) -> Statement {
+  policy = Policy { ..lending(), carry_over_months: 0, borrowing_limit }
+  vacations = [
+    off("2027-02-15", "2027-02-19"),
+    off("2027-07-12", "2027-07-30"),
+    off("2027-12-20", "2027-12-24"),
+  ]
+  explain(policy, taking(vacations), span("2027-01-01", "2027-12-31"))
+}
+
+test "someone who takes just their allowance loses none of it, if they may borrow enough" {
+  ample = whole_allowance(3600)
+  expect ample.totals == Totals { earned: 12_000, used: 12_000, borrowed: 6000, repaid: 6000 }
+  expect ample.shortfalls.is_empty()
+
+  tight = whole_allowance(2400)
+  expect tight.totals
+    == Totals { earned: 12_000, used: 10_800, expired: 1200, borrowed: 3800, repaid: 3800 }
+  expect uncovered(tight) == ["2027-07-28 240", "2027-07-29 480", "2027-07-30 480"]
+
+  strict = whole_allowance(0)
+  expect strict.totals == Totals { earned: 12_000, used: 8400, expired: 3600 }
+  expect strict.shortfalls.sum(short => short.minutes) == 3600
+}
+
+fn last_week_of_year() -> History {
+  opening = Opening { date: on("2027-12-01"), held: [] }
+  History { ..taking([off("2027-12-27", "2027-12-31")]), opening }
+}
+
+test "a debt passes whole into a new year, though no leave does" {
+  policy = Policy { ..lending(), carry_over_months: 0, carry_over_limit: 0 }
+  december = explain(policy, last_week_of_year(), span("2027-12-01", "2027-12-31"))
+  expect december.totals
+    == Totals { earned: 1000, used: 2400, remaining: -1400, borrowed: 2400, repaid: 1000 }
+  expect story(december).filter(line => line.starts_with("2027-12-31")) == [
+    "2027-12-31 earned 1000 (-920)",
+    "2027-12-31 repaid 1000 (-920)",
+    "2027-12-31 borrowed 480 (-1400)",
+  ]
+
+  expect explain(policy, last_week_of_year(), span("2028-01-01", "2028-02-29")).totals
+    == Totals { opening: -1400, earned: 2000, remaining: 600, repaid: 1400 }
+}
+
+test "a credit in advance repays last year's debt" {
+  policy = Policy { ..lending(), earning: :in_advance, carry_over_months: 0, carry_over_limit: 0 }
+  expect explain(policy, last_week_of_year(), span("2027-12-01", "2027-12-31")).totals
+    == Totals { used: 2400, remaining: -2400, borrowed: 2400 }
+  expect explain(policy, last_week_of_year(), span("2028-01-01", "2028-01-01")).totals
+    == Totals { opening: -2400, earned: 12_000, remaining: 9600, repaid: 2400 }
+}
+
+test "a leaver's debt stays to be settled" {
+  history = History { ..week_in_february(), last_day: on("2027-02-28") }
+  expect explain(lending(), history, span("2027-01-01", "2027-12-31")).totals.remaining == -400
+
+  later = explain(lending(), history, span("2028-01-01", "2028-12-31"))
+  expect later.totals == Totals { opening: -400, remaining: -400 } and later.lines.is_empty()
+}
