@@ -23,7 +23,7 @@ export fn explain(policy: Policy, history: History, period: Period) -> Statement
 
   // On the date of an opening balance, it opens with all of that.
   claim if succeeds and history.opening is some(opening) and opening.date == period.first {
-    result.totals.opening == opening.held.sum(each => each.minutes)
+    result.totals.opening == opening.held.sum(each => each.minutes) - opening.owed
   }
 
   // No leave remains that has passed its last day, unless the employee had left by then.

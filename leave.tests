@@ -339,6 +339,7 @@ test "each problem says what's wrong, and counts opening portions from 1" {
     :before_opening(date),
     :request_outside_employment,
     :already_on_vacation(date),
+    :opening_owes_and_holds,
   ]
 
   expect problems.map(problem => problem_text(problem)) == [
@@ -353,5 +354,6 @@ test "each problem says what's wrong, and counts opening portions from 1" {
     "the balance isn't known before 2027-03-01",
     "the request has days outside the employment",
     "the request overlaps an approved vacation on 2027-03-01",
+    "the opening balance both owes and holds leave",
   ]
 }

@@ -30,9 +30,10 @@ pub data Vacation {
 // The most that this vacation can cost on one day.
 pub fn Vacation.daily_limit(self) -> DayMinutes { @minutes_per_day else minutes_in_day }
 
-// The leave that the employee held on the morning of `date`, before anything was credited that day.
-pub data Opening { date: Date, held: List<Held> }
-  where held.all(each => each.minutes <= minutes_in_calendar)
+// The leave that the employee held or owed on the morning of `date`, before anything was credited
+// that day. What's owed may be over the borrowing limit.
+pub data Opening { date: Date, held: List<Held>, owed: Int = 0 }
+  where held.all(each => each.minutes <= minutes_in_calendar) and 0 <= owed <= minutes_in_calendar
 
 // One spell of employment, past and planned. Its lists may be in any order.
 pub data History {

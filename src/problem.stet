@@ -16,6 +16,7 @@ pub type Problem =
   | before_opening(Date)
   | request_outside_employment
   | already_on_vacation(Date)
+  | opening_owes_and_holds
 
 Problem is Shown {
   fn text(self) -> Text {
@@ -33,6 +34,7 @@ Problem is Shown {
       :before_opening(date) => "the balance isn't known before {date}"
       :request_outside_employment => "the request has days outside the employment"
       :already_on_vacation(date) => "the request overlaps an approved vacation on {date}"
+      :opening_owes_and_holds => "the opening balance both owes and holds leave"
     }
   }
 }
@@ -74,6 +76,7 @@ pub spec fn Problem.is_in_opening(self, history: History, first: Date) -> Bool {
       opening.held.get(index) is some(held) and held.term.earned_on >= opening.date
     :opening_already_expired(index) =>
       opening.held.get(index)?.term.expires is some(last) and last < opening.date
+    :opening_owes_and_holds => opening.owed > 0 and any held in opening.held { held.minutes > 0 }
     :before_opening(date) => date == opening.date and first < date
     else => false
   }

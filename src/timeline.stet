@@ -36,7 +36,7 @@ pub fn Timeline.new(policy: Policy, history: History, period: Period) -> Timelin
   }
 
   claim if succeeds and history.opening is some(given) and given.date == period.first {
-    result.held == given.held and result.debt.owed == 0
+    result.held == given.held and result.debt.owed == given.owed
   }
 
   claim if succeeds {
@@ -61,7 +61,7 @@ pub fn Timeline.new(policy: Policy, history: History, period: Period) -> Timelin
 
   check_opening(history, period.first)
   opening = history.opening else Opening { date: history.hired, held: [] }
-  debt = Debt { limit: policy.borrowing_limit }
+  debt = Debt { owed: opening.owed, limit: policy.borrowing_limit }
   var all = earning.ledger_days(policy, history, period.last)
   spec whole = all
   days = all.split_off(all.partition_point(day => day.date < period.first))
@@ -137,6 +137,7 @@ fn check_opening(history: History, first: Date) fails Problem {
   claim if succeeds and history.opening is some(opening) {
     history.is_employed_on(opening.date)
       and opening.date <= first
+      and (opening.owed == 0 or every held in opening.held { held.minutes == 0 })
       and every held in opening.held { not ledger.is_over(held.term.expires, opening.date) }
   }
 
@@ -146,6 +147,7 @@ fn check_opening(history: History, first: Date) fails Problem {
     // The policy credits what's earned from the opening date on, so this would be counted twice.
     if held.term.earned_on >= opening.date { fail :opening_not_yet_earned(index) }
     if ledger.is_over(held.term.expires, opening.date) { fail :opening_already_expired(index) }
+    if opening.owed > 0 and held.minutes > 0 { fail :opening_owes_and_holds }
   }
 
   if first < opening.date { fail :before_opening(opening.date) }

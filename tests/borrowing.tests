@@ -1,8 +1,8 @@
 // Examples of borrowing. Unless one says otherwise, the employee earns 1,000 minutes at the end of
 // each month from January 2027, and may owe 2,400.
 
-import ../leave { explain, statement_text }
-import ../src/fixtures { full_timer, off, on, span, usual_policy }
+import ../leave { assess, explain, statement_text }
+import ../src/fixtures { full_timer, held, off, on, span, usual_policy }
 import ../src/history { History, Opening, Vacation }
 import ../src/policy { Policy }
 import ../src/statement { Statement, Totals }
@@ -116,4 +116,39 @@ test "a leaver's debt stays to be settled" {
 
   later = explain(lending(), history, span("2028-01-01", "2028-12-31"))
   expect later.totals == Totals { opening: -400, remaining: -400 } and later.lines.is_empty()
+}
+
+fn in_june(opening: Opening) -> History {
+  History { ..taking([off("2027-06-29", "2027-07-01")]), opening }
+}
+
+fn owing(owed: Int) -> Opening { Opening { date: on("2027-06-01"), held: [], owed } }
+
+test "nothing is borrowed until an opening debt is under the limit" {
+  (history, period) = (in_june(owing(3000)), span("2027-06-01", "2027-07-01"))
+  statement = explain(lending(), history, period)
+  expect statement.totals == Totals {
+    opening: -3000,
+    earned: 1000,
+    used: 400,
+    remaining: -2400,
+    borrowed: 400,
+    repaid: 1000,
+  }
+
+  expect uncovered(statement) == ["2027-06-29 480", "2027-06-30 80", "2027-07-01 480"]
+  expect explain(usual_policy(), history, period).totals
+    == Totals { opening: -3000, earned: 1000, remaining: -2000, repaid: 1000 }
+}
+
+test "an opening balance can't both owe and hold leave" {
+  history = in_june(Opening { ..owing(3000), held: [held(1, "2027-05-31", none)] })
+  expect explain(lending(), history, span("2027-06-01", "2027-07-01")) fails :opening_owes_and_holds
+  expect assess(lending(), history, off("2027-06-01", "2027-06-01")) fails :opening_owes_and_holds
+}
+
+test "an opening balance that owes may list empty portions" {
+  history = in_june(Opening { ..owing(3000), held: [held(0, "2027-05-31", none)] })
+  period = span("2027-06-01", "2027-07-01")
+  expect explain(lending(), history, period) == explain(lending(), in_june(owing(3000)), period)
 }

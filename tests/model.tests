@@ -139,7 +139,7 @@ fn lived(policy: Policy, history: History, period: Period) -> Model {
   }
 
   var model = Model {}
-  if history.opening is some(opening) { model.pot = opening.held }
+  if history.opening is some(opening) { model = Model { pot: opening.held, owed: opening.owed } }
   for date in (history.opening?.date else history.hired).through(min(last, period.last)) {
     if credits.first_where(held => held.term.earned_on == date) is some(held) {
       model.pot.push(held)
@@ -243,7 +243,7 @@ fn any_history(edit rng: Rng) -> History {
     })
   }
 
-  if rng.below(3) == 0 {
+  if rng.below(2) == 0 {
     date = min(days_after(hired, rng.below(200)), history.last_day else on("9999-12-31"))
     held = List.filled_by(4, _ => {
       expires = maybe_below(edit rng, 800).map(days => days_after(date, days))
@@ -253,7 +253,11 @@ fn any_history(edit rng: Rng) -> History {
       }
     })
 
-    history.opening = Opening { date, held }
+    history.opening = if rng.below(3) == 0 {
+      Opening { date, held: [], owed: rng.below(8000) }
+    } else {
+      Opening { date, held }
+    }
   }
 
   history
@@ -421,15 +425,16 @@ test "a verdict says what happens in the model if the request is approved" (seed
   }
 }
 
-test "a statement's remaining leave can stand in for the history before it" (seed: u64) {
+test "a statement's remaining leave or debt can stand in for the history before it" (seed: u64) {
   var rng = random.new(seed)
-  policy = Policy { ..any_policy(edit rng), borrowing_limit: 0 }  // An opening balance can't owe.
-  history = History { ..any_history(edit rng), last_day: none }
+  (policy, history) = (any_policy(edit rng), History { ..any_history(edit rng), last_day: none })
   past = any_period(edit rng, first_known(history), 100)
   next = Period { first: days_after(past.last, 1), last: days_after(past.last, 500) }
-  held = leave.explain(policy, history, past).portions
+  statement = leave.explain(policy, history, past)
+  owed = max(-statement.totals.remaining, 0)
+  held = statement.portions
     .filter(portion => portion.totals.remaining > 0)
     .map(portion => Held { term: portion.term, minutes: portion.totals.remaining })
-  restarted = History { ..history, opening: Opening { date: next.first, held } }
+  restarted = History { ..history, opening: Opening { date: next.first, held, owed } }
   expect leave.explain(policy, restarted, next) == leave.explain(policy, history, next)
 }

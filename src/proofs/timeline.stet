@@ -102,7 +102,7 @@ pub proof fn joins_up(policy: Policy, history: History, earlier: Period, later: 
       and earning.ledger_days(policy, history, earlier.last) returns short
       and earning.ledger_days(policy, history, later.last) returns long {
     opening = history.opening else Opening { date: history.hired, held: [] }
-    debt = Debt { limit: policy.borrowing_limit }
+    debt = Debt { owed: opening.owed, limit: policy.borrowing_limit }
     first = days_before(short, history, opening.date)
     cut = days_before(short, history, earlier.first)
     prove first <= cut and days_before(long, history, opening.date) == first or short.size == 0
@@ -135,7 +135,7 @@ spec fn days_before(days: [Day], history: History, date: Date) -> Int {
 // and the rest of the days.
 spec fn Timeline.is_cut_from(self, all: [Day], history: History) -> Bool {
   opening = history.opening else Opening { date: history.hired, held: [] }
-  debt = Debt { limit: @debt.limit }
+  debt = Debt { owed: opening.owed, limit: @debt.limit }
   first = days_before(all, history, opening.date)
   cut = days_before(all, history, @period.first)
   first <= cut and @days == all[cut..] and every rank: Int {
