@@ -132,14 +132,19 @@ export fn assess(policy: Policy, history: History, request: Vacation) -> Assessm
   // **Approved vacation is safe,** and **a covered request isn't refused.** It's covered exactly
   // when the uncovered days and minutes are the same with it as without it.
   claim if succeeds and explain(policy, history, result.statement.period) returns planned {
-    (result.verdict is :covered) == (result.statement.shortfalls == planned.shortfalls)
+    result.verdict.has_gap() == (result.statement.shortfalls != planned.shortfalls)
+  }
+
+  // It's covered by borrowing, and not just covered, exactly when some day ends with more owed.
+  claim if succeeds and explain(policy, history, result.statement.period) returns planned {
+    result.verdict.tells_of_borrowing(planned, result.statement)
   }
 
   // The cost is the vacation that the request adds. A covered request is paid for in full, on top
   // of all that the approved vacations use.
   claim if succeeds and explain(policy, history, result.statement.period) returns planned {
     ledger.vacation_in(result.statement) == ledger.vacation_in(planned) + result.cost
-      and (if result.verdict is :covered {
+      and (if result.verdict.is_covered() {
         result.statement.totals.used == planned.totals.used + result.cost
       })
   }

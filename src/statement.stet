@@ -273,6 +273,13 @@ pub spec fn Statement.balance_after(self, date: Date) -> Int {
   @totals.opening + @lines.sum(line => if line.date <= date { line.change() } else { 0 })
 }
 
+pub spec fn Statement.owed_after(self, date: Date) -> Int { max(-@balance_after(date), 0) }
+
+// Whether `date` is in the period, and ends with more owed in this than in `other`.
+pub spec fn Statement.owes_more_than(self, other: Statement, date: Date) -> Bool {
+  @period.has(date) and @owed_after(date) > other.owed_after(date)
+}
+
 pub spec fn Line.change(self) -> Int {
   match @kind {
     :earned => @minutes

@@ -4,7 +4,7 @@ import time { Date, epoch_day }
 import ./calendar
 import ./history { History, Vacation }
 import ./problem { Problem }
-import ./statement { Period, Statement }
+import ./statement { Period, Statement, owed_at }
 
 // The vacation that would go uncovered because of a request.
 pub data Gap {
@@ -14,12 +14,43 @@ pub data Gap {
   minutes: Int,
 }
 
+// The days that would end with more owed because of a request.
+pub data Borrowing {
+  // The first of those days.
+  from: Date,
+  // The largest whole debt at the end of any of them.
+  most_owed: Int,
+}
+
 pub type Verdict =
   | covered
   // Refused, because the leave runs out during the request itself.
   | not_enough_leave(Gap)
   // Refused, because the request would use leave that a later, approved vacation needs.
   | uncovers_approved(Gap)
+  // Covered, but the request or an approved vacation would borrow more.
+  | covered_by_borrowing(Borrowing)
+
+pub spec fn Verdict.is_covered(self) -> Bool { self is :covered | :covered_by_borrowing(_) }
+
+pub spec fn Verdict.has_gap(self) -> Bool { self is :not_enough_leave(_) | :uncovers_approved(_) }
+
+// Whether a verdict that covers the request tells the truth about the days that end with more owed.
+pub spec fn Verdict.tells_of_borrowing(self, planned: Statement, proposed: Statement) -> Bool {
+  match self {
+    :covered => every date: Date { not proposed.owes_more_than(planned, date) }
+    :covered_by_borrowing(Borrowing { from, most_owed }) => proposed.owes_more_than(planned, from)
+      and (every date: Date {
+        if proposed.owes_more_than(planned, date) {
+          from <= date and proposed.owed_after(date) <= most_owed
+        }
+      })
+      and any date: Date {
+        proposed.owes_more_than(planned, date) and proposed.owed_after(date) == most_owed
+      }
+    else => true
+  }
+}
 
 pub data Assessment {
   verdict: Verdict,
@@ -93,15 +124,37 @@ pub spec fn are_costs_of(costs: [Size], history: History, request: Vacation) -> 
 
 // `planned` has only the approved vacations, and `proposed` has the request too.
 pub fn decide(planned: Statement, proposed: Statement, request: Period) -> Verdict {
-  claim (result is :covered) == (proposed.shortfalls == planned.shortfalls)
+  proved require planned.lines_explain_totals() and planned.lines_are_in_order()
+  proved require proposed.lines_explain_totals() and proposed.lines_are_in_order()
 
-  if proposed.shortfalls == planned.shortfalls { return :covered }
+  claim result.has_gap() == (proposed.shortfalls != planned.shortfalls)
+  claim result.tells_of_borrowing(planned, proposed)
+
+  if proposed.shortfalls == planned.shortfalls {
+    borrowing = extra_borrowing(planned, proposed) else return :covered
+    return :covered_by_borrowing(borrowing)
+  }
 
   // The request is always to blame for some of the first shortfall. If it weren't, it would be over
-  // by then, both balances would be 0, and nothing later could differ.
+  // by then, both would hold nothing and owe the same, and nothing later could differ.
   first = proposed.shortfalls.first() else panic("more vacation never makes a shortfall go away")
   gap = Gap { from: first.date, minutes: uncovered(proposed) - uncovered(planned) }
   if request.has(gap.from) { :not_enough_leave(gap) } else { :uncovers_approved(gap) }
+}
+
+fn extra_borrowing(planned: Statement, proposed: Statement) -> Borrowing? {
+  if proposed.totals.opening >= 0 and proposed.lines.all(line => line.balance >= 0) { return none }
+
+  dates = proposed.period.first.through(proposed.period.last)
+    .filter(date => owed_on(proposed, date) > owed_on(planned, date))
+  debts = dates.map(date => owed_on(proposed, date))
+  Borrowing { from: try dates.first(), most_owed: try debts.max() }
+}
+
+// What's owed at the end of `date`.
+fn owed_on(statement: Statement, date: Date) -> Int {
+  count = statement.lines.partition_point(line => line.date <= date)
+  owed_at(statement.lines.get(count - 1)?.balance else statement.totals.opening)
 }
 
 fn uncovered(statement: Statement) -> Int {

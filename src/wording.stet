@@ -21,6 +21,8 @@ pub fn statement_text(statement: Statement) -> Text {
 pub fn verdict_text(verdict: Verdict) -> Text {
   match verdict {
     :covered => "Covered."
+    :covered_by_borrowing(debt) =>
+      "Covered by borrowing from {debt.from}, with up to {hours(debt.most_owed)} hours owed."
     :not_enough_leave(gap) =>
       "Refused: leave runs out on {gap.from}, and {hours(gap.minutes)} hours would be uncovered."
     :uncovers_approved(gap) =>

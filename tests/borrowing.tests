@@ -1,11 +1,12 @@
 // Examples of borrowing. Unless one says otherwise, the employee earns 1,000 minutes at the end of
 // each month from January 2027, and may owe 2,400.
 
-import ../leave { assess, explain, statement_text }
+import ../leave { assess, explain, statement_text, verdict_text }
 import ../src/fixtures { full_timer, held, off, on, span, usual_policy }
 import ../src/history { History, Opening, Vacation }
 import ../src/policy { Policy }
 import ../src/statement { Statement, Totals }
+import ../src/verdict { Borrowing, Gap, Verdict }
 
 fn lending() -> Policy { Policy { ..usual_policy(), borrowing_limit: 2400 } }
 
@@ -151,4 +152,44 @@ test "an opening balance that owes may list empty portions" {
   history = in_june(Opening { ..owing(3000), held: [held(0, "2027-05-31", none)] })
   period = span("2027-06-01", "2027-07-01")
   expect explain(lending(), history, period) == explain(lending(), in_june(owing(3000)), period)
+}
+
+fn verdict_on(history: History, first: Str, last: Str) -> Verdict {
+  assess(lending(), history, off(first, last)).verdict
+}
+
+fn borrows(from: Str, most_owed: Int) -> Verdict {
+  :covered_by_borrowing(Borrowing { from: on(from), most_owed })
+}
+
+fn gap(from: Str, minutes: Int) -> Gap { Gap { from: on(from), minutes } }
+
+test "a request may borrow up to the limit" {
+  verdict = verdict_on(taking([]), "2027-01-14", "2027-01-15")
+  expect verdict == borrows("2027-01-14", 960)
+  expect verdict_text(verdict)
+    == "Covered by borrowing from 2027-01-14, with up to 16:00 hours owed."
+  expect verdict_on(taking([]), "2027-01-11", "2027-01-18")
+    == :not_enough_leave(gap("2027-01-18", 480))
+  expect verdict_on(taking([]), "2027-02-01", "2027-02-02") == :covered
+}
+
+test "a request may push an approved vacation into borrowing, but not past the limit" {
+  expect verdict_on(week_in_february(), "2027-02-01", "2027-02-02") == borrows("2027-02-15", 2360)
+  expect verdict_on(week_in_february(), "2027-02-01", "2027-02-03")
+    == :uncovers_approved(gap("2027-02-19", 440))
+}
+
+test "a request that adds to no debt is just covered, though another vacation borrows" {
+  opening = Opening { date: on("2027-03-01"), held: [held(480, "2027-02-28", "2027-03-31")] }
+  history = History { ..taking([off("2027-04-05", "2027-04-09")]), opening }
+  assessment = assess(lending(), history, off("2027-03-15", "2027-03-15"))
+  expect assessment.verdict == :covered and assessment.statement.totals.borrowed == 1400
+}
+
+test "a larger debt that the request adds nothing to isn't the one in its verdict" {
+  policy = Policy { ..lending(), carry_over_months: 0 }
+  history = taking([off("2028-01-10", "2028-01-14")])
+  expect assess(policy, history, off("2027-01-14", "2027-01-14")).verdict
+    == borrows("2027-01-14", 480)
 }

@@ -15,6 +15,8 @@ type Model {
   owed: Int = 0,
   lines: List<Line> = [],
   shortfalls: List<Shortfall> = [],
+  // What's owed at the end of each day.
+  debts: Map<Date, Int> = Map(),
 }
 
 fn Model.balance(self) -> Int { @pot.sum(held => held.minutes) - @owed }
@@ -159,6 +161,7 @@ fn lived(policy: Policy, history: History, period: Period) -> Model {
 
     model.owed += borrowed
     model.note(date, :borrowed, borrowed, none)
+    model.debts[date] = model.owed
     short = rest - borrowed
     if short > 0 and date >= period.first {
       model.shortfalls.push(Shortfall { date, minutes: short })
@@ -412,11 +415,18 @@ test "a verdict says what happens in the model if the request is approved" (seed
   expect assessment.statement == leave.explain(policy, approved, assessment.statement.period)
 
   career = Period { first: history.hired, last: days_after(history.hired, 1000) }
-  before = Map.of(lived(policy, history, career).shortfalls, each => (each.date, each.minutes))
-  after = lived(policy, approved, career).shortfalls
+  (planned, proposed) = (lived(policy, history, career), lived(policy, approved, career))
+  before = Map.of(planned.shortfalls, each => (each.date, each.minutes))
+  after = proposed.shortfalls
+  deeper = proposed.debts.entry_list().filter(each => each.value > planned.debts[each.key])
   harmed = after.first_where(each => each.minutes > (before.get(each.date) else 0))?.date
   match assessment.verdict {
-    :covered => { expect harmed is none }
+    :covered => { expect harmed is none and deeper.is_empty() }
+    :covered_by_borrowing(borrowing) => {
+      expect harmed is none
+      expect deeper.first()?.key == borrowing.from
+      expect deeper.map(each => each.value).max() == borrowing.most_owed
+    }
     :not_enough_leave(gap) | :uncovers_approved(gap) => {
       expect harmed == gap.from
       expect gap.minutes == after.sum(each => each.minutes) - before.values().sum()

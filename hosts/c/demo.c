@@ -83,7 +83,8 @@ static int show_verdict(const leave_Vacation *request) {
   }
   if (result.kind == leave_AssessmentOrProblem_failed) return report_problem(&result.failed);
 
-  bool is_covered = result.ok.verdict.kind == leave_Verdict_covered;
+  bool is_covered = result.ok.verdict.kind == leave_Verdict_covered ||
+                    result.ok.verdict.kind == leave_Verdict_covered_by_borrowing;
   print_and_drop(stdout, leave_verdict_text(&result.ok.verdict), "\n");
   leave_drop_Assessment(&result.ok);
   return is_covered ? ANSWERED : REFUSED;
