@@ -129,8 +129,8 @@ export fn assess(policy: Policy, history: History, request: Vacation) -> Assessm
       }
   }
 
-  // **Approved vacation is safe,** and **a covered request isn't refused.** It's covered exactly
-  // when the uncovered days and minutes are the same with it as without it.
+  // **Approved vacation is safe.** It's refused for a gap exactly when the uncovered days and
+  // minutes aren't the same with it as without it.
   claim if succeeds and explain(policy, history, result.statement.period) returns planned {
     result.verdict.has_gap() == (result.statement.shortfalls != planned.shortfalls)
   }
@@ -186,7 +186,7 @@ export fn assess(policy: Policy, history: History, request: Vacation) -> Assessm
   }
 
   Assessment {
-    verdict: verdict.decide(planned, proposed, request.period),
+    verdict: verdict.decide(policy, history, planned, proposed, request.period),
     cost: costs.sum(),
     statement: proposed,
   }

@@ -48,6 +48,21 @@ pub fn ledger_days(policy: Policy, history: History, through: Date) -> List<Day>
   days
 }
 
+// Returns how much of a debt the credits after `date` would repay by the end of `last`.
+pub fn repayable(policy: Policy, history: History, owed: Int, date: Date, last: Date) -> Int
+    fails Problem {
+  // `last` may be centuries after the debt is gone, so each pass only doubles the days laid out.
+  var through = date, credited = 0
+  while credited < owed and through < last {
+    more = max(through.day_number() - history.hired.day_number(), 366)
+    through = min(through.plus_days(more) else last, last)
+    credited = ledger_days(policy, history, through)
+      .sum(day => if day.date > date { day.grant?.minutes else 0 } else { 0 })
+  }
+
+  min(credited, owed)
+}
+
 // Whether a day only has a limit if the employee carries leave over from it, and then the policy's.
 pub spec fn only_limits_carry_over(days: [Day], policy: Policy, history: History) -> Bool {
   every day in days {

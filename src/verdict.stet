@@ -2,7 +2,9 @@
 
 import time { Date, epoch_day }
 import ./calendar
+import ./earning
 import ./history { History, Vacation }
+import ./policy { Policy }
 import ./problem { Problem }
 import ./statement { Period, Statement, owed_at }
 
@@ -22,6 +24,9 @@ pub data Borrowing {
   most_owed: Int,
 }
 
+// How much more would be owed at the end of the last day of employment because of a request.
+pub data LeavingDebt { last_day: Date, minutes: Int }
+
 pub type Verdict =
   | covered
   // Refused, because the leave runs out during the request itself.
@@ -30,6 +35,8 @@ pub type Verdict =
   | uncovers_approved(Gap)
   // Covered, but the request or an approved vacation would borrow more.
   | covered_by_borrowing(Borrowing)
+  // Refused, because the employee would leave before the extra debt is repaid.
+  | owes_on_leaving(LeavingDebt)
 
 pub spec fn Verdict.is_covered(self) -> Bool { self is :covered | :covered_by_borrowing(_) }
 
@@ -123,14 +130,27 @@ pub spec fn are_costs_of(costs: [Size], history: History, request: Vacation) -> 
 }
 
 // `planned` has only the approved vacations, and `proposed` has the request too.
-pub fn decide(planned: Statement, proposed: Statement, request: Period) -> Verdict {
+pub fn decide(
+  policy: Policy,
+  history: History,
+  planned: Statement,
+  proposed: Statement,
+  request: Period,
+) -> Verdict fails Problem {
   proved require planned.lines_explain_totals() and planned.lines_are_in_order()
   proved require proposed.lines_explain_totals() and proposed.lines_are_in_order()
 
-  claim result.has_gap() == (proposed.shortfalls != planned.shortfalls)
-  claim result.tells_of_borrowing(planned, proposed)
+  claim if succeeds {
+    result.has_gap() == (proposed.shortfalls != planned.shortfalls)
+  }
+
+  claim if succeeds { result.tells_of_borrowing(planned, proposed) }
 
   if proposed.shortfalls == planned.shortfalls {
+    if leaving_debt(policy, history, planned, proposed) is some(debt) {
+      return :owes_on_leaving(debt)
+    }
+
     borrowing = extra_borrowing(planned, proposed) else return :covered
     return :covered_by_borrowing(borrowing)
   }
@@ -140,6 +160,23 @@ pub fn decide(planned: Statement, proposed: Statement, request: Period) -> Verdi
   first = proposed.shortfalls.first() else panic("more vacation never makes a shortfall go away")
   gap = Gap { from: first.date, minutes: uncovered(proposed) - uncovered(planned) }
   if request.has(gap.from) { :not_enough_leave(gap) } else { :uncovers_approved(gap) }
+}
+
+// The statements reach the end of the last vacation. After that, both debts are only repaid, and by
+// the same credits.
+fn leaving_debt(
+  policy: Policy,
+  history: History,
+  planned: Statement,
+  proposed: Statement,
+) -> LeavingDebt? fails Problem {
+  last_day = try history.last_day
+  owed = owed_at(proposed.totals.remaining)
+  extra = owed - owed_at(planned.totals.remaining)
+  if extra <= 0 { return none }
+
+  unpaid = owed - earning.repayable(policy, history, owed, proposed.period.last, last_day)
+  if unpaid == 0 { none } else { LeavingDebt { last_day, minutes: min(extra, unpaid) } }
 }
 
 fn extra_borrowing(planned: Statement, proposed: Statement) -> Borrowing? {

@@ -27,6 +27,8 @@ pub fn verdict_text(verdict: Verdict) -> Text {
       "Refused: leave runs out on {gap.from}, and {hours(gap.minutes)} hours would be uncovered."
     :uncovers_approved(gap) =>
       "Refused: it takes {hours(gap.minutes)} hours that approved vacation needs from {gap.from}."
+    :owes_on_leaving(debt) =>
+      "Refused: {hours(debt.minutes)} more hours would be owed on leaving on {debt.last_day}."
   }
 }
 

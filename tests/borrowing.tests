@@ -3,10 +3,10 @@
 
 import ../leave { assess, explain, statement_text, verdict_text }
 import ../src/fixtures { full_timer, held, off, on, span, usual_policy }
-import ../src/history { History, Opening, Vacation }
+import ../src/history { Absence, History, Opening, Vacation }
 import ../src/policy { Policy }
 import ../src/statement { Statement, Totals }
-import ../src/verdict { Borrowing, Gap, Verdict }
+import ../src/verdict { Borrowing, Gap, LeavingDebt, Verdict }
 
 fn lending() -> Policy { Policy { ..usual_policy(), borrowing_limit: 2400 } }
 
@@ -192,4 +192,55 @@ test "a larger debt that the request adds nothing to isn't the one in its verdic
   history = taking([off("2028-01-10", "2028-01-14")])
   expect assess(policy, history, off("2027-01-14", "2027-01-14")).verdict
     == borrows("2027-01-14", 480)
+}
+
+fn leaving(history: History, last_day: Str) -> History {
+  History { ..history, last_day: on(last_day) }
+}
+
+fn owes(last_day: Str, minutes: Int) -> Verdict {
+  :owes_on_leaving(LeavingDebt { last_day: on(last_day), minutes })
+}
+
+test "a leaver may only borrow what's repaid by their last day" {
+  history = leaving(taking([]), "2027-02-28")
+  expect verdict_on(history, "2027-01-11", "2027-01-14") == borrows("2027-01-11", 1920)
+
+  refused = assess(lending(), history, off("2027-01-11", "2027-01-15"))
+  expect refused.verdict == owes("2027-02-28", 400)
+  expect refused.cost == 2400 and refused.statement.period == span("2027-01-11", "2027-01-15")
+  expect verdict_text(refused.verdict)
+    == "Refused: 6:40 more hours would be owed on leaving on 2027-02-28."
+}
+
+test "a leaver's refusal has just the extra debt, and comes after one for uncovered leave" {
+  history = leaving(week_in_february(), "2027-02-28")
+  request = Vacation { ..off("2027-02-01", "2027-02-01"), minutes_per_day: 40 }
+  expect assess(lending(), history, request).verdict == owes("2027-02-28", 40)
+  expect verdict_on(history, "2027-02-22", "2027-02-24")
+    == :not_enough_leave(gap("2027-02-24", 440))
+}
+
+test "a leaver who will owe anyway may still use leave that would expire" {
+  opening = Opening { date: on("2027-03-01"), held: [held(480, "2027-02-28", "2027-03-31")] }
+  history = leaving(History { ..taking([off("2027-04-05", "2027-04-30")]), opening }, "2027-04-08")
+  assessment = assess(lending(), history, off("2027-03-15", "2027-03-15"))
+  expect assessment.verdict == :covered and assessment.statement.totals.remaining == -654
+  expect verdict_on(history, "2027-03-15", "2027-03-16") == owes("2027-04-08", 480)
+}
+
+test "a debt on leaving counts however far off that is" {
+  var history = taking([])
+  history.absences.push(Absence { period: span("2027-02-01", "2399-12-31"), earns_leave: false })
+  expect verdict_on(leaving(history, "2400-01-31"), "2027-01-11", "2027-01-15")
+    == owes("2400-01-31", 400)
+  expect verdict_on(leaving(history, "2400-02-29"), "2027-01-11", "2027-01-15")
+    == borrows("2027-01-11", 2400)
+}
+
+test "a last day at the end of the calendar is like any other" {
+  expect verdict_on(leaving(taking([]), "9999-12-31"), "2027-01-11", "2027-01-15")
+    == borrows("2027-01-11", 2400)
+  expect verdict_on(leaving(full_timer("9999-12-01"), "9999-12-31"), "9999-12-06", "9999-12-08")
+    == owes("9999-12-31", 440)
 }

@@ -393,10 +393,7 @@ test "unpaid leave earns the same as one period, or working day by working day" 
   expect leave.explain(policy, pieces, period) == leave.explain(policy, whole, period)
 }
 
-test "a verdict says what happens in the model if the request is approved" (seed: u64) {
-  var rng = random.new(seed)
-  (policy, history) = (any_policy(edit rng), any_history(edit rng))
-  request = any_vacation(edit rng, first_known(history))
+fn expect_models_verdict(policy: Policy, history: History, request: Vacation) {
   approved = History { ..history, vacations: history.vacations + [request] }
   dates = request.period.first.through(request.period.last)
   cost = dates.sum(date => time_off(History { ..history, vacations: [request] }, date))
@@ -414,18 +411,27 @@ test "a verdict says what happens in the model if the request is approved" (seed
   expect assessment.cost == cost
   expect assessment.statement == leave.explain(policy, approved, assessment.statement.period)
 
-  career = Period { first: history.hired, last: days_after(history.hired, 1000) }
+  career = Period {
+    first: history.hired,
+    last: history.last_day else days_after(history.hired, 1000),
+  }
+
   (planned, proposed) = (lived(policy, history, career), lived(policy, approved, career))
   before = Map.of(planned.shortfalls, each => (each.date, each.minutes))
   after = proposed.shortfalls
   deeper = proposed.debts.entry_list().filter(each => each.value > planned.debts[each.key])
   harmed = after.first_where(each => each.minutes > (before.get(each.date) else 0))?.date
+  unpaid = history.last_day.map(last => proposed.debts[last] - planned.debts[last]) else 0
   match assessment.verdict {
     :covered => { expect harmed is none and deeper.is_empty() }
     :covered_by_borrowing(borrowing) => {
-      expect harmed is none
+      expect harmed is none and unpaid == 0
       expect deeper.first()?.key == borrowing.from
       expect deeper.map(each => each.value).max() == borrowing.most_owed
+    }
+    :owes_on_leaving(debt) => {
+      expect harmed is none and unpaid > 0
+      expect history.last_day == debt.last_day and debt.minutes == unpaid
     }
     :not_enough_leave(gap) | :uncovers_approved(gap) => {
       expect harmed == gap.from
@@ -433,6 +439,22 @@ test "a verdict says what happens in the model if the request is approved" (seed
       expect (assessment.verdict is :uncovers_approved(_)) == (gap.from > request.period.last)
     }
   }
+}
+
+test "a verdict says what happens in the model if the request is approved" (seed: u64) {
+  var rng = random.new(seed)
+  (policy, history) = (any_policy(edit rng), any_history(edit rng))
+  expect_models_verdict(policy, history, any_vacation(edit rng, first_known(history)))
+}
+
+test "a leaver who takes years to repay gets the model's verdict" (seed: u64) {
+  var rng = random.new(seed)
+  var policy = any_policy(edit rng), history = any_history(edit rng)
+  policy.allowances = [Allowance { after_months: 0, minutes: rng.below(6000) }]
+  policy.borrowing_limit = 50_000
+  request = any_vacation(edit rng, first_known(history))
+  history.last_day = days_after(request.period.last, rng.below(1800))
+  expect_models_verdict(policy, history, request)
 }
 
 test "a statement's remaining leave or debt can stand in for the history before it" (seed: u64) {
