@@ -28,5 +28,9 @@ expect_answer 2027-06-07 2027-06-10 1 "Refused: it takes 21:20 hours that approv
 expect_answer 2027-09-06 2027-09-09 1 "Refused: leave runs out on 2027-09-09, and 8:00 hours would be uncovered."
 expect_answer 2027-08-19 2027-08-23 2 "the request overlaps an approved vacation on 2027-08-19"
 
+compile borrowing
+tmp/hosts/borrowing > tmp/hosts/borrowing.txt
+diff hosts/c/borrowing.txt tmp/hosts/borrowing.txt
+
 compile tests
 tmp/hosts/tests

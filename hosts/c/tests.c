@@ -67,6 +67,31 @@ static void test_verdict_fields(void) {
   assert(is_date(result.failed.already_on_vacation, 2027, 3, 1));
 }
 
+static void test_opening_debt(void) {
+  const int64_t most = 3652425LL * 1440;
+  leave_History owing = history;
+  owing.opening = (leave_OpeningOrNone){true, {.date = {2027, 1, 1}, .owed = most}};
+  leave_Policy lending = policy;
+  lending.borrowing_limit = INT64_MAX;
+
+  leave_StatementOrProblem result = leave_explain(&lending, &owing, &year);
+  assert(result.kind == leave_StatementOrProblem_ok);
+  leave_Totals totals = result.ok.totals;
+  assert(totals.opening == -most && totals.borrowed == 1920 && totals.repaid == 12000);
+  leave_Line repaid = result.ok.lines.data[3], borrowed = result.ok.lines.data[4];
+  assert(repaid.kind == leave_LineKind_repaid && is_date(repaid.term.value.earned_on, 2027, 2, 28));
+  assert(borrowed.kind == leave_LineKind_borrowed && !borrowed.term.is_some);
+  assert(borrowed.balance == -most + 2000 - 480);
+  leave_drop_Statement(&result.ok);
+
+  owing.opening.value.owed = most + 1;
+  assert(leave_TRY(NULL, leave_explain(&lending, &owing, &year)) == leave_PANICKED);
+  assert(strstr(leave_stopped(), "valid Opening"));
+  owing.opening.value.owed = -1;
+  assert(leave_TRY(NULL, leave_explain(&lending, &owing, &year)) == leave_PANICKED);
+  assert(strstr(leave_stopped(), "valid Opening"));
+}
+
 static void expect_stop(leave_Policy rules, leave_Vacation request, const char *reason) {
   assert(leave_TRY(NULL, leave_assess(&rules, &history, &request)) == leave_PANICKED);
   assert(strstr(leave_stopped(), reason));
@@ -80,6 +105,10 @@ static void test_impossible_values(void) {
   leave_Policy no_week = policy;
   no_week.full_time_week = 0;
   expect_stop(no_week, in_march, "valid WeekMinutes");
+
+  leave_Policy negative = policy;
+  negative.borrowing_limit = -1;
+  expect_stop(negative, in_march, "valid BorrowingLimit");
 }
 
 static void test_nothing_leaks(void) {
@@ -127,6 +156,26 @@ static void test_longest_history(void) {
   free(vacations);
 }
 
+// Every day of the calendar is taken off, so the debt grows until the employee leaves at its end.
+static void test_longest_debt(void) {
+  leave_Policy lending = policy;
+  lending.borrowing_limit = INT64_MAX;
+  leave_Vacation request = {.period = {{0, 1, 1}, {0, 1, 1}}};
+  leave_Vacation the_rest = {.period = {{0, 1, 2}, {9999, 12, 31}}};
+  leave_History longest = history;
+  longest.hired = request.period.first;
+  longest.last_day = (leave_DateOrNone){true, the_rest.period.last};
+  longest.vacations = (leave_VacationList){.data = &the_rest, .size = 1};
+
+  leave_AssessmentOrProblem result = leave_assess(&lending, &longest, &request);
+  assert(result.kind == leave_AssessmentOrProblem_ok);
+  assert(result.ok.verdict.kind == leave_Verdict_owes_on_leaving);
+  leave_LeavingDebt debt = result.ok.verdict.owes_on_leaving;
+  assert(is_date(debt.last_day, 9999, 12, 31) && debt.minutes == 480);
+  assert(result.ok.statement.totals.remaining == 10000 * 12000 - 3652425LL * 480);
+  leave_drop_Assessment(&result.ok);
+}
+
 static leave_Date day_after(leave_Date date) {
   static const int lengths[] = {31, 28, 31, 30, 31, 30, 31, 31, 30, 31, 30, 31};
   bool is_leap = date.year % 4 == 0 && (date.year % 100 != 0 || date.year % 400 == 0);
@@ -164,8 +213,10 @@ int main(void) {
   test_impossible_values();
   test_statement_fields();
   test_verdict_fields();
+  test_opening_debt();
   test_nothing_leaks();
   test_threads_share_records();
   test_longest_history();
+  test_longest_debt();
   test_longest_unpaid_leave();
 }
