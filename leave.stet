@@ -4,6 +4,7 @@
 import time { Date, epoch_day }
 import ./src/balance
 import ./src/calendar
+import ./src/earning
 import ./src/history { History, Vacation }
 import ./src/ledger
 import ./src/policy { Policy }
@@ -140,6 +141,19 @@ export fn assess(policy: Policy, history: History, request: Vacation) -> Assessm
     result.verdict.tells_of_borrowing(planned, result.statement)
   }
 
+  // Someone with no last day is only refused for a gap.
+  claim if succeeds and history.last_day is none { result.verdict is not :owes_on_leaving(_) }
+
+  // A leaver's extra debt is what the later credits don't repay. `leaver_owes_no_more` says this
+  // in terms of statements.
+  claim if succeeds
+      and history.last_day is some(last)
+      and explain(policy, history, result.statement.period) returns planned
+      and earning.ledger_days(policy, history, last) returns days {
+    credited = earning.credited_after(days, result.statement.period.last)
+    result.verdict.tells_of_leaving(last, verdict.extra_debt(planned, result.statement, credited))
+  }
+
   // The cost is the vacation that the request adds. A covered request is paid for in full, on top
   // of all that the approved vacations use.
   claim if succeeds and explain(policy, history, result.statement.period) returns planned {
@@ -189,6 +203,84 @@ export fn assess(policy: Policy, history: History, request: Vacation) -> Assessm
     verdict: verdict.decide(policy, history, planned, proposed, request.period),
     cost: costs.sum(),
     statement: proposed,
+  }
+}
+
+// **No covered request adds to what's owed on leaving,** in any statement that ends on the last
+// day. One that's refused for that adds just what the verdict says.
+pub proof fn leaver_owes_no_more(
+  policy: Policy,
+  history: History,
+  request: Vacation,
+  approved: History,
+  final: Period,
+) {
+  require approved.adds(request, history) and history.last_day == final.last
+
+  claim if assess(policy, history, request) returns assessment
+      and explain(policy, history, assessment.statement.period) returns _
+      and explain(policy, approved, assessment.statement.period) returns _
+      and explain(policy, history, final) returns before
+      and explain(policy, approved, final) returns after {
+    assessment.verdict.tells_of_leaving(final.last, after.owed_at_end() - before.owed_at_end())
+  }
+
+  has_laid_out_days(policy, history, final)
+  has_laid_out_days(policy, approved, final)
+  if assess(policy, history, request) returns assessment
+      and explain(policy, history, assessment.statement.period) returns planned
+      and explain(policy, approved, assessment.statement.period) returns proposed
+      and explain(policy, history, final) returns before
+      and explain(policy, approved, final) returns after
+      and earning.ledger_days(policy, history, final.last) returns days
+      and earning.ledger_days(policy, approved, final.last) returns new_days {
+    period = assessment.statement.period
+    credited = earning.credited_after(days, period.last)
+    prove every each in history.vacations + [request] { each.period.last <= period.last }
+    prove every each in approved.vacations { each.period.last <= period.last }
+    prove earning.credited_after(new_days, period.last) == credited by {
+      earning.ignores_vacations(policy, approved, history, final.last)
+      earning.credits_ignore_vacations(new_days, days, period.last)
+    }
+
+    prove before.owed_at_end() == max(planned.owed_at_end() - credited, 0) by {
+      only_repays_after(policy, history, period, final)
+    }
+
+    prove after.owed_at_end() == max(proposed.owed_at_end() - credited, 0) by {
+      only_repays_after(policy, approved, period, final)
+    }
+
+    prove proposed == assessment.statement
+    prove assessment.verdict.tells_of_leaving(
+      final.last,
+      verdict.extra_debt(planned, proposed, credited),
+    )
+  }
+}
+
+proof fn has_laid_out_days(policy: Policy, history: History, period: Period) {
+  claim if explain(policy, history, period) returns _ {
+    earning.ledger_days(policy, history, period.last) returns _
+  }
+}
+
+proof fn only_repays_after(policy: Policy, history: History, period: Period, final: Period) {
+  require history.last_day == final.last
+  require every each in history.vacations { each.period.last <= period.last }
+
+  claim if explain(policy, history, period) returns before
+      and explain(policy, history, final) returns after
+      and earning.ledger_days(policy, history, final.last) returns all {
+    after.owed_at_end() == max(before.owed_at_end() - earning.credited_after(all, period.last), 0)
+  }
+
+  timeline.only_repays_after(policy, history, period, final)
+  if explain(policy, history, period) returns before
+      and explain(policy, history, final) returns after {
+    sooner = Timeline.new(policy, history, period)
+    later = Timeline.new(policy, history, final)
+    prove before == sooner.statement() and after == later.statement()
   }
 }
 

@@ -11,6 +11,9 @@ import ./statement { Statement, Term }
 // More days than the calendar has.
 const ranks_in_day = 4_000_000
 
+// All leave is at this rank or later.
+pub const lowest_rank = -ranks_in_day * ranks_in_day
+
 // Leave with a lower rank is spent first: the soonest to expire, and of that the oldest.
 pub spec fn rank_of(term: Term) -> Int {
   claim -ranks_in_day * ranks_in_day < result < 2 * ranks_in_day * ranks_in_day
@@ -106,6 +109,39 @@ pub proof fn resumes(
   }
 }
 
+pub spec fn owed_after(held: [Held], debt: Debt, days: [Day]) -> Int {
+  max(-left_from(held, debt, days, lowest_rank), 0)
+}
+
+proof fn debt_has_no_rank(held: [Held], debt: Debt, days: [Day], rank: Int) {
+  require debt.owed == 0 or every each in held { each.minutes == 0 }
+  decreases days.size
+
+  claim max(-left_from(held, debt, days, rank), 0) == owed_after(held, debt, days)
+}
+
+// Without vacation, a debt only changes by what's credited.
+pub proof fn only_repays(held: [Held], debt: Debt, days: [Day], count: Int) {
+  require debt.owed == 0 or every each in held { each.minutes == 0 }
+  require 0 <= count <= days.size and every i in count..days.size { days[i].vacation == 0 }
+  decreases days.size
+
+  claim owed_after(held, debt, days) == max(
+    owed_after(held, debt, days[..count]) - days[count..].sum(day => day.grant?.minutes else 0),
+    0,
+  )
+
+  if count < days.size {
+    (rest, day) = (days[..days.size - 1], days[days.size - 1])
+    only_repays(held, debt, rest, count)
+    debt_has_no_rank(held, debt, rest, usable_on(day.date))
+    prove rest[..count] == days[..count]
+    prove granted_from(day, usable_on(day.date)) == (day.grant?.minutes else 0)
+    prove owed_after(held, debt, days)
+      == max(owed_after(held, debt, rest) - (day.grant?.minutes else 0), 0)
+  }
+}
+
 // Two balances that agree from every rank on have the same leave of each term.
 pub proof fn ranks_settle_terms(before: Statement, after: Statement) {
   require before.adds_up() and after.adds_up()
@@ -113,8 +149,7 @@ pub proof fn ranks_settle_terms(before: Statement, after: Statement) {
 
   claim after.opens_with(before)
 
-  lowest = -ranks_in_day * ranks_in_day
-  prove opening_from(after, lowest) == after.totals.opening
+  prove opening_from(after, lowest_rank) == after.totals.opening
   prove every term: Term {
     after.portions.sum(each => if each.term == term { each.totals.opening } else { 0 })
       == before.portions.sum(each => if each.term == term { each.totals.remaining } else { 0 })

@@ -51,16 +51,34 @@ pub fn ledger_days(policy: Policy, history: History, through: Date) -> List<Day>
 // Returns how much of a debt the credits after `date` would repay by the end of `last`.
 pub fn repayable(policy: Policy, history: History, owed: Int, date: Date, last: Date) -> Int
     fails Problem {
+  claim if fails problem {
+    problem.is_in_policy(policy) or problem.is_in_employment(history)
+  }
+
+  claim if succeeds and ledger_days(policy, history, last) returns all {
+    result == min(credited_after(all, date), owed)
+  }
+
   // `last` may be centuries after the debt is gone, so each pass only doubles the days laid out.
   var through = date, credited = 0
   while credited < owed and through < last {
+    invariant if ledger_days(policy, history, last) returns all {
+      credited <= credited_after(all, date)
+        and (through < last or credited == credited_after(all, date))
+    }
+
     more = max(through.day_number() - history.hired.day_number(), 366)
     through = min(through.plus_days(more) else last, last)
+    proof credits_only_grow(policy, history, date, through, last)
     credited = ledger_days(policy, history, through)
       .sum(day => if day.date > date { day.grant?.minutes else 0 } else { 0 })
   }
 
   min(credited, owed)
+}
+
+pub spec fn credited_after(days: [Day], date: Date) -> Int {
+  days.sum(day => if day.date > date { day.grant?.minutes else 0 } else { 0 })
 }
 
 // Whether a day only has a limit if the employee carries leave over from it, and then the policy's.

@@ -449,12 +449,19 @@ fn Ledger.draw_on_next(edit self, date: Date, kind: LineKind, minutes: Int) {
   claim @only_forfeits_over(old self, if kind is :forfeited { @balance() } else { none })
 
   proof @splits_at_next()
+  prove @statement.portions[@next].totals.remaining <= @balance() by {
+    each_is_within_sum(@statement.portions)
+  }
+
+  spec before = @statement
   edit portion = @statement.portions[@next]
   deduct(edit portion.totals, kind, minutes)
   deduct(edit @statement.totals, kind, minutes)
   balance = @statement.totals.remaining
   @statement.lines.push(Line { date, kind, minutes, term: portion.term, balance })
   if portion.totals.remaining == 0 { @next += 1 }
+  proof still_adds_up(before, @statement, old @next, @statement.lines[before.lines.size])
+  proof has_next_if_in_credit(@statement, @next)
 }
 
 fn deduct(edit totals: Totals, kind: LineKind, minutes: Int) {

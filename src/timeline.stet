@@ -99,6 +99,10 @@ pub fn Timeline.new(policy: Policy, history: History, period: Period) -> Timelin
   }
 
   owed = owed_at(past.totals.remaining)
+  prove owed == 0 or every each in held { each.minutes == 0 } by {
+    ledger.each_is_within_sum(past.portions)
+  }
+
   prove every rank: Int {
     held_from(held, rank) - owed == balance.remaining_from(past, rank)
   }

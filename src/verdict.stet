@@ -59,6 +59,20 @@ pub spec fn Verdict.tells_of_borrowing(self, planned: Statement, proposed: State
   }
 }
 
+// Whether this refuses just the `extra` debt on leaving that there is, unless it has a gap.
+pub spec fn Verdict.tells_of_leaving(self, last_day: Date, extra: Int) -> Bool {
+  match self {
+    :covered | :covered_by_borrowing(_) => extra <= 0
+    :owes_on_leaving(debt) => debt.last_day == last_day and debt.minutes == extra and extra > 0
+    :not_enough_leave(_) | :uncovers_approved(_) => true
+  }
+}
+
+// How much more `proposed` owes than `planned`, once both have had so much more credited.
+pub spec fn extra_debt(planned: Statement, proposed: Statement, credited: Int) -> Int {
+  max(proposed.owed_at_end() - credited, 0) - max(planned.owed_at_end() - credited, 0)
+}
+
 pub data Assessment {
   verdict: Verdict,
   // The working minutes that the request would take off.
@@ -145,6 +159,19 @@ pub fn decide(
   }
 
   claim if succeeds { result.tells_of_borrowing(planned, proposed) }
+  claim if succeeds and history.last_day is none { result is not :owes_on_leaving(_) }
+  claim if succeeds
+      and history.last_day is some(last)
+      and earning.ledger_days(policy, history, last) returns days {
+    result.tells_of_leaving(
+      last,
+      extra_debt(planned, proposed, earning.credited_after(days, proposed.period.last)),
+    )
+  }
+
+  claim if fails problem {
+    problem.is_in_policy(policy) or problem.is_in_employment(history)
+  }
 
   if proposed.shortfalls == planned.shortfalls {
     if leaving_debt(policy, history, planned, proposed) is some(debt) {
@@ -170,6 +197,21 @@ fn leaving_debt(
   planned: Statement,
   proposed: Statement,
 ) -> LeavingDebt? fails Problem {
+  claim if fails problem {
+    problem.is_in_policy(policy) or problem.is_in_employment(history)
+  }
+
+  claim if succeeds and result is some(debt) {
+    history.last_day == debt.last_day and debt.minutes > 0
+  }
+
+  claim if succeeds
+      and history.last_day is some(last)
+      and earning.ledger_days(policy, history, last) returns days {
+    (result?.minutes else 0)
+      == max(extra_debt(planned, proposed, earning.credited_after(days, proposed.period.last)), 0)
+  }
+
   last_day = try history.last_day
   owed = owed_at(proposed.totals.remaining)
   extra = owed - owed_at(planned.totals.remaining)
@@ -180,17 +222,60 @@ fn leaving_debt(
 }
 
 fn extra_borrowing(planned: Statement, proposed: Statement) -> Borrowing? {
-  if proposed.totals.opening >= 0 and proposed.lines.all(line => line.balance >= 0) { return none }
+  proved require planned.lines_explain_totals() and planned.lines_are_in_order()
+  proved require proposed.lines_explain_totals() and proposed.lines_are_in_order()
 
-  dates = proposed.period.first.through(proposed.period.last)
-    .filter(date => owed_on(proposed, date) > owed_on(planned, date))
-  debts = dates.map(date => owed_on(proposed, date))
-  Borrowing { from: try dates.first(), most_owed: try debts.max() }
+  claim if result is some(borrowing) {
+    Verdict.covered_by_borrowing(borrowing).tells_of_borrowing(planned, proposed)
+  } else {
+    Verdict.covered.tells_of_borrowing(planned, proposed)
+  }
+
+  if proposed.totals.opening >= 0 and proposed.lines.all(line => line.balance >= 0) {
+    prove every date: Date { proposed.owed_after(date) == 0 } by {
+      proposed.balance_stands(date, proposed.lines.partition_point(line => line.date <= date))
+    }
+
+    return none
+  }
+
+  var found: Borrowing? = none
+  spec var worst = proposed.period.first
+  for at, date in proposed.period.first.through(proposed.period.last) {
+    invariant if found is some(borrowing) {
+      proposed.owes_more_than(planned, borrowing.from)
+        and epoch_day(borrowing.from) < epoch_day(proposed.period.first) + at
+        and proposed.owes_more_than(planned, worst)
+        and proposed.owed_after(worst) == borrowing.most_owed
+    }
+
+    invariant every earlier: Date {
+      if epoch_day(earlier) < epoch_day(proposed.period.first) + at
+          and proposed.owes_more_than(planned, earlier) {
+        found is some(borrowing)
+          and borrowing.from <= earlier
+          and proposed.owed_after(earlier) <= borrowing.most_owed
+      }
+    }
+
+    owed = owed_on(proposed, date)
+    if owed > (found?.most_owed else 0) and owed > owed_on(planned, date) {
+      found = Borrowing { from: found?.from else date, most_owed: owed }
+      spec worst = date
+    }
+  }
+
+  found
 }
 
 // What's owed at the end of `date`.
 fn owed_on(statement: Statement, date: Date) -> Int {
+  proved require statement.lines_explain_totals() and statement.lines_are_in_order()
+
+  claim result == statement.owed_after(date)
+
   count = statement.lines.partition_point(line => line.date <= date)
+  proof statement.balance_stands(date, count)
   owed_at(statement.lines.get(count - 1)?.balance else statement.totals.opening)
 }
 

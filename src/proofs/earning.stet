@@ -59,6 +59,34 @@ pub proof fn only_adds_days(policy: Policy, history: History, sooner: Date, late
   }
 }
 
+proof fn credits_only_grow(
+  policy: Policy,
+  history: History,
+  date: Date,
+  sooner: Date,
+  later: Date,
+) {
+  require sooner <= later
+
+  claim if ledger_days(policy, history, sooner) returns short
+      and ledger_days(policy, history, later) returns long {
+    credited_after(short, date) <= credited_after(long, date)
+  }
+
+  only_adds_days(policy, history, sooner, later)
+}
+
+pub proof fn credits_ignore_vacations(a: [Day], b: [Day], date: Date) {
+  require ledger.only_differ_in_vacation(a, b)
+  decreases a.size
+
+  claim credited_after(a, date) == credited_after(b, date)
+
+  if a.size > 0 {
+    credits_ignore_vacations(a[..a.size - 1], b[..b.size - 1], date)
+  }
+}
+
 spec fn Rules.only_limits_year_ends(self, days: [Day]) -> Bool {
   every day in days {
     day.carry_over_limit is none

@@ -43,7 +43,53 @@ spec fn Ledger.has_lost_nothing_today(self) -> Bool {
   every line in @statement.lines { line.date < @today or not line.is_loss() }
 }
 
-proof fn each_is_within_sum(portions: [Portion]) {
+spec fn is_deducted(before: Totals, after: Totals, kind: LineKind, minutes: Int) -> Bool {
+  used = if kind is :used { minutes } else { 0 }
+  after.opening == before.opening
+    and after.earned == before.earned
+    and after.used == before.used + used
+    and after.expired == before.expired + minutes - used
+    and after.remaining == before.remaining - minutes
+    and after.remaining >= 0
+    and after.borrowed == before.borrowed
+    and after.repaid == before.repaid
+}
+
+// Whether `after` has one more line, whose minutes came out of the totals and the portion `at`.
+spec fn is_drawn(before: Statement, after: Statement, at: Int, line: Line) -> Bool {
+  after.lines == before.lines + [line]
+    and line.kind is :used | :expired | :forfeited
+    and line.minutes > 0
+    and line.balance == after.totals.remaining
+    and 0 <= at < before.portions.size
+    and after.portions.size == before.portions.size
+    and after.portions == before.portions.with_item_at(at, after.portions[at])
+    and after.portions[at].term == before.portions[at].term
+    and line.term == before.portions[at].term
+    and is_deducted(before.totals, after.totals, line.kind, line.minutes)
+    and is_deducted(before.portions[at].totals, after.portions[at].totals, line.kind, line.minutes)
+}
+
+// These sums are too slow to prove among all of a ledger's other claims.
+proof fn still_adds_up(before: Statement, after: Statement, at: Int, line: Line) {
+  require is_drawn(before, after, at, line)
+
+  claim if before.adds_up() { after.adds_up() }
+  claim if before.lines_explain_totals() { after.lines_explain_totals() }
+  claim if before.lines_explain_portions() { after.lines_explain_portions() }
+}
+
+proof fn has_next_if_in_credit(statement: Statement, next: Int) {
+  require statement.adds_up() and next >= 0
+  require every i, portion in statement.portions { (portion.totals.remaining > 0) == (i >= next) }
+
+  claim (next < statement.portions.size) == (statement.totals.remaining > 0)
+
+  each_is_within_sum(statement.portions)
+  if next < statement.portions.size { prove statement.portions[next].totals.remaining > 0 }
+}
+
+pub proof fn each_is_within_sum(portions: [Portion]) {
   require every portion in portions { portion.totals.remaining >= 0 }
 
   claim every portion in portions {

@@ -126,6 +126,85 @@ pub proof fn joins_up(policy: Policy, history: History, earlier: Period, later: 
   }
 }
 
+// A statement ends with the debt that all the days up to its end leave, wherever it begins.
+proof fn Timeline.ends_owing(self, all: [Day], history: History) {
+  spec opening = history.opening else Opening { date: history.hired, held: [] }
+  spec debt = Debt { owed: opening.owed, limit: @debt.limit }
+  spec first = days_before(all, history, opening.date)
+
+  require @is_cut_from(all, history)
+
+  claim if @statement() returns statement {
+    statement.owed_at_end() == balance.owed_after(opening.held, debt, all[first..])
+  }
+
+  cut = days_before(all, history, @period.first)
+  balance.resumes(opening.held, debt, all[first..cut], @held, @debt, @days, balance.lowest_rank)
+  prove all[first..] == all[first..cut] + @days
+  if @statement() returns statement {
+    prove balance.remaining_from(statement, balance.lowest_rank) == statement.totals.remaining
+  }
+}
+
+// A leaver owes what they did after their last vacation, less what's been credited since.
+pub proof fn only_repays_after(policy: Policy, history: History, period: Period, final: Period) {
+  require history.last_day == final.last
+  require every each in history.vacations { each.period.last <= period.last }
+
+  claim if Timeline.new(policy, history, period) returns sooner
+      and sooner.statement() returns before
+      and Timeline.new(policy, history, final) returns later
+      and later.statement() returns after
+      and earning.ledger_days(policy, history, final.last) returns all {
+    after.owed_at_end() == max(before.owed_at_end() - earning.credited_after(all, period.last), 0)
+  }
+
+  if Timeline.new(policy, history, period) returns sooner
+      and Timeline.new(policy, history, final) returns later
+      and earning.ledger_days(policy, history, period.last) returns some_days
+      and earning.ledger_days(policy, history, final.last) returns all {
+    sooner.ends_owing(some_days, history)
+    later.ends_owing(all, history)
+    prove some_days.size <= all.size and some_days == all[..some_days.size] by {
+      if period.last <= final.last {
+        earning.only_adds_days(policy, history, period.last, final.last)
+      } else {
+        earning.only_adds_days(policy, history, final.last, period.last)
+      }
+    }
+
+    prove not Problem.opening_owes_and_holds.is_in_records(policy, history, period.first)
+    opening = history.opening else Opening { date: history.hired, held: [] }
+    prove not Problem.before_opening(opening.date).is_in_records(policy, history, period.first)
+    prove every date: Date {
+      if date > period.last { history.vacation_on(date) == 0 }
+    }
+
+    first = days_before(all, history, opening.date)
+    prove days_before(some_days, history, opening.date) == first
+    debt = Debt { owed: opening.owed, limit: policy.borrowing_limit }
+    later_days_repay(opening.held, debt, all, first, some_days.size, period.last)
+    prove some_days[first..] == all[first..some_days.size]
+  }
+}
+
+proof fn later_days_repay(held: [Held], debt: Debt, all: [Day], first: Int, cut: Int, date: Date) {
+  require debt.owed == 0 or every each in held { each.minutes == 0 }
+  require 0 <= first <= cut <= all.size
+  require every i, day in all { (day.date > date) == (i >= cut) }
+  require every day in all {
+    if day.date > date { day.vacation == 0 }
+  }
+
+  claim balance.owed_after(held, debt, all[first..])
+    == max(balance.owed_after(held, debt, all[first..cut]) - earning.credited_after(all, date), 0)
+
+  balance.only_repays(held, debt, all[first..], cut - first)
+  prove all[first..][..cut - first] == all[first..cut] and all[first..][cut - first..] == all[cut..]
+  prove earning.credited_after(all[..cut], date) == 0
+  prove earning.credited_after(all[cut..], date) == all[cut..].sum(day => day.grant?.minutes else 0)
+}
+
 // How many of the employment's first `days` come before `date`.
 spec fn days_before(days: [Day], history: History, date: Date) -> Int {
   min(max(epoch_day(date) - epoch_day(history.hired), 0), days.size)
