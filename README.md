@@ -2,13 +2,14 @@
 
 A library for C that explains why an employee's leave balance is what it is. It rebuilds the balance
 from their work history, follows each earned portion until it's used or expires, and tests whether a
-new vacation can be covered. Approvals and records stay with the caller: the library keeps nothing
-between calls, and reads no clock or file.
+new vacation can be covered, by borrowing if the policy allows it. Approvals and records stay with the
+caller: the library keeps nothing between calls, and reads no clock or file.
 
 ## Build it, and try the demo
 
     stet release --lib c leave.stet -o dist/c
     cc -O2 -iquote dist/c hosts/c/demo.c dist/c/leave_rt.c dist/c/libleave.a -pthread -o dist/demo
+    cc -O2 -iquote dist/c hosts/c/borrowing.c dist/c/leave_rt.c dist/c/libleave.a -pthread -o dist/borrowing
 
 A release proves the claims and runs the tests first, and its leave.h lists each export's claims as
 proved. `stet build` makes the same interface without trying the proofs, so its header calls the same
@@ -22,19 +23,22 @@ vacation:
     $ dist/demo 2027-06-07 2027-06-10
     Refused: it takes 21:20 hours that approved vacation needs from 2027-08-17.
 
+`dist/borrowing` has [a policy that lends up to five days](hosts/c/borrowing.c). It prints
+[three verdicts, and a statement with a debt](hosts/c/borrowing.txt).
+
 ## Call it
 Start from [hosts/c/demo.c](hosts/c/demo.c). The header, dist/c/leave.h, has all the structs.
 Amounts are whole minutes, and a period includes both of its dates.
 
 | You supply | It has |
 |-|-|
-| `leave_Policy` | The full-time week, allowances by length of service, when the leave year begins, whether leave is credited monthly or in advance, and how much carries over for how long |
-| `leave_History` | The hire date and any last day, changes in working hours, absences, vacations taken or approved, holidays, and any opening balance |
+| `leave_Policy` | The full-time week, allowances by length of service, when the leave year begins, whether leave is credited monthly or in advance, how much carries over for how long, and the borrowing limit |
+| `leave_History` | The hire date and any last day, changes in working hours, absences, vacations taken or approved, holidays, and any opening balance, held or owed |
 
 | You call | It returns |
 |-|-|
 | `leave_explain(&policy, &history, &period)` | A statement: totals, a dated line for each change, what became of each portion, and any vacation that no leave covers |
-| `leave_assess(&policy, &history, &request)` | A verdict (`covered`, `not_enough_leave` or `uncovers_approved`), the request's cost, and the statement as it would be if the request were approved |
+| `leave_assess(&policy, &history, &request)` | A verdict (`covered`, `covered_by_borrowing`, `not_enough_leave`, `uncovers_approved` or `owes_on_leaving`), the request's cost, and the statement as it would be if the request were approved |
 | `leave_statement_text`, `leave_verdict_text`, `leave_problem_text` | The same in English |
 
 - **Make calls inside `leave_TRY`,** as the demo does. A value that can't exist, such as February 30
@@ -42,41 +46,54 @@ Amounts are whole minutes, and a period includes both of its dates.
   Records that contradict each other come back as a `leave_Problem`.
 - **A verdict is about the history that you passed.** Store an approval before you assess the same
   employee's next request, or both may count on the same leave.
+- **Both `covered` and `covered_by_borrowing` mean yes.** With a `borrowing_limit` of 0, nothing is
+  borrowed.
+- **A debt is a negative balance,** in a statement's `opening` and `remaining` and on its lines. Its
+  `used` includes what was `borrowed`, but a portion's `used` doesn't include what it `repaid`. A
+  `borrowed` line has no `term`, so test `term.is_some`. A `repaid` line doesn't move the balance.
 - **Unpaid leave can be recorded whole, or by the week or the working day.** Weekends and holidays
   between two unpaid working days earn nothing. So recording an unpaid Monday can lower a credit
   that fell on the weekend before it.
-- **A call has one policy.** After a change of policy, pass what remained as an opening balance, and
-  **correct that balance if the way of crediting changes in mid-year.** Otherwise a switch on July 1
+- **A call has one policy.** After a change of policy, even just of the borrowing limit, pass what
+  remained or was owed as an opening balance. Otherwise vacation that was once uncovered may now borrow.
+  **Correct that balance if the way of crediting changes in mid-year.** Otherwise a switch on July 1
   turns a calendar year's 200 hours into 100 if it's to credit in advance, and 300 if it's to monthly.
 - Free each result with its `leave_drop_` function. Threads may call at the same time.
 
-Time and memory grow with the days since the hire date. A 40-year history takes about 4 ms. One
-that fills the years 0 to 9999 with vacation takes about 3 s and 1 GB, and its text 9 s more.
+Time and memory grow with the days since the hire date. A 40-year history takes about 4 ms, or 6 ms
+to assess with a debt. One that fills the years 0 to 9999 with vacation takes about 3 s and up to
+1.4 GB, and its text 9 s more. If a request leaves a leaver owing more, the days until that's repaid
+or they leave count too.
 
 ## What's proved
 The claims are in [leave.stet](leave.stet), and the terms that they use are in src/statement.stet,
-src/history.stet, src/policy.stet and src/problem.stet.
+src/history.stet, src/policy.stet, src/problem.stet and src/verdict.stet.
 
 Of every statement that's returned:
-- Opening plus earned leave equals used, expired and remaining leave, in total and for each portion,
-  and none of those is negative. The portions and the lines add up to the totals, and each portion's
-  own lines add up to its figures.
+- Opening plus earned leave equals used, expired and remaining leave. So it does for each portion,
+  with what that repaid, and none of a portion's figures is negative. The lines add up to the totals,
+  as do the portions with what's borrowed and owed. Each portion's own lines add up to its figures.
+- What was owed at the start, plus what's borrowed, less what's repaid, is what's owed at the end.
+- It never both owes and holds leave, at its start or its end, whichever days those are.
+- Leave is only borrowed when none is held, and never so as to take the debt over the limit.
+- Every credit at once repays as much of the debt as it can, and nothing else repays.
 - The lines are in date order and inside the period, and each one's balance follows from the last.
 - No line uses leave while the statement shows other leave, earned by then, that expires sooner.
-- No line uses leave before it's earned or after it expires, and the balance is never negative.
+- No line uses a portion before it's earned or after it expires, and only borrowing adds to a debt.
 - No leave remains that has passed its last day, unless the employee had left by that day.
 - A leaver loses nothing on their last day, and their balance doesn't change after it. So all the
   unspent leave that they could have used on that day stays to be settled.
 - Leave is only forfeited to the carry-over limit on a leave year's last day, by someone who stays
   on, and never so as to leave less than the limit.
-- Each day's used and uncovered minutes come to the vacation that the history has on that day, by
-  its hours, holidays and absences.
-- A day is only listed as uncovered if the balance ends that day at zero, with none lost on it.
+- Each day's used, borrowed and uncovered minutes come to the vacation that the history has on that
+  day, by its hours, holidays and absences.
+- A day is only listed as uncovered if it ends with no leave held and at least the borrowing limit
+  owed, and none was lost on it.
 
 Of `leave_explain` for one policy and history:
-- A period opens with just what the one before it left, in total and of each portion. This compares
-  two calls, so leave.h doesn't list it.
-- A period that begins on the date of an opening balance opens with that balance's total.
+- A period opens with just what the one before it left, in total, of each portion and in debt. This
+  compares two calls, so leave.h doesn't list it.
+- A period that begins on the date of an opening balance opens with that balance's total, or its debt.
 
 Of `leave_explain` for two histories:
 - Unpaid leave from one working day to another gives the same statement, whether it's recorded as
@@ -86,8 +103,13 @@ Of every verdict:
 - Its statement is the one that `leave_explain` gives with the request among the vacations, and its
   cost is the vacation that this adds.
 - It looks ahead to the end of the last approved vacation.
-- It's `covered` exactly when the uncovered days and minutes are the same with the request as
-  without it. The leave used then goes up by the request's whole cost.
+- It's `not_enough_leave` or `uncovers_approved` exactly when the uncovered days and minutes aren't
+  the same with the request as without it.
+- Otherwise it's `owes_on_leaving` exactly when there's a last day that would end with more owed. Its
+  day and minutes are those of the statements that end then. leave.h doesn't list that comparison.
+- Otherwise it's `covered_by_borrowing` exactly when some day of its statement ends with more owed,
+  and it has the first such day and the largest debt on any of them.
+- If it's covered, by borrowing or not, the leave used goes up by the request's whole cost.
 
 Both calls return a problem exactly when the records or the request have one of those in
 src/problem.stet, and the one that they name is real.
@@ -106,7 +128,8 @@ Where the proofs stop:
 These are tested by examples, and against a slow model of their own (tests/model.tests):
 - how much is earned and when
 - expiry dates, and that no year's end skips the carry-over limit
-- a refusal's reason, date and amount, and that the day it names is really worse off
+- which refusal uncovered vacation gets, its date and amount, and that this day is really worse off
+- that the days after a verdict's statement wouldn't change what it says of borrowing
 
 Other tests cover that a full leave year earns the allowance however it's split up, that no other
 order of spending would cover vacations that this one doesn't (with no carry-over limit), the
