@@ -179,6 +179,9 @@ export fn assess(policy: Policy, history: History, request: Vacation) -> Assessm
   var timeline = Timeline.new(policy, history, verdict.affected_period(history, request))
   costs = verdict.daily_costs(history, request)
   planned = timeline.statement()
+
+  // This step keeps the proof quick.
+  prove if explain(policy, history, timeline.period) returns without { planned == without }
   spec before = timeline
   timeline.add_vacation(costs)
   prove every approved: History {
@@ -276,12 +279,6 @@ proof fn only_repays_after(policy: Policy, history: History, period: Period, fin
   }
 
   timeline.only_repays_after(policy, history, period, final)
-  if explain(policy, history, period) returns before
-      and explain(policy, history, final) returns after {
-    sooner = Timeline.new(policy, history, period)
-    later = Timeline.new(policy, history, final)
-    prove before == sooner.statement() and after == later.statement()
-  }
 }
 
 // Lays out a statement that the library returned, as lines of English.

@@ -113,13 +113,6 @@ pub spec fn owed_after(held: [Held], debt: Debt, days: [Day]) -> Int {
   max(-left_from(held, debt, days, lowest_rank), 0)
 }
 
-proof fn debt_has_no_rank(held: [Held], debt: Debt, days: [Day], rank: Int) {
-  require debt.owed == 0 or every each in held { each.minutes == 0 }
-  decreases days.size
-
-  claim max(-left_from(held, debt, days, rank), 0) == owed_after(held, debt, days)
-}
-
 // Without vacation, a debt only changes by what's credited.
 pub proof fn only_repays(held: [Held], debt: Debt, days: [Day], count: Int) {
   require debt.owed == 0 or every each in held { each.minutes == 0 }
@@ -131,15 +124,7 @@ pub proof fn only_repays(held: [Held], debt: Debt, days: [Day], count: Int) {
     0,
   )
 
-  if count < days.size {
-    (rest, day) = (days[..days.size - 1], days[days.size - 1])
-    only_repays(held, debt, rest, count)
-    debt_has_no_rank(held, debt, rest, usable_on(day.date))
-    prove rest[..count] == days[..count]
-    prove granted_from(day, usable_on(day.date)) == (day.grant?.minutes else 0)
-    prove owed_after(held, debt, days)
-      == max(owed_after(held, debt, rest) - (day.grant?.minutes else 0), 0)
-  }
+  if count < days.size { only_repays(held, debt, days[..days.size - 1], count) }
 }
 
 // Two balances that agree from every rank on have the same leave of each term.

@@ -1,5 +1,7 @@
 // What a statement says, and the rules that every statement keeps. All amounts are whole minutes.
 
+part proofs/statement
+
 import time { Date, epoch_day }
 
 // Both dates are included.
@@ -271,28 +273,6 @@ pub spec fn Statement.is_only_short_at(self, borrowing_limit: Int) -> Bool {
 
 pub spec fn Statement.balance_after(self, date: Date) -> Int {
   @totals.opening + @lines.sum(line => if line.date <= date { line.change() } else { 0 })
-}
-
-// A day ends with the balance of its last line, or of the last one before it.
-pub proof fn Statement.balance_stands(self, date: Date, count: Int) {
-  require @lines_explain_totals() and 0 <= count <= @lines.size
-  require every i, line in @lines { (line.date <= date) == (i < count) }
-
-  claim @balance_after(date) == @balance_before(count)
-
-  @changes_add_up(count)
-  prove @lines[..count].sum(line => if line.date <= date { line.change() } else { 0 })
-    == @lines[..count].sum(line => line.change())
-  prove @lines[count..].sum(line => if line.date <= date { line.change() } else { 0 }) == 0
-}
-
-proof fn Statement.changes_add_up(self, count: Int) {
-  require @lines_explain_totals() and 0 <= count <= @lines.size
-  decreases count
-
-  claim @balance_before(count) == @totals.opening + @lines[..count].sum(line => line.change())
-
-  if count > 0 { @changes_add_up(count - 1) }
 }
 
 pub spec fn Statement.owed_at_end(self) -> Int { max(-@totals.remaining, 0) }

@@ -76,7 +76,6 @@ pub fn Timeline.new(policy: Policy, history: History, period: Period) -> Timelin
     earlier.size == max(0, epoch_day(period.first) - epoch_day(opening.date))
   }
 
-  prove every i, day in earlier { epoch_day(day.date) == epoch_day(opening.date) + i }
   prove earlier.size > 0 or opening.held.is_empty() or opening.date == period.first <= last
   eve = earlier.last() else return Timeline { period, held: opening.held, debt, days }
 
@@ -101,10 +100,6 @@ pub fn Timeline.new(policy: Policy, history: History, period: Period) -> Timelin
   owed = owed_at(past.totals.remaining)
   prove owed == 0 or every each in held { each.minutes == 0 } by {
     ledger.each_is_within_sum(past.portions)
-  }
-
-  prove every rank: Int {
-    held_from(held, rank) - owed == balance.remaining_from(past, rank)
   }
 
   Timeline { period, held, debt: Debt { ..debt, owed }, days }

@@ -84,9 +84,6 @@ proof fn has_next_if_in_credit(statement: Statement, next: Int) {
   require every i, portion in statement.portions { (portion.totals.remaining > 0) == (i >= next) }
 
   claim (next < statement.portions.size) == (statement.totals.remaining > 0)
-
-  each_is_within_sum(statement.portions)
-  if next < statement.portions.size { prove statement.portions[next].totals.remaining > 0 }
 }
 
 pub proof fn each_is_within_sum(portions: [Portion]) {

@@ -35,6 +35,16 @@ pub proof fn ignores_later_vacations(policy: Policy, a: History, b: History, per
   }
 
   earning.ignores_vacations(policy, a, b, period.last)
+
+  // These steps keep the proof quick.
+  if earning.ledger_days(policy, a, period.last) returns all_a
+      and earning.ledger_days(policy, b, period.last) returns all_b {
+    cut = days_before(all_a, a, period.first)
+    prove every i in 0..cut { all_a[i] == all_b[i] }
+    prove all_a[..cut] == all_b[..cut]
+    prove all_a.partition_point(day => day.date < period.first) == cut
+    prove all_b.partition_point(day => day.date < period.first) == cut
+  }
 }
 
 pub proof fn goes_by_work(policy: Policy, a: History, b: History, period: Period) {
@@ -184,7 +194,6 @@ pub proof fn only_repays_after(policy: Policy, history: History, period: Period,
     prove days_before(some_days, history, opening.date) == first
     debt = Debt { owed: opening.owed, limit: policy.borrowing_limit }
     later_days_repay(opening.held, debt, all, first, some_days.size, period.last)
-    prove some_days[first..] == all[first..some_days.size]
   }
 }
 
@@ -200,9 +209,7 @@ proof fn later_days_repay(held: [Held], debt: Debt, all: [Day], first: Int, cut:
     == max(balance.owed_after(held, debt, all[first..cut]) - earning.credited_after(all, date), 0)
 
   balance.only_repays(held, debt, all[first..], cut - first)
-  prove all[first..][..cut - first] == all[first..cut] and all[first..][cut - first..] == all[cut..]
   prove earning.credited_after(all[..cut], date) == 0
-  prove earning.credited_after(all[cut..], date) == all[cut..].sum(day => day.grant?.minutes else 0)
 }
 
 // How many of the employment's first `days` come before `date`.
