@@ -1,7 +1,11 @@
 # Notes
 
 ## Open questions
-There are none.
+- **Should the tolerance ever outrank rule 4?** By its ticket's two conditions alone, a request would
+  be nearly covered even if the missing minutes came out of an approved vacation, or if it borrowed
+  leave that a leaver never repays. But nearly covered means yes, and the ticket names neither rule 4
+  nor SPEC.md's rule on approved vacation. So such a request keeps the refusal that it gets with a
+  tolerance of 0, and the office still has to overrule that by hand if it wants to.
 
 ## Rules that must always hold
 1. **No minute goes missing.** My opening leave plus what I earned equals what I used, what expired
@@ -10,8 +14,8 @@ There are none.
 2. **The leave that expires soonest is spent first.**
 3. **I only spend leave that I have or may borrow:** no portion before it's earned, none after it
    expires, and none twice. While I'm employed, leave that has expired is off my balance.
-4. **No request that's covered, by borrowing or not, leaves an approved vacation less covered or adds
-   to what I owe when I leave.**
+4. **No request that's covered or nearly covered, by borrowing or not, leaves an approved vacation less
+   covered or adds to what I owe when I leave.**
 5. **A request that my leave and my borrowing limit cover isn't refused,** unless it would break rule 4.
 6. **A full leave year of work earns the full allowance,** however it's split up and rounded.
 7. **Good records get an answer.** A problem is only returned if it's really there.
@@ -23,6 +27,9 @@ There are none.
     what I owe at the end, and the next period opens with it.
 12. **I never owe leave and hold leave at the end of the same day.**
 13. **Borrowing never takes my debt over the limit.**
+14. **A request that's nearly covered is short by just the minutes that its verdict gives,** and never
+    by more than the tolerance.
+15. **The tolerance changes no statement, and no verdict that's a yes without it.**
 
 ## Other rules
 Earning:
@@ -79,11 +86,19 @@ Borrowing:
 
 Requests:
 - The verdict compares what happens with the request and without it, and is the first that applies:
-  1. More is uncovered: `not_enough_leave` if that begins during the request, or `uncovers_approved`.
-  2. More is owed at the end of the last day of employment, however far off: `owes_on_leaving`.
-  3. Some day ends with more owed: `covered_by_borrowing`, with the first such day, and the largest
+  1. It's short by 1 minute up to the tolerance, and by less than its cost, and it keeps rule 4:
+     `nearly_covered`, with the first day that has more uncovered, and the minutes that it's short.
+  2. More is uncovered: `not_enough_leave` if that begins during the request, or `uncovers_approved`.
+  3. More is owed at the end of the last day of employment, however far off: `owes_on_leaving`.
+  4. Some day ends with more owed: `covered_by_borrowing`, with the first such day, and the largest
      whole debt at the end of any such day.
-  4. Otherwise it's `covered`, even if other vacations borrow.
+  5. Otherwise it's `covered`, even if other vacations borrow.
+- A request is short by all the minutes that are uncovered with it, less all those that are uncovered
+  without it, once held leave and borrowing have been tried.
+- The tolerance is 0 to 1,440 minutes, whatever the employee's hours. It applies to each request's
+  total, however short earlier requests were. The missing minutes stay uncovered.
+- Where a request shares a day with approved vacation, that day's leave goes to the approved vacation
+  first. So it's only less covered if the day as a whole has fewer minutes covered than before.
 - A request may be in the past. One with no working time in it is covered, and costs nothing.
 - An approved vacation that's already short only stops a request that makes some day shorter. The
   statement beside a covered request still lists the old shortfall.
