@@ -130,8 +130,7 @@ export fn assess(policy: Policy, history: History, request: Vacation) -> Assessm
       }
   }
 
-  // **Approved vacation is safe.** It's refused for a gap exactly when the uncovered days and
-  // minutes aren't the same with it as without it.
+  // It has a gap exactly when the uncovered days and minutes aren't the same with it as without it.
   claim if succeeds and explain(policy, history, result.statement.period) returns planned {
     result.verdict.has_gap() == (result.statement.shortfalls != planned.shortfalls)
   }
@@ -203,7 +202,7 @@ export fn assess(policy: Policy, history: History, request: Vacation) -> Assessm
   }
 
   Assessment {
-    verdict: verdict.decide(policy, history, planned, proposed, request.period),
+    verdict: verdict.decide(policy, history, planned, proposed, request.period, costs),
     cost: costs.sum(),
     statement: proposed,
   }

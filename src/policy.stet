@@ -6,6 +6,7 @@ import ./ledger { BorrowingLimit }
 
 pub type WeekMinutes = Int where 1 <= it <= 7 * minutes_in_day
 pub type YearMinutes = Int where 0 <= it <= 366 * minutes_in_day
+pub type Tolerance = Int where 0 <= it <= minutes_in_day
 
 // A day of the year. February 29 stands for the 28th in a year that has none.
 pub data MonthDay { month: time.Month, day: time.Day } where day <= time.days_in_month(2000, month)
@@ -31,6 +32,8 @@ pub data Policy {
   carry_over_limit: Size?,
   // The most minutes that may be owed, whatever the employee's hours. With 0, nothing is borrowed.
   borrowing_limit: BorrowingLimit = 0,
+  // The most minutes that a request may be short in all, and still be nearly covered.
+  tolerance: Tolerance = 0,
 }
 
 // The carry-over limit, if this employee passes from `date` into a new leave year.

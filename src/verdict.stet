@@ -27,6 +27,7 @@ pub data Borrowing {
 // How much more would be owed at the end of the last day of employment because of a request.
 pub data LeavingDebt { last_day: Date, minutes: Int }
 
+// A new case goes last, since callers in C rely on the others' numbers.
 pub type Verdict =
   | covered
   // Refused, because the leave runs out during the request itself.
@@ -37,10 +38,14 @@ pub type Verdict =
   | covered_by_borrowing(Borrowing)
   // Refused, because the employee would leave before the extra debt is repaid.
   | owes_on_leaving(LeavingDebt)
+  // Yes, though a few of the request's own minutes stay uncovered, within the policy's tolerance.
+  | nearly_covered(Gap)
 
 pub spec fn Verdict.is_covered(self) -> Bool { self is :covered | :covered_by_borrowing(_) }
 
-pub spec fn Verdict.has_gap(self) -> Bool { self is :not_enough_leave(_) | :uncovers_approved(_) }
+pub spec fn Verdict.has_gap(self) -> Bool {
+  self is :not_enough_leave(_) | :uncovers_approved(_) | :nearly_covered(_)
+}
 
 // Whether a verdict that covers the request tells the truth about the days that end with more owed.
 pub spec fn Verdict.tells_of_borrowing(self, planned: Statement, proposed: Statement) -> Bool {
@@ -59,10 +64,10 @@ pub spec fn Verdict.tells_of_borrowing(self, planned: Statement, proposed: State
   }
 }
 
-// Whether this refuses just the `extra` debt on leaving that there is, unless it has a gap.
+// Whether this refuses just the `extra` debt on leaving that there is, unless it refuses for a gap.
 pub spec fn Verdict.tells_of_leaving(self, last_day: Date, extra: Int) -> Bool {
   match self {
-    :covered | :covered_by_borrowing(_) => extra <= 0
+    :covered | :covered_by_borrowing(_) | :nearly_covered(_) => extra <= 0
     :owes_on_leaving(debt) => debt.last_day == last_day and debt.minutes == extra and extra > 0
     :not_enough_leave(_) | :uncovers_approved(_) => true
   }
@@ -143,13 +148,15 @@ pub spec fn are_costs_of(costs: [Size], history: History, request: Vacation) -> 
   }
 }
 
-// `planned` has only the approved vacations, and `proposed` has the request too.
+// `planned` has only the approved vacations, and `proposed` has the request too. `costs` has the
+// minutes that the request takes off on each of its days.
 pub fn decide(
   policy: Policy,
   history: History,
   planned: Statement,
   proposed: Statement,
   request: Period,
+  costs: [Size],
 ) -> Verdict fails Problem {
   proved require planned.lines_explain_totals() and planned.lines_are_in_order()
   proved require proposed.lines_explain_totals() and proposed.lines_are_in_order()
@@ -186,7 +193,34 @@ pub fn decide(
   // by then, both would hold nothing and owe the same, and nothing later could differ.
   first = proposed.shortfalls.first() else panic("more vacation never makes a shortfall go away")
   gap = Gap { from: first.date, minutes: uncovered(proposed) - uncovered(planned) }
+
+  // This is a yes, so like any other it mustn't harm approved vacation or add to a leaver's debt.
+  if 1 <= gap.minutes <= policy.tolerance
+      and gap.minutes < costs.sum()
+      and spares_approved(planned, proposed, request, costs)
+      and leaving_debt(policy, history, planned, proposed) is none {
+    return :nearly_covered(gap)
+  }
+
   if request.has(gap.from) { :not_enough_leave(gap) } else { :uncovers_approved(gap) }
+}
+
+// Whether each day's extra shortfall fits in the request's own minutes on that day.
+fn spares_approved(
+  planned: Statement,
+  proposed: Statement,
+  request: Period,
+  costs: [Size],
+) -> Bool {
+  proposed.shortfalls.all(short => {
+    cost = costs.get(short.date.day_number() - request.first.day_number()) else 0
+    short.minutes - short_on(planned, short.date) <= cost
+  })
+}
+
+fn short_on(statement: Statement, date: Date) -> Int {
+  at = statement.shortfalls.partition_point(short => short.date < date)
+  if statement.shortfalls.get(at) is some(short) and short.date == date { short.minutes } else { 0 }
 }
 
 // The statements reach the end of the last vacation. After that, both debts are only repaid, and by

@@ -23,6 +23,8 @@ pub fn verdict_text(verdict: Verdict) -> Text {
     :covered => "Covered."
     :covered_by_borrowing(debt) =>
       "Covered by borrowing from {debt.from}, with up to {hours(debt.most_owed)} hours owed."
+    :nearly_covered(gap) =>
+      "Nearly covered: {hours(gap.minutes)} hours would be uncovered from {gap.from}."
     :not_enough_leave(gap) =>
       "Refused: leave runs out on {gap.from}, and {hours(gap.minutes)} hours would be uncovered."
     :uncovers_approved(gap) =>

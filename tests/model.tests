@@ -213,6 +213,7 @@ fn any_policy(edit rng: Rng) -> Policy {
     carry_over_months: maybe_below(edit rng, 16).map(months => Size(months)),
     carry_over_limit: maybe_below(edit rng, 5000).map(minutes => Size(minutes)),
     borrowing_limit: maybe_below(edit rng, 5000) else rng.below(2) * Int.max_value(),
+    tolerance: maybe_below(edit rng, 1440) else 1440,
   }
 }
 
@@ -422,6 +423,16 @@ fn expect_models_verdict(policy: Policy, history: History, request: Vacation) {
   deeper = proposed.debts.entry_list().filter(each => each.value > planned.debts[each.key])
   harmed = after.first_where(each => each.minutes > (before.get(each.date) else 0))?.date
   unpaid = history.last_day.map(last => proposed.debts[last] - planned.debts[last]) else 0
+  short = after.sum(each => each.minutes) - before.values().sum()
+
+  // A day's leave goes to its approved vacation first.
+  harms_approved = after.any(each => {
+    covered = time_off(approved, each.date) - each.minutes
+    time_off(history, each.date) - covered > (before.get(each.date) else 0)
+  })
+
+  expect (assessment.verdict is :nearly_covered(_))
+    == (1 <= short <= policy.tolerance and short < cost and not harms_approved and unpaid == 0)
   match assessment.verdict {
     :covered => { expect harmed is none and deeper.is_empty() }
     :covered_by_borrowing(borrowing) => {
@@ -433,9 +444,9 @@ fn expect_models_verdict(policy: Policy, history: History, request: Vacation) {
       expect harmed is none and unpaid > 0
       expect history.last_day == debt.last_day and debt.minutes == unpaid
     }
+    :nearly_covered(gap) => { expect harmed == gap.from and gap.minutes == short }
     :not_enough_leave(gap) | :uncovers_approved(gap) => {
-      expect harmed == gap.from
-      expect gap.minutes == after.sum(each => each.minutes) - before.values().sum()
+      expect harmed == gap.from and gap.minutes == short
       expect (assessment.verdict is :uncovers_approved(_)) == (gap.from > request.period.last)
     }
   }
@@ -454,6 +465,26 @@ test "a leaver who takes years to repay gets the model's verdict" (seed: u64) {
   policy.borrowing_limit = 50_000
   request = any_vacation(edit rng, first_known(history))
   history.last_day = days_after(request.period.last, rng.below(1800))
+  expect_models_verdict(policy, history, request)
+}
+
+test "a small request among other part days gets the model's verdict" (seed: u64) {
+  var rng = random.new(seed)
+  policy = Policy { ..any_policy(edit rng), borrowing_limit: each(0, 50) }
+  var history = any_history(edit rng)
+  date = days_after(history.hired, 1 + rng.below(400))
+  term = Term { earned_on: history.hired, expires: days_after(date, rng.below(20)) }
+  history.opening = Opening { date, held: [Held { term, minutes: rng.below(300) }] }
+  history.last_day = each(none, days_after(date, 12))
+  history.vacations = List.filled_by(1 + rng.below(3), _ => {
+    first = days_after(date, rng.below(6))
+    Vacation {
+      period: Period { first, last: days_after(first, rng.below(8)) },
+      minutes_per_day: rng.below(100),
+    }
+  })
+
+  request = history.vacations.remove(0)
   expect_models_verdict(policy, history, request)
 }
 
