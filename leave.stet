@@ -106,6 +106,7 @@ pub proof fn pieces_make_no_difference(
 
 // Tests whether a new vacation can be covered without harm to those in `history`. This approves
 // nothing: to do that, add the request to the history's vacations before you assess another.
+// The verdicts `covered`, `covered_by_borrowing` and `nearly_covered` all mean yes.
 export fn assess(policy: Policy, history: History, request: Vacation) -> Assessment fails Problem
     uses nothing {
   claim if succeeds { result.statement.is_sound(policy.borrowing_limit) }

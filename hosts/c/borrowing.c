@@ -57,9 +57,10 @@ static bool answer_request(const leave_Vacation *request) {
   }
   if (result.kind == leave_AssessmentOrProblem_failed) return report_problem(&result.failed);
 
-  // Both of these verdicts mean yes.
+  // All three of these verdicts mean yes.
   if (result.ok.verdict.kind == leave_Verdict_covered ||
-      result.ok.verdict.kind == leave_Verdict_covered_by_borrowing) {
+      result.ok.verdict.kind == leave_Verdict_covered_by_borrowing ||
+      result.ok.verdict.kind == leave_Verdict_nearly_covered) {
     approved[history.vacations.size++] = *request;
   }
   print_and_drop(stdout, leave_verdict_text(&result.ok.verdict), "\n");

@@ -83,11 +83,12 @@ static int show_verdict(const leave_Vacation *request) {
   }
   if (result.kind == leave_AssessmentOrProblem_failed) return report_problem(&result.failed);
 
-  bool is_covered = result.ok.verdict.kind == leave_Verdict_covered ||
-                    result.ok.verdict.kind == leave_Verdict_covered_by_borrowing;
+  bool is_yes = result.ok.verdict.kind == leave_Verdict_covered ||
+                result.ok.verdict.kind == leave_Verdict_covered_by_borrowing ||
+                result.ok.verdict.kind == leave_Verdict_nearly_covered;
   print_and_drop(stdout, leave_verdict_text(&result.ok.verdict), "\n");
   leave_drop_Assessment(&result.ok);
-  return is_covered ? ANSWERED : REFUSED;
+  return is_yes ? ANSWERED : REFUSED;
 }
 
 static bool read_date(const char *text, leave_Date *date) {

@@ -67,6 +67,24 @@ static void test_verdict_fields(void) {
   assert(is_date(result.failed.already_on_vacation, 2027, 3, 1));
 }
 
+static void test_verdict_numbers(void) {
+  assert(leave_Verdict_covered == 0 && leave_Verdict_not_enough_leave == 1);
+  assert(leave_Verdict_uncovers_approved == 2 && leave_Verdict_covered_by_borrowing == 3);
+  assert(leave_Verdict_owes_on_leaving == 4 && leave_Verdict_nearly_covered == 5);
+}
+
+static void test_nearly_covered(void) {
+  leave_Policy tolerant = policy;
+  tolerant.tolerance = 60;
+  leave_Vacation request = {.period = {{2027, 4, 1}, {2027, 4, 3}}, .minutes_per_day = {true, 380}};
+  leave_AssessmentOrProblem result = leave_assess(&tolerant, &history, &request);
+  assert(result.kind == leave_AssessmentOrProblem_ok && result.ok.cost == 1140);
+  assert(result.ok.verdict.kind == leave_Verdict_nearly_covered);
+  leave_Gap gap = result.ok.verdict.nearly_covered;
+  assert(is_date(gap.from, 2027, 4, 3) && gap.minutes == 60);
+  leave_drop_Assessment(&result.ok);
+}
+
 static void test_opening_debt(void) {
   const int64_t most = 3652425LL * 1440;
   leave_History owing = history;
@@ -109,6 +127,14 @@ static void test_impossible_values(void) {
   leave_Policy negative = policy;
   negative.borrowing_limit = -1;
   expect_stop(negative, in_march, "valid BorrowingLimit");
+
+  leave_Policy tolerant = policy;
+  tolerant.tolerance = -1;
+  expect_stop(tolerant, in_march, "valid Tolerance");
+  tolerant.tolerance = 1441;
+  expect_stop(tolerant, in_march, "valid Tolerance");
+  assert(leave_TRY(NULL, leave_explain(&tolerant, &history, &year)) == leave_PANICKED);
+  assert(strstr(leave_stopped(), "valid Tolerance"));
 }
 
 static void test_nothing_leaks(void) {
@@ -176,6 +202,28 @@ static void test_longest_debt(void) {
   leave_drop_Assessment(&result.ok);
 }
 
+// The request uses leave that would expire. Every later day of the calendar is taken off, and most are
+// short, so each has to be compared before the answer is yes.
+static void test_most_shortfalls(void) {
+  leave_Policy tolerant = policy;
+  tolerant.tolerance = 1440;
+  leave_Vacation request = {.period = {{0, 1, 2}, {0, 1, 2}}};
+  leave_Vacation the_rest = {.period = {{0, 1, 3}, {9999, 12, 31}}};
+  leave_Held held = {.term = {.earned_on = {0, 1, 1}, .expires = {true, {0, 1, 2}}}, .minutes = 1};
+  leave_History longest = history;
+  longest.hired = held.term.earned_on;
+  longest.last_day = (leave_DateOrNone){true, the_rest.period.last};
+  longest.opening = (leave_OpeningOrNone){true, {.date = {0, 1, 2}, .held = {.data = &held, .size = 1}}};
+  longest.vacations = (leave_VacationList){.data = &the_rest, .size = 1};
+
+  leave_AssessmentOrProblem result = leave_assess(&tolerant, &longest, &request);
+  assert(result.kind == leave_AssessmentOrProblem_ok);
+  assert(result.ok.verdict.kind == leave_Verdict_nearly_covered);
+  leave_Gap gap = result.ok.verdict.nearly_covered;
+  assert(is_date(gap.from, 0, 1, 2) && gap.minutes == 479);
+  leave_drop_Assessment(&result.ok);
+}
+
 static leave_Date day_after(leave_Date date) {
   static const int lengths[] = {31, 28, 31, 30, 31, 30, 31, 31, 30, 31, 30, 31};
   bool is_leap = date.year % 4 == 0 && (date.year % 100 != 0 || date.year % 400 == 0);
@@ -213,10 +261,13 @@ int main(void) {
   test_impossible_values();
   test_statement_fields();
   test_verdict_fields();
+  test_verdict_numbers();
+  test_nearly_covered();
   test_opening_debt();
   test_nothing_leaks();
   test_threads_share_records();
   test_longest_history();
   test_longest_debt();
+  test_most_shortfalls();
   test_longest_unpaid_leave();
 }
