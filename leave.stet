@@ -136,6 +136,39 @@ export fn assess(policy: Policy, history: History, request: Vacation) -> Assessm
     result.verdict.has_gap() == (result.statement.shortfalls != planned.shortfalls)
   }
 
+  // **Approved vacation is safe.** After a yes, all that's newly uncovered is the request's own.
+  claim if succeeds
+      and result.verdict.is_yes()
+      and explain(policy, history, result.statement.period) returns planned {
+    verdict.keeps_approved_covered(planned, result.statement, history, request)
+  }
+
+  // **A request that's nearly covered is short by just what its verdict says,** which is within the
+  // tolerance and less than its cost.
+  claim if succeeds
+      and result.verdict is :nearly_covered(gap)
+      and explain(policy, history, result.statement.period) returns planned {
+    gap.minutes == verdict.extra_uncovered(planned, result.statement)
+      and 1 <= gap.minutes <= policy.tolerance
+      and gap.minutes < result.cost
+  }
+
+  // Any request that's so little short is nearly covered, unless it harms approved vacation or adds
+  // to a leaver's debt.
+  claim if succeeds
+      and explain(policy, history, result.statement.period) returns planned
+      and 1
+        <= verdict.extra_uncovered(planned, result.statement)
+        <= min(policy.tolerance, result.cost - 1)
+      and verdict.keeps_approved_covered(planned, result.statement, history, request)
+      and result.verdict is not :nearly_covered(_) {
+    history.last_day is some(last)
+      and if earning.ledger_days(policy, history, last) returns days {
+        credited = earning.credited_after(days, result.statement.period.last)
+        verdict.extra_debt(planned, result.statement, credited) > 0
+      }
+  }
+
   // It's covered by borrowing, and not just covered, exactly when some day ends with more owed.
   claim if succeeds and explain(policy, history, result.statement.period) returns planned {
     result.verdict.tells_of_borrowing(planned, result.statement)
@@ -209,7 +242,74 @@ export fn assess(policy: Policy, history: History, request: Vacation) -> Assessm
   }
 }
 
-// **No covered request adds to what's owed on leaving,** in any statement that ends on the last
+// **A yes takes no leave from any day.** Each has at least as many minutes paid for as before.
+pub proof fn no_day_loses_leave(
+  policy: Policy,
+  history: History,
+  request: Vacation,
+  approved: History,
+  date: Date,
+) {
+  require approved.adds(request, history)
+
+  claim if assess(policy, history, request) returns assessment
+      and assessment.verdict.is_yes()
+      and assessment.statement.period.has(date)
+      and explain(policy, history, assessment.statement.period) returns before
+      and explain(policy, approved, assessment.statement.period) returns after {
+    after.covered_on(date) >= before.covered_on(date)
+  }
+
+  if assess(policy, history, request) returns _ {
+    timeline.approval_adds_cost(history, request, approved, date)
+  }
+}
+
+// **The tolerance changes no statement.**
+pub proof fn tolerance_changes_no_statement(
+  a: Policy,
+  b: Policy,
+  history: History,
+  period: Period,
+) {
+  require a.only_differs_in_tolerance(b)
+
+  claim if explain(a, history, period) returns in_a { explain(b, history, period) == in_a }
+}
+
+// **The tolerance changes no yes.** All that it can change in an assessment is a refusal for lack
+// of leave, which becomes nearly covered with the same gap.
+pub proof fn tolerance_changes_no_yes(
+  strict: Policy,
+  tolerant: Policy,
+  history: History,
+  request: Vacation,
+) {
+  require strict.only_differs_in_tolerance(tolerant) and strict.tolerance == 0
+
+  claim if assess(strict, history, request) returns before
+      and assess(tolerant, history, request) returns after {
+    after.statement == before.statement
+      and after.cost == before.cost
+      and before.verdict == after.verdict.without_tolerance()
+  }
+
+  period = verdict.affected_period(history, request)
+  if assess(strict, history, request) returns before
+      and Timeline.new(strict, history, period) returns without
+      and Timeline.new(tolerant, history, period) returns same
+      and without.statement() returns planned
+      and verdict.daily_costs(history, request) returns costs {
+    // These steps keep the proof quick.
+    prove same == without
+    prove planned.shortfalls_are_in_order() and before.statement.shortfalls_are_in_order()
+    verdict.tolerance_only_lifts_refusal(
+      strict, tolerant, history, planned, before.statement, request.period, costs,
+    )
+  }
+}
+
+// **No yes adds to what's owed on leaving,** in any statement that ends on the last
 // day. One that's refused for that adds just what the verdict says.
 pub proof fn leaver_owes_no_more(
   policy: Policy,

@@ -7,7 +7,7 @@ import ./calendar { WorkDay }
 import ./history { History }
 import ./ledger { Day, Grant }
 import ./months { LeaveMonths }
-import ./policy { MonthDay, Policy }
+import ./policy { Earning, MonthDay, Policy, WeekMinutes }
 import ./problem { Problem }
 
 const end_of_calendar = Date { year: 9999, month: 12, day: 31 }
@@ -100,8 +100,17 @@ fn book_vacations(edit days: List<Day>, minutes: [Size]) {
 // An allowance, from the day on which one employee has served long enough for it.
 data Rate { from: Date, minutes: Int }
 
-// A policy as it applies to one spell of employment.
-type Rules { policy: Policy, months: LeaveMonths, rates: List<Rate>, leaves_on: Date? }
+// The parts of a policy that earning depends on, as they apply to one spell of employment. Leaving
+// out the rest lets a proof see that the tolerance changes no credit.
+type Rules {
+  full_time_week: WeekMinutes,
+  earning: Earning,
+  carry_over_months: Size?,
+  carry_over_limit: Size?,
+  months: LeaveMonths,
+  rates: List<Rate>,
+  leaves_on: Date?,
+}
 
 fn Rules.new(policy: Policy, hired: Date, leaves_on: Date?) -> Rules fails Problem {
   year_start = match policy.year {
@@ -110,7 +119,10 @@ fn Rules.new(policy: Policy, hired: Date, leaves_on: Date?) -> Rules fails Probl
   }
 
   Rules {
-    policy,
+    full_time_week: policy.full_time_week,
+    earning: policy.earning,
+    carry_over_months: policy.carry_over_months,
+    carry_over_limit: policy.carry_over_limit,
     months: LeaveMonths { year_start },
     rates: rates_in_order(policy, hired),
     leaves_on,
@@ -177,7 +189,7 @@ fn Rules.apply_to(self, year: [WorkDay]) -> List<Day> {
   // Someone who leaves as the year ends carries nothing over, so their whole balance is settled.
   edit last = days[days.size - 1]
   if @months.last_day(last_month) == last.date and @leaves_on != last.date {
-    last.carry_over_limit = @policy.carry_over_limit
+    last.carry_over_limit = @carry_over_limit
   }
 
   days
@@ -185,7 +197,7 @@ fn Rules.apply_to(self, year: [WorkDay]) -> List<Day> {
 
 // Leave that would outlast the calendar never expires.
 fn Rules.expiry(self, last_month: Int) -> Date? {
-  @months.last_day(last_month + try @policy.carry_over_months)
+  @months.last_day(last_month + try @carry_over_months)
 }
 
 // Returns the position in `year` and the minutes of each credit.
@@ -197,8 +209,8 @@ fn Rules.credits(self, year: [WorkDay]) -> List<(Int, Int)> {
     parts.push(@parts_earned(month))
   }
 
-  minutes = in_whole_minutes(parts, 12 * parts_in_month * @policy.full_time_week)
-  match @policy.earning {
+  minutes = in_whole_minutes(parts, 12 * parts_in_month * @full_time_week)
+  match @earning {
     :monthly => List.filled_by(minutes.size, i => (month_ends[i], minutes[i]))
     :in_advance => [(0, minutes.sum())]
   }

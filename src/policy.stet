@@ -36,6 +36,10 @@ pub data Policy {
   tolerance: Tolerance = 0,
 }
 
+pub spec fn Policy.only_differs_in_tolerance(self, other: Policy) -> Bool {
+  self == Policy { ..other, tolerance: @tolerance }
+}
+
 // The carry-over limit, if this employee passes from `date` into a new leave year.
 pub spec fn Policy.limit_after(self, history: History, date: Date) -> Size? {
   stays = history.is_employed_on(date) and history.last_day != date

@@ -294,11 +294,26 @@ pub spec fn Line.change(self) -> Int {
 
 // The minutes of vacation that this shows for one day, whether or not leave covered them.
 pub spec fn Statement.vacation_on(self, date: Date) -> Int {
+  @covered_on(date) + @uncovered_on(date)
+}
+
+pub spec fn Statement.covered_on(self, date: Date) -> Int {
   @lines.sum(line => if line.date == date and line.kind is :used | :borrowed {
     line.minutes
   } else {
     0
-  }) + @shortfalls.sum(short => if short.date == date { short.minutes } else { 0 })
+  })
+}
+
+pub spec fn Statement.uncovered_on(self, date: Date) -> Int {
+  @shortfalls.sum(short => if short.date == date { short.minutes } else { 0 })
+}
+
+// Each day that's short is listed once, in date order.
+pub spec fn Statement.shortfalls_are_in_order(self) -> Bool {
+  every j, later in @shortfalls {
+    later.minutes > 0 and every i in 0..j { @shortfalls[i].date < later.date }
+  }
 }
 
 // Whether this opens with just what `before` left, in total and of each term.

@@ -1,5 +1,7 @@
 // Decides on a request, by comparing the statement that includes it with the one that doesn't.
 
+part proofs/verdict
+
 import time { Date, epoch_day }
 import ./calendar
 import ./earning
@@ -43,8 +45,14 @@ pub type Verdict =
 
 pub spec fn Verdict.is_covered(self) -> Bool { self is :covered | :covered_by_borrowing(_) }
 
+pub spec fn Verdict.is_yes(self) -> Bool { @is_covered() or self is :nearly_covered(_) }
+
 pub spec fn Verdict.has_gap(self) -> Bool {
   self is :not_enough_leave(_) | :uncovers_approved(_) | :nearly_covered(_)
+}
+
+pub spec fn Verdict.without_tolerance(self) -> Verdict {
+  if self is :nearly_covered(gap) { :not_enough_leave(gap) } else { self }
 }
 
 // Whether a verdict that covers the request tells the truth about the days that end with more owed.
@@ -76,6 +84,23 @@ pub spec fn Verdict.tells_of_leaving(self, last_day: Date, extra: Int) -> Bool {
 // How much more `proposed` owes than `planned`, once both have had so much more credited.
 pub spec fn extra_debt(planned: Statement, proposed: Statement, credited: Int) -> Int {
   max(proposed.owed_at_end() - credited, 0) - max(planned.owed_at_end() - credited, 0)
+}
+
+// How many more minutes are uncovered in `proposed` than in `planned`.
+pub spec fn extra_uncovered(planned: Statement, proposed: Statement) -> Int {
+  proposed.shortfalls.sum(short => short.minutes) - planned.shortfalls.sum(short => short.minutes)
+}
+
+// Whether no day's uncovered minutes go up by more than the request takes off on that day.
+pub spec fn keeps_approved_covered(
+  planned: Statement,
+  proposed: Statement,
+  history: History,
+  request: Vacation,
+) -> Bool {
+  every date: Date {
+    proposed.uncovered_on(date) - planned.uncovered_on(date) <= history.cost_on(request, date)
+  }
 }
 
 pub data Assessment {
@@ -160,9 +185,30 @@ pub fn decide(
 ) -> Verdict fails Problem {
   proved require planned.lines_explain_totals() and planned.lines_are_in_order()
   proved require proposed.lines_explain_totals() and proposed.lines_are_in_order()
+  proved require planned.shortfalls_are_in_order() and proposed.shortfalls_are_in_order()
+  proved require every each in proposed.shortfalls { each.date >= request.first }
+  proved require costs.size == epoch_day(request.last) - epoch_day(request.first) + 1
+
+  spec short = extra_uncovered(planned, proposed)
+  spec is_tolerable = 1 <= short <= policy.tolerance
+    and short < costs.sum()
+    and only_uncovers_request(planned, proposed, request, costs)
 
   claim if succeeds {
     result.has_gap() == (proposed.shortfalls != planned.shortfalls)
+  }
+
+  claim if succeeds and result is :nearly_covered(missing) {
+    is_tolerable and missing.minutes == short
+  }
+
+  claim if succeeds and is_tolerable and history.last_day is none { result is :nearly_covered(_) }
+  claim if succeeds
+      and is_tolerable
+      and history.last_day is some(last)
+      and earning.ledger_days(policy, history, last) returns days
+      and extra_debt(planned, proposed, earning.credited_after(days, proposed.period.last)) <= 0 {
+    result is :nearly_covered(_)
   }
 
   claim if succeeds { result.tells_of_borrowing(planned, proposed) }
@@ -193,6 +239,8 @@ pub fn decide(
   // by then, both would hold nothing and owe the same, and nothing later could differ.
   first = proposed.shortfalls.first() else panic("more vacation never makes a shortfall go away")
   gap = Gap { from: first.date, minutes: uncovered(proposed) - uncovered(planned) }
+  proof later_gap_is_approved(planned, proposed, request, costs)
+  if not request.has(gap.from) { return :uncovers_approved(gap) }
 
   // This is a yes, so like any other it mustn't harm approved vacation or add to a leaver's debt.
   if 1 <= gap.minutes <= policy.tolerance
@@ -202,16 +250,34 @@ pub fn decide(
     return :nearly_covered(gap)
   }
 
-  if request.has(gap.from) { :not_enough_leave(gap) } else { :uncovers_approved(gap) }
+  :not_enough_leave(gap)
 }
 
 // Whether each day's extra shortfall fits in the request's own minutes on that day.
+spec fn only_uncovers_request(
+  planned: Statement,
+  proposed: Statement,
+  request: Period,
+  costs: [Size],
+) -> Bool {
+  every date: Date {
+    proposed.uncovered_on(date) - planned.uncovered_on(date)
+      <= (costs.get(epoch_day(date) - epoch_day(request.first)) else 0)
+  }
+}
+
 fn spares_approved(
   planned: Statement,
   proposed: Statement,
   request: Period,
   costs: [Size],
 ) -> Bool {
+  proved require planned.shortfalls_are_in_order() and proposed.shortfalls_are_in_order()
+
+  claim result == only_uncovers_request(planned, proposed, request, costs)
+
+  proof planned.shortfalls_stand()
+  proof proposed.shortfalls_stand()
   proposed.shortfalls.all(short => {
     cost = costs.get(short.date.day_number() - request.first.day_number()) else 0
     short.minutes - short_on(planned, short.date) <= cost
@@ -219,6 +285,11 @@ fn spares_approved(
 }
 
 fn short_on(statement: Statement, date: Date) -> Int {
+  proved require statement.shortfalls_are_in_order()
+
+  claim result == statement.uncovered_on(date)
+
+  proof statement.shortfalls_stand()
   at = statement.shortfalls.partition_point(short => short.date < date)
   if statement.shortfalls.get(at) is some(short) and short.date == date { short.minutes } else { 0 }
 }

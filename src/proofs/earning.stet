@@ -90,7 +90,7 @@ pub proof fn credits_ignore_vacations(a: [Day], b: [Day], date: Date) {
 spec fn Rules.only_limits_year_ends(self, days: [Day]) -> Bool {
   every day in days {
     day.carry_over_limit is none
-      or day.carry_over_limit == @policy.carry_over_limit
+      or day.carry_over_limit == @carry_over_limit
         and @months.year_start.follows(day.date)
         and day.date != @leaves_on
   }

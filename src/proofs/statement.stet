@@ -1,4 +1,4 @@
-// Lemmas about a statement's running balance.
+// Lemmas about a statement's running balance and its shortfalls.
 
 part of statement
 
@@ -21,4 +21,40 @@ proof fn Statement.changes_add_up(self, count: Int) {
   claim @balance_before(count) == @totals.opening + @lines[..count].sum(line => line.change())
 
   if count > 0 { @changes_add_up(count - 1) }
+}
+
+// A day has just its own shortfall uncovered, or nothing if it isn't listed.
+pub proof fn Statement.shortfalls_stand(self) {
+  require @shortfalls_are_in_order()
+
+  claim every short in @shortfalls { @uncovered_on(short.date) == short.minutes }
+  claim every date: Date {
+    @uncovered_on(date) == 0 or any short in @shortfalls { short.date == date }
+  }
+
+  prove every i, short in @shortfalls { @uncovered_on(short.date) == short.minutes } by {
+    sum_without(@shortfalls, i, each => if each.date == short.date { each.minutes } else { 0 })
+  }
+}
+
+// If no day is shorter than in `other`, then nor are the first `count` short days together.
+pub proof fn Statement.shortfalls_stay_within(self, other: Statement, count: Int) {
+  require @shortfalls_are_in_order() and other.shortfalls_are_in_order()
+  require every short in @shortfalls { short.minutes <= other.uncovered_on(short.date) }
+  require 1 <= count <= @shortfalls.size
+  decreases count
+
+  claim @shortfalls[..count].sum(short => short.minutes)
+    <= other.uncovered_by(@shortfalls[count - 1].date)
+
+  date = @shortfalls[count - 1].date
+  if count > 1 {
+    @shortfalls_stay_within(other, count - 1)
+    prove other.uncovered_by(@shortfalls[count - 2].date) + other.uncovered_on(date)
+      <= other.uncovered_by(date)
+  }
+}
+
+pub spec fn Statement.uncovered_by(self, date: Date) -> Int {
+  @shortfalls.sum(short => if short.date <= date { short.minutes } else { 0 })
 }

@@ -87,7 +87,12 @@ pub proof fn Timeline.is_as_if_approved(
   prove every day in @days { day.vacation == approved.vacation_on(day.date) }
 }
 
-proof fn approval_adds_cost(history: History, request: Vacation, approved: History, date: Date) {
+pub proof fn approval_adds_cost(
+  history: History,
+  request: Vacation,
+  approved: History,
+  date: Date,
+) {
   require approved.adds(request, history)
   require not Problem.already_on_vacation(date).is_in_request(history, request)
 
