@@ -235,6 +235,8 @@ export fn assess(policy: Policy, history: History, request: Vacation) -> Assessm
     }
   }
 
+  // `decide` takes each day's cost from the list, and the claims take it from the history.
+  proof verdict.costs_match_history(planned, proposed, history, request, costs)
   Assessment {
     verdict: verdict.decide(policy, history, planned, proposed, request.period, costs),
     cost: costs.sum(),

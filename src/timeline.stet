@@ -72,6 +72,8 @@ pub fn Timeline.new(policy: Policy, history: History, period: Period) -> Timelin
   prove all.size - earlier.size == days_before(whole, history, opening.date)
   prove earlier
     == whole[days_before(whole, history, opening.date)..days_before(whole, history, period.first)]
+
+  // This step keeps the proof quick.
   prove if period.first <= last {
     earlier.size == max(0, epoch_day(period.first) - epoch_day(opening.date))
   }

@@ -98,6 +98,7 @@ pub spec fn keeps_approved_covered(
   history: History,
   request: Vacation,
 ) -> Bool {
+  opaque
   every date: Date {
     proposed.uncovered_on(date) - planned.uncovered_on(date) <= history.cost_on(request, date)
   }
@@ -260,6 +261,7 @@ spec fn only_uncovers_request(
   request: Period,
   costs: [Size],
 ) -> Bool {
+  opaque
   every date: Date {
     proposed.uncovered_on(date) - planned.uncovered_on(date)
       <= (costs.get(epoch_day(date) - epoch_day(request.first)) else 0)
@@ -276,7 +278,6 @@ fn spares_approved(
 
   claim result == only_uncovers_request(planned, proposed, request, costs)
 
-  proof planned.shortfalls_stand()
   proof proposed.shortfalls_stand()
   proposed.shortfalls.all(short => {
     cost = costs.get(short.date.day_number() - request.first.day_number()) else 0
@@ -289,7 +290,6 @@ fn short_on(statement: Statement, date: Date) -> Int {
 
   claim result == statement.uncovered_on(date)
 
-  proof statement.shortfalls_stand()
   at = statement.shortfalls.partition_point(short => short.date < date)
   if statement.shortfalls.get(at) is some(short) and short.date == date { short.minutes } else { 0 }
 }

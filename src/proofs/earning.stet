@@ -45,7 +45,6 @@ pub proof fn only_adds_days(policy: Policy, history: History, sooner: Date, late
     prove some_work.size <= more_work.size and some_work == more_work[..some_work.size]
     if some_work.size < more_work.size and count > 0 {
       last = some_work[some_work.size - 1].date
-      prove some_work[count - 1].date == sooner and epoch_day(last) == epoch_day(sooner) + 366
       rules.months.year_is_over(sooner, last)
       rules.same_years(some_work, more_work, some_days, more_days, 0, count)
     }

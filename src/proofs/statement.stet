@@ -31,10 +31,6 @@ pub proof fn Statement.shortfalls_stand(self) {
   claim every date: Date {
     @uncovered_on(date) == 0 or any short in @shortfalls { short.date == date }
   }
-
-  prove every i, short in @shortfalls { @uncovered_on(short.date) == short.minutes } by {
-    sum_without(@shortfalls, i, each => if each.date == short.date { each.minutes } else { 0 })
-  }
 }
 
 // If no day is shorter than in `other`, then nor are the first `count` short days together.
@@ -47,12 +43,7 @@ pub proof fn Statement.shortfalls_stay_within(self, other: Statement, count: Int
   claim @shortfalls[..count].sum(short => short.minutes)
     <= other.uncovered_by(@shortfalls[count - 1].date)
 
-  date = @shortfalls[count - 1].date
-  if count > 1 {
-    @shortfalls_stay_within(other, count - 1)
-    prove other.uncovered_by(@shortfalls[count - 2].date) + other.uncovered_on(date)
-      <= other.uncovered_by(date)
-  }
+  if count > 1 { @shortfalls_stay_within(other, count - 1) }
 }
 
 pub spec fn Statement.uncovered_by(self, date: Date) -> Int {

@@ -190,7 +190,6 @@ pub proof fn only_repays_after(policy: Policy, history: History, period: Period,
 
     prove not Problem.opening_owes_and_holds.is_in_records(policy, history, period.first)
     opening = history.opening else Opening { date: history.hired, held: [] }
-    prove not Problem.before_opening(opening.date).is_in_records(policy, history, period.first)
     prove every date: Date {
       if date > period.last { history.vacation_on(date) == 0 }
     }

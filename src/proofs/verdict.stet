@@ -39,8 +39,20 @@ proof fn later_gap_is_approved(
       and only_uncovers_request(planned, proposed, request, costs) {
     extra_uncovered(planned, proposed) <= 0
   } by {
-    proposed.shortfalls_stand()
     prove every short in proposed.shortfalls { short.date > request.last }
     proposed.shortfalls_stay_within(planned, proposed.shortfalls.size)
   }
+}
+
+pub proof fn costs_match_history(
+  planned: Statement,
+  proposed: Statement,
+  history: History,
+  request: Vacation,
+  costs: [Size],
+) {
+  require are_costs_of(costs, history, request)
+
+  claim only_uncovers_request(planned, proposed, request.period, costs)
+    == keeps_approved_covered(planned, proposed, history, request)
 }
