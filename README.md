@@ -2,8 +2,9 @@
 
 A library for C that explains why an employee's leave balance is what it is. It rebuilds the balance
 from their work history, follows each earned portion until it's used or expires, and tests whether a
-new vacation can be covered, by borrowing if the policy allows it. Approvals and records stay with the
-caller: the library keeps nothing between calls, and reads no clock or file.
+new vacation can be covered. A policy may allow borrowing, and let a request be a few minutes short.
+Approvals and records stay with the caller: the library keeps nothing between calls, and reads no
+clock or file.
 
 ## Build it, and try the demo
 
@@ -32,13 +33,13 @@ Amounts are whole minutes, and a period includes both of its dates.
 
 | You supply | It has |
 |-|-|
-| `leave_Policy` | The full-time week, allowances by length of service, when the leave year begins, whether leave is credited monthly or in advance, how much carries over for how long, and the borrowing limit |
+| `leave_Policy` | The full-time week, allowances by length of service, when the leave year begins, whether leave is credited monthly or in advance, how much carries over for how long, the borrowing limit and the tolerance |
 | `leave_History` | The hire date and any last day, changes in working hours, absences, vacations taken or approved, holidays, and any opening balance, held or owed |
 
 | You call | It returns |
 |-|-|
 | `leave_explain(&policy, &history, &period)` | A statement: totals, a dated line for each change, what became of each portion, and any vacation that no leave covers |
-| `leave_assess(&policy, &history, &request)` | A verdict (`covered`, `covered_by_borrowing`, `not_enough_leave`, `uncovers_approved` or `owes_on_leaving`), the request's cost, and the statement as it would be if the request were approved |
+| `leave_assess(&policy, &history, &request)` | A verdict (`covered`, `covered_by_borrowing`, `nearly_covered`, `not_enough_leave`, `uncovers_approved` or `owes_on_leaving`), the request's cost, and the statement as it would be if the request were approved |
 | `leave_statement_text`, `leave_verdict_text`, `leave_problem_text` | The same in English |
 
 - **Make calls inside `leave_TRY`,** as the demo does. A value that can't exist, such as February 30
@@ -46,8 +47,13 @@ Amounts are whole minutes, and a period includes both of its dates.
   Records that contradict each other come back as a `leave_Problem`.
 - **A verdict is about the history that you passed.** Store an approval before you assess the same
   employee's next request, or both may count on the same leave.
-- **Both `covered` and `covered_by_borrowing` mean yes.** With a `borrowing_limit` of 0, nothing is
-  borrowed.
+- **`covered`, `covered_by_borrowing` and `nearly_covered` all mean yes,** so test for all three. With
+  a `borrowing_limit` of 0, nothing is borrowed. With a `tolerance` of 0, nothing is nearly covered.
+- **A request is nearly covered** if, after held leave and borrowing, it's short in all by no more than
+  the `tolerance` (0 to 1,440 minutes) and by less than its cost. The text is as in "Nearly covered:
+  0:31 hours would be uncovered from 2027-02-02." Those minutes are never charged, so settle them
+  yourself. It's still refused if it would leave an approved vacation less covered, or add to what's
+  owed on leaving.
 - **A debt is a negative balance,** in a statement's `opening` and `remaining` and on its lines. Its
   `used` includes what was `borrowed`, but a portion's `used` doesn't include what it `repaid`. A
   `borrowed` line has no `term`, so test `term.is_some`. A `repaid` line doesn't move the balance.
@@ -99,17 +105,26 @@ Of `leave_explain` for two histories:
 - Unpaid leave from one working day to another gives the same statement, whether it's recorded as
   one period, working day by working day, or in other pieces. leave.h doesn't list this either.
 
+Of two policies that only differ in their tolerance (nor does leave.h list these):
+- They give the same statements.
+- A request has the same cost and statement as with a tolerance of 0. It has the same verdict too,
+  except that `not_enough_leave` may become `nearly_covered`, with the same day and minutes.
+
 Of every verdict:
 - Its statement is the one that `leave_explain` gives with the request among the vacations, and its
   cost is the vacation that this adds.
 - It looks ahead to the end of the last approved vacation.
-- It's `not_enough_leave` or `uncovers_approved` exactly when the uncovered days and minutes aren't
-  the same with the request as without it.
+- It's `nearly_covered`, `not_enough_leave` or `uncovers_approved` exactly when the uncovered days and
+  minutes aren't the same with the request as without it.
 - Otherwise it's `owes_on_leaving` exactly when there's a last day that would end with more owed. Its
   day and minutes are those of the statements that end then. leave.h doesn't list that comparison.
 - Otherwise it's `covered_by_borrowing` exactly when some day of its statement ends with more owed,
   and it has the first such day and the largest debt on any of them.
-- If it's covered, by borrowing or not, the leave used goes up by the request's whole cost.
+- If it's `covered` or `covered_by_borrowing`, the leave used goes up by the request's whole cost.
+- After any yes, no day of its statement has fewer minutes covered, all that's newly uncovered on a day
+  fits in the request's own minutes on it, and no more is owed on leaving.
+- It's `nearly_covered` exactly when that holds and the request is short by at least a minute, by no
+  more than the tolerance and by less than its cost. It gives just the minutes that it's short.
 
 Both calls return a problem exactly when the records or the request have one of those in
 src/problem.stet, and the one that they name is real.
@@ -129,6 +144,7 @@ These are tested by examples, and against a slow model of their own (tests/model
 - how much is earned and when
 - expiry dates, and that no year's end skips the carry-over limit
 - which refusal uncovered vacation gets, its date and amount, and that this day is really worse off
+- that the date in `nearly_covered` is the first with more uncovered
 - that the days after a verdict's statement wouldn't change what it says of borrowing
 
 Other tests cover that a full leave year earns the allowance however it's split up, that no other
@@ -138,7 +154,7 @@ says "proved".
 
 ## What's checked on every call
 A call stops if one of these fails: the ranges of what C passes in; overflow, indexes and the order
-of days, wherever the compiler didn't rule out a fault; and that a refused request leaves some day
-uncovered.
+of days, wherever the compiler didn't rule out a fault; and that a request that changes what's uncovered
+leaves some day uncovered.
 
 [NOTES.md](NOTES.md) has the finer rules, and the limits.
