@@ -73,18 +73,20 @@ or they leave count too.
 
 ## What's proved
 The claims are in [leave.stet](leave.stet), and the terms that they use are in src/statement.stet,
-src/history.stet, src/policy.stet, src/problem.stet and src/verdict.stet.
+src/history.stet, src/policy.stet, src/problem.stet and src/verdict.stet. leave.h only lists those that
+are written on `explain` and `assess` themselves.
 
 Of every statement that's returned:
-- Opening plus earned leave equals used, expired and remaining leave. So it does for each portion,
-  with what that repaid, and none of a portion's figures is negative. The lines add up to the totals,
-  as do the portions with what's borrowed and owed. Each portion's own lines add up to its figures.
+- Opening plus earned leave equals used, expired and remaining leave.
+- Each portion adds up in the same way, counting what it repaid, and none of its figures is negative.
+- The lines, the portions and the debt agree with the totals, and each portion agrees with its own lines.
 - What was owed at the start, plus what's borrowed, less what's repaid, is what's owed at the end.
 - It never both owes and holds leave, at its start or its end, whichever days those are.
+- If it begins on the date of an opening balance, it opens with that balance's total, or its debt.
 - Leave is only borrowed when none is held, and never so as to take the debt over the limit.
 - Every credit at once repays as much of the debt as it can, and nothing else repays.
 - The lines are in date order and inside the period, and each one's balance follows from the last.
-- No line uses leave while the statement shows other leave, earned by then, that expires sooner.
+- Of the leave that's been earned by a day, what expires soonest is spent first.
 - No line uses a portion before it's earned or after it expires, and only borrowing adds to a debt.
 - No leave remains that has passed its last day, unless the employee had left by that day.
 - A leaver loses nothing on their last day, and their balance doesn't change after it. So all the
@@ -96,46 +98,44 @@ Of every statement that's returned:
 - A day is only listed as uncovered if it ends with no leave held and at least the borrowing limit
   owed, and none was lost on it.
 
-Of `leave_explain` for one policy and history:
-- A period opens with just what the one before it left, in total, of each portion and in debt. This
-  compares two calls, so leave.h doesn't list it.
-- A period that begins on the date of an opening balance opens with that balance's total, or its debt.
-
-Of `leave_explain` for two histories:
+Of two statements:
+- A period opens with just what the one before it left, in total, of each portion and in debt.
 - Unpaid leave from one working day to another gives the same statement, whether it's recorded as
-  one period, working day by working day, or in other pieces. leave.h doesn't list this either.
+  one period, working day by working day, or in other pieces.
 
-Of two policies that only differ in their tolerance (nor does leave.h list these):
-- They give the same statements.
-- A request has the same cost and statement as with a tolerance of 0. It has the same verdict too,
-  except that `not_enough_leave` may become `nearly_covered`, with the same day and minutes.
-
-Of every verdict:
-- Its statement is the one that `leave_explain` gives with the request among the vacations, and its
-  cost is the vacation that this adds.
-- It looks ahead to the end of the last approved vacation.
-- It's `nearly_covered`, `not_enough_leave` or `uncovers_approved` exactly when the uncovered days and
-  minutes aren't the same with the request as without it.
-- Otherwise it's `owes_on_leaving` exactly when there's a last day that would end with more owed. Its
-  day and minutes are those of the statements that end then. leave.h doesn't list that comparison.
-- Otherwise it's `covered_by_borrowing` exactly when some day of its statement ends with more owed,
-  and it has the first such day and the largest debt on any of them.
+Of every verdict, which compares what happens with the request and without it:
+- Its statement is the one that `leave_explain` gives with the request among the vacations, and it
+  reaches the end of the last of them. Its cost is the vacation that the request adds.
+- No yes takes leave from an approved vacation: each day of its statement has at least as many minutes
+  covered as before. Nor does a yes add to what's owed on leaving.
 - If it's `covered` or `covered_by_borrowing`, the leave used goes up by the request's whole cost.
-- After any yes, no day of its statement has fewer minutes covered, all that's newly uncovered on a day
-  fits in the request's own minutes on it, and no more is owed on leaving.
-- It's `nearly_covered` exactly when that holds and the request is short by at least a minute, by no
-  more than the tolerance and by less than its cost. It gives just the minutes that it's short.
+- It's the first of these that applies:
+  1. `nearly_covered`, if the request is short by at least a minute, by no more than the tolerance and
+     by less than its cost, and neither takes leave from an approved vacation nor adds to what's owed on
+     leaving. It gives just the minutes that it's short.
+  2. `not_enough_leave` or `uncovers_approved`, if the request changes what's uncovered on any day.
+  3. `owes_on_leaving`, if more would be owed at the end of the last day of employment. It gives that
+     day, and how much more.
+  4. `covered_by_borrowing`, if some day of its statement ends with more owed. It gives the first such
+     day, and the largest debt on any of them.
+  5. `covered`.
+
+Of the tolerance:
+- It changes no statement, and no request's cost.
+- A verdict is the same as with a tolerance of 0, except that `not_enough_leave` may become
+  `nearly_covered`, with the same day and minutes.
 
 Both calls return a problem exactly when the records or the request have one of those in
 src/problem.stet, and the one that they name is real.
 
 Where the proofs stop:
 - A line names its portion by two dates, so opening portions that share both count as one above.
-- They take each credit and expiry date as it was worked out, so a wrong one would pass. Of the
-  earning, just this is proved: it doesn't depend on vacations, on the period that's asked for or on
-  how unpaid leave is split up, and rounding each month loses no more than rounding the year once.
-- The days that earn nothing are proved to be just the unpaid ones, and the days off between two
-  unpaid working days. Turning the days into credits is only tested.
+- How much is earned, when it's credited and when it expires are only tested, so a wrong credit or
+  expiry date would pass. What's proved is that credits don't depend on vacations, on the period that's
+  asked for or on how unpaid leave is split up.
+- Two steps of the earning are proved alone: finding the unpaid days and the days off between them, and
+  rounding that loses less than a minute in all. That the credits use those steps correctly is only
+  tested. So it isn't proved that unpaid leave earns nothing, or that a year earns its allowance.
 - They cover the calls that return, and not one that's stopped or runs out of memory.
 - They're about the Stet source. The code that passes values to and from C is trusted.
 
