@@ -35,3 +35,47 @@ employee, who earns 929 minutes in January and has a tolerance of 60.
    have 200. Likewise, raising the allowance on July 1 adds nothing that year, and moving the leave year
    to April 1 credits 400 hours for 15 months, and not 250. README.md only says to correct the balance
    when the way of crediting changes.
+
+## 2027-01-07, a second review, of commit 685812e
+**I found no bug.**
+
+The first review compared answers with a model of NOTES.md. So I compared the library's answers with
+each other, and tried its text and its host. All was through the C interface of README.md's release:
+- 12,000 random histories, each with 12 requests in a row, where each yes was approved before the next.
+  No yes uncovered a day outside its request, and the release always agreed with `stet build`.
+- 150,000 statement texts, read back. Each agreed with its struct, and its signed lines added up. Each
+  verdict's text had its date and minutes.
+- The same history with its records split by the day, shuffled or (but for vacations) repeated, moved by
+  400 years, given a last day of 9999-12-31, or handed over by an opening balance. No statement changed.
+- One thing made more generous: the allowance, the carry-over or the tolerance, or a vacation canceled.
+  Nothing got worse, except that a slightly larger allowance can round one month a minute lower. A larger
+  borrowing limit lost some yeses, but only as in case 2 above, or where vacation was already uncovered.
+- Records in read-only memory, null lists, garbage in absent values, 7,700 limits on the heap, and 16
+  threads with small stacks that mixed good calls with stopped ones, also under helgrind and across forks.
+
+### For the owner to decide
+These too follow NOTES.md, but could hurt someone. Unless it says otherwise, each uses the ticket's policy
+and employee without the unpaid day, so a month earns 960 minutes. Dates are in 2027.
+
+5. **Someone with no leave can take half an hour off every day after all,** which the ticket set out to
+   prevent. They hold nothing until January 31, and 30 a day from January 4 to 29 is refused. But 3 a day
+   from January 4 to February 1 is nearly covered, since it costs 63 and is 60 short, and it's nearly
+   covered again after each approval. Ten such requests give 30 minutes off on all 20 days, for 30 minutes
+   of leave. With 160, all 20 days are off for one day's leave. More simply, January 29 to February 1 is
+   refused, but passes as eight requests of 60 a day. So case 3's 11 hours a year is no upper bound.
+6. **During an absence with no known end, any request is "Covered."** Record sickness from February 15 to
+   9999-12-31, and ask for July 5 to August 27. It's covered, at a cost of 0, which the text doesn't give.
+   Once the sickness is closed on February 19, that approved vacation has 208 hours uncovered.
+7. **A part day that's recorded twice is charged twice, with no warning.** With 240 minutes approved on
+   March 1, the same request is "Covered." again, and storing it uses 480. A whole day that's asked for
+   twice gets a problem, and costs one day if it's stored twice. So only part days suffer from a retry.
+8. **Leave that "never expires" is lost to the carry-over limit.** Open on January 1 with 160 such hours,
+   as for long service, under a limit of 40. Even with all of December taken off, 120 of them go on
+   December 31, since newer leave is spent first. Until then the statement says "never expires".
+9. **An unpaid day costs a part-timer much less than its share, unless the next is unpaid too.** Someone
+   who works only Mondays earns 2,304 minutes a year. With 26 unpaid Mondays in a row they earn 1,183, but
+   with every other Monday unpaid they earn 2,139, for the same half of the work. For a full-timer in
+   March, an unpaid Friday and Monday lose 124 minutes, and a Tuesday and Wednesday lose 62.
+10. **A last credit that falls on a day off can't be taken without borrowing.** Someone who leaves on
+    Friday, January 29 may take that day off. If their last day is recorded as Sunday, January 31, it's
+    refused. And if nothing carries over, December 2028's 16 hours are credited and lost on a Sunday.
