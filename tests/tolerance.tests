@@ -142,3 +142,53 @@ test "a leaver may be nearly covered if they would owe no more on leaving" {
   expect assess(lending(), leaver("2027-02-14"), three_days()).verdict
     == :nearly_covered(gap("2027-02-03", 31))
 }
+
+// With no unpaid day, so that January earns 960.
+fn present(vacations: [Vacation]) -> History { History { ..taking(vacations), absences: [] } }
+
+fn hour_a_day() -> Vacation { daily(60, "2027-01-29", "2027-02-01") }
+
+test "a request that was nearly covered is refused the second time" {
+  expect verdict_on(present([]), hour_a_day()) == :nearly_covered(gap("2027-01-29", 60))
+
+  again = assess(tolerating(), present([hour_a_day()]), hour_a_day())
+  expect again.verdict == :not_enough_leave(gap("2027-01-29", 60)) and again.cost == 120
+  expect again.statement.totals == Totals { earned: 960, used: 120, remaining: 840 }
+  expect again.statement.shortfalls == [Shortfall { date: on("2027-01-29"), minutes: 120 }]
+  expect again == assess(tolerating(0), present([hour_a_day()]), hour_a_day())
+}
+
+test "a few minutes a day can't be asked for again and again" {
+  request = daily(3, "2027-01-04", "2027-02-01")
+  expect verdict_on(present([]), request) == :nearly_covered(gap("2027-01-04", 60))
+  expect verdict_on(present([request]), request) == :not_enough_leave(gap("2027-01-04", 60))
+  expect verdict_on(present([request]), daily(1, "2027-01-29", "2027-02-01"))
+    == :not_enough_leave(gap("2027-01-29", 1))
+}
+
+test "what's uncovered on a request's last day counts against it, but not on the day after" {
+  opening = Opening { date: on("2027-03-01"), held: [held(20, "2027-02-28", "2027-03-01")] }
+  history = History { ..present([daily(1, "2027-03-03", "2027-03-03")]), opening }
+  expect verdict_on(history, daily(10, "2027-03-01", "2027-03-02"))
+    == :nearly_covered(gap("2027-03-02", 10))
+  expect verdict_on(history, daily(10, "2027-03-01", "2027-03-03"))
+    == :not_enough_leave(gap("2027-03-02", 20))
+}
+
+test "what's uncovered on other days doesn't count against a request" {
+  expect verdict_on(present([hour_a_day()]), off("2027-02-02", "2027-02-03"))
+    == :nearly_covered(gap("2027-02-03", 60))
+}
+
+test "a request may be nearly covered on days whose approved vacation is covered" {
+  half_days = daily(240, "2027-02-01", "2027-02-02")
+  expect verdict_on(taking([half_days]), half_days) == :nearly_covered(gap("2027-02-02", 31))
+}
+
+test "a day that has only borrowed still gets the tolerance, once" {
+  policy = Policy { ..tolerating(), borrowing_limit: 60 }
+  expect assess(policy, present([hour_a_day()]), hour_a_day()).verdict
+    == :nearly_covered(gap("2027-01-29", 60))
+  expect assess(policy, present([hour_a_day(), hour_a_day()]), hour_a_day()).verdict
+    == :not_enough_leave(gap("2027-01-29", 60))
+}
