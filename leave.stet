@@ -153,6 +153,15 @@ export fn assess(policy: Policy, history: History, request: Vacation) -> Assessm
       and gap.minutes < result.cost
   }
 
+  // **The tolerance is never given twice for the same day.** Nothing was uncovered on the days of a
+  // request that's nearly covered. Once it's approved, they have just what its verdict says.
+  claim if succeeds
+      and result.verdict is :nearly_covered(gap)
+      and explain(policy, history, result.statement.period) returns planned {
+    planned.is_covered_during(request.period)
+      and result.statement.uncovered_during(request.period) == gap.minutes
+  }
+
   // Any request that's so little short is nearly covered, unless it harms approved vacation or adds
   // to a leaver's debt.
   claim if succeeds

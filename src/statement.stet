@@ -309,6 +309,14 @@ pub spec fn Statement.uncovered_on(self, date: Date) -> Int {
   @shortfalls.sum(short => if short.date == date { short.minutes } else { 0 })
 }
 
+pub spec fn Statement.uncovered_during(self, days: Period) -> Int {
+  @shortfalls.sum(short => if days.has(short.date) { short.minutes } else { 0 })
+}
+
+pub spec fn Statement.is_covered_during(self, days: Period) -> Bool {
+  every short in @shortfalls { not days.has(short.date) }
+}
+
 // Each day that's short is listed once, in date order.
 pub spec fn Statement.shortfalls_are_in_order(self) -> Bool {
   every j, later in @shortfalls {

@@ -488,6 +488,39 @@ test "a small request among other part days gets the model's verdict" (seed: u64
   expect_models_verdict(policy, history, request)
 }
 
+test "however many requests are approved in a row, no day gets the tolerance twice" (seed: u64) {
+  var rng = random.new(seed)
+  policy = Policy { ..any_policy(edit rng), earning: :monthly, borrowing_limit: each(0, 50) }
+  var history = History { ..any_history(edit rng), last_day: none, absences: [], vacations: [] }
+
+  // The employee holds nothing until a credit, and the requests are all around that.
+  credit = days_after(months_after(first_year_start(policy, history), 60), -1)
+  around = Period { first: days_after(credit, -6), last: days_after(credit, 12) }
+  history.opening = Opening { date: around.first, held: [] }
+
+  var forgiven = List<Shortfall>()
+  for _ in 0..12 {
+    first = days_after(around.first, rng.below(10))
+    period = Period { first, last: days_after(first, rng.below(10)) }
+    request = Vacation { period, minutes_per_day: rng.below(30) }
+    verdict = leave.assess(policy, history, request).verdict catch :already_on_vacation(_) {
+      continue
+    }
+
+    if verdict is :not_enough_leave(_) | :uncovers_approved(_) { continue }
+
+    history.vacations.push(request)
+    uncovered = lived(policy, history, around).shortfalls
+    if verdict is :nearly_covered(gap) {
+      own = uncovered.filter(each => covers(period, each.date))
+      expect own.sum(each => each.minutes) == gap.minutes
+      forgiven.extend(own)
+    }
+
+    expect uncovered == forgiven.sorted_by(each => each.date)
+  }
+}
+
 test "a statement's remaining leave or debt can stand in for the history before it" (seed: u64) {
   var rng = random.new(seed)
   (policy, history) = (any_policy(edit rng), History { ..any_history(edit rng), last_day: none })
