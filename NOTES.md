@@ -1,11 +1,7 @@
 # Notes
 
 ## Open questions
-- **Should the tolerance ever outrank rule 4?** By its ticket's two conditions alone, a request would
-  be nearly covered even if the missing minutes came out of an approved vacation, or if it borrowed
-  leave that a leaver never repays. But nearly covered means yes, and the ticket names neither rule 4
-  nor SPEC.md's rule on approved vacation. So such a request keeps the refusal that it gets with a
-  tolerance of 0, and the office still has to overrule that by hand if it wants to.
+None.
 
 ## Rules that must always hold
 1. **No minute goes missing.** My opening leave plus what I earned equals what I used, what expired
@@ -30,6 +26,8 @@
 14. **A request that's nearly covered is short by just the minutes that its verdict gives,** and never
     by more than the tolerance.
 15. **The tolerance changes no statement, and no verdict that's a yes without it.**
+16. **The tolerance is never given twice for the same day.** Once a nearly covered request is approved,
+    all that's uncovered on its days is the minutes that its verdict gave.
 
 ## Other rules
 Earning:
@@ -86,8 +84,9 @@ Borrowing:
 
 Requests:
 - The verdict compares what happens with the request and without it, and is the first that applies:
-  1. It's short by 1 minute up to the tolerance, and by less than its cost, and it keeps rule 4:
-     `nearly_covered`, with the first day that has more uncovered, and the minutes that it's short.
+  1. It's short by 1 minute up to the tolerance, and by less than its cost, it keeps rule 4, and without
+     it nothing is uncovered from its first day to its last: `nearly_covered`, with the first day that
+     has more uncovered, and the minutes that it's short.
   2. More is uncovered: `not_enough_leave` if that begins during the request, or `uncovers_approved`.
   3. More is owed at the end of the last day of employment, however far off: `owes_on_leaving`.
   4. Some day ends with more owed: `covered_by_borrowing`, with the first such day, and the largest
@@ -96,7 +95,9 @@ Requests:
 - A request is short by all the minutes that are uncovered with it, less all those that are uncovered
   without it, once held leave and borrowing have been tried.
 - The tolerance is 0 to 1,440 minutes, whatever the employee's hours. It applies to each request's
-  total, however short earlier requests were. The missing minutes stay uncovered.
+  total, whatever is uncovered on other days, and has no yearly cap. The missing minutes stay uncovered.
+- Only a day that's uncovered has had the tolerance. So a later request that shares just the covered
+  days of a nearly covered one may be nearly covered too, and go short on those.
 - Where a request shares a day with approved vacation, that day's leave goes to the approved vacation
   first. So it's only less covered if the day as a whole has fewer minutes covered than before.
 - A request may be in the past. One with no working time in it is covered, and costs nothing.

@@ -52,8 +52,8 @@ Amounts are whole minutes, and a period includes both of its dates.
 - **A request is nearly covered** if, after held leave and borrowing, it's short in all by no more than
   the `tolerance` (0 to 1,440 minutes) and by less than its cost. The text is as in "Nearly covered:
   0:31 hours would be uncovered from 2027-02-02." Those minutes are never charged, so settle them
-  yourself. It's still refused if it would leave an approved vacation less covered, or add to what's
-  owed on leaving.
+  yourself. It's still refused if any vacation is already uncovered from its first day to its last, or
+  if it would leave an approved vacation less covered, or add to what's owed on leaving.
 - **A debt is a negative balance,** in a statement's `opening` and `remaining` and on its lines. Its
   `used` includes what was `borrowed`, but a portion's `used` doesn't include what it `repaid`. A
   `borrowed` line has no `term`, so test `term.is_some`. A `repaid` line doesn't move the balance.

@@ -162,13 +162,14 @@ export fn assess(policy: Policy, history: History, request: Vacation) -> Assessm
       and result.statement.uncovered_during(request.period) == gap.minutes
   }
 
-  // Any request that's so little short is nearly covered, unless it harms approved vacation or adds
-  // to a leaver's debt.
+  // Any request that's so little short is nearly covered, unless its days are short already, or it
+  // harms approved vacation or adds to a leaver's debt.
   claim if succeeds
       and explain(policy, history, result.statement.period) returns planned
       and 1
         <= verdict.extra_uncovered(planned, result.statement)
         <= min(policy.tolerance, result.cost - 1)
+      and planned.is_covered_during(request.period)
       and verdict.keeps_approved_covered(planned, result.statement, history, request)
       and result.verdict is not :nearly_covered(_) {
     history.last_day is some(last)

@@ -193,6 +193,7 @@ pub fn decide(
   spec short = extra_uncovered(planned, proposed)
   spec is_tolerable = 1 <= short <= policy.tolerance
     and short < costs.sum()
+    and planned.is_covered_during(request)
     and only_uncovers_request(planned, proposed, request, costs)
 
   claim if succeeds {
@@ -242,6 +243,9 @@ pub fn decide(
   gap = Gap { from: first.date, minutes: uncovered(proposed) - uncovered(planned) }
   proof later_gap_is_approved(planned, proposed, request, costs)
   if not request.has(gap.from) { return :uncovers_approved(gap) }
+
+  // Days that are short already get no tolerance, or many small requests could each add to them.
+  if planned.shortfalls.any(each => request.has(each.date)) { return :not_enough_leave(gap) }
 
   // This is a yes, so like any other it mustn't harm approved vacation or add to a leaver's debt.
   if 1 <= gap.minutes <= policy.tolerance

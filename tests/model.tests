@@ -431,8 +431,10 @@ fn expect_models_verdict(policy: Policy, history: History, request: Vacation) {
     time_off(history, each.date) - covered > (before.get(each.date) else 0)
   })
 
+  was_short = dates.any(date => before.has(date))
+  is_tolerable = 1 <= short <= policy.tolerance and short < cost and not was_short
   expect (assessment.verdict is :nearly_covered(_))
-    == (1 <= short <= policy.tolerance and short < cost and not harms_approved and unpaid == 0)
+    == (is_tolerable and not harms_approved and unpaid == 0)
   match assessment.verdict {
     :covered => { expect harmed is none and deeper.is_empty() }
     :covered_by_borrowing(borrowing) => {

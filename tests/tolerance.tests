@@ -185,6 +185,12 @@ test "a request may be nearly covered on days whose approved vacation is covered
   expect verdict_on(taking([half_days]), half_days) == :nearly_covered(gap("2027-02-02", 31))
 }
 
+test "a request that only shares the covered days of a nearly covered one may be short on them" {
+  history = present([daily(60, "2027-01-29", "2027-02-03")])
+  expect verdict_on(history, daily(280, "2027-02-01", "2027-02-03"))
+    == :nearly_covered(gap("2027-02-03", 60))
+}
+
 test "a day that has only borrowed still gets the tolerance, once" {
   policy = Policy { ..tolerating(), borrowing_limit: 60 }
   expect assess(policy, present([hour_a_day()]), hour_a_day()).verdict
