@@ -206,6 +206,9 @@ export fn assess(policy: Policy, history: History, request: Vacation) -> Assessm
       })
   }
 
+  // **A request whose working days are all in absences never gets a verdict.**
+  claim if succeeds { not history.is_absent_throughout(request.period) }
+
   // **A good request gets a verdict.** It fails exactly when it or the records have a problem.
   claim if fails problem {
     problem.is_in_records(policy, history, request.period.first)

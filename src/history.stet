@@ -79,6 +79,13 @@ pub spec fn History.is_absent_on(self, date: Date) -> Bool {
   @absences.any(each => each.period.has(date))
 }
 
+// Whether `period` has a working day, and every one of them is in an absence.
+pub spec fn History.is_absent_throughout(self, period: Period) -> Bool {
+  (any date: Date { period.has(date) and @is_working_day(date) }) and every date: Date {
+    if period.has(date) and @is_working_day(date) { @is_absent_on(date) }
+  }
+}
+
 // Whether `date` is in an absence that earns no leave.
 pub spec fn History.is_unpaid_on(self, date: Date) -> Bool {
   @absences.any(each => each.period.has(date) and not each.earns_leave)

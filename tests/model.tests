@@ -59,10 +59,12 @@ fn week_on(history: History, date: Date) -> List<Int> {
   latest.week.map(minutes => Int(minutes))
 }
 
+fn is_away(history: History, date: Date) -> Bool {
+  history.absences.any(each => covers(each.period, date))
+}
+
 fn time_off(history: History, date: Date) -> Int {
-  if history.holidays.has(date) or history.absences.any(each => covers(each.period, date)) {
-    return 0
-  }
+  if history.holidays.has(date) or is_away(history, date) { return 0 }
 
   due = week_on(history, date)[date.weekday() - 1]
   vacations = history.vacations.filter(each => covers(each.period, date))
@@ -408,6 +410,12 @@ fn expect_models_verdict(policy: Policy, history: History, request: Vacation) {
     return
   }
 
+  working = dates.filter(date => not is_day_off(history, date))
+  if not working.is_empty() and working.all(date => is_away(history, date)) {
+    expect leave.assess(policy, history, request) fails _
+    return
+  }
+
   assessment = leave.assess(policy, history, request)
   expect assessment.cost == cost
   expect assessment.statement == leave.explain(policy, approved, assessment.statement.period)
@@ -488,6 +496,15 @@ test "a small request among other part days gets the model's verdict" (seed: u64
 
   request = history.vacations.remove(0)
   expect_models_verdict(policy, history, request)
+}
+
+test "a request among short absences gets the model's verdict, or none" (seed: u64) {
+  var rng = random.new(seed)
+  (policy, history) = (any_policy(edit rng), any_broken_history(edit rng))
+  starts = history.absences.map(each => min(each.period.first, days_after(history.hired, 900)))
+  first = max(first_known(history), days_after(starts[rng.below(starts.size)], rng.below(5) - 2))
+  period = Period { first, last: days_after(first, rng.below(12)) }
+  expect_models_verdict(policy, history, Vacation { period, minutes_per_day: each(none, 0) })
 }
 
 test "however many requests are approved in a row, no day gets the tolerance twice" (seed: u64) {
