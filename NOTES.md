@@ -28,6 +28,7 @@ None.
 15. **The tolerance changes no statement, and no verdict that's a yes without it.**
 16. **The tolerance is never given twice for the same day.** Once a nearly covered request is approved,
     all that's uncovered on its days is the minutes that its verdict gave.
+17. **A request whose working days are all in absences never gets a verdict.**
 
 ## Other rules
 Earning:
@@ -100,11 +101,13 @@ Requests:
   days of a nearly covered one may be nearly covered too, and go short on those.
 - Where a request shares a day with approved vacation, that day's leave goes to the approved vacation
   first. So it's only less covered if the day as a whole has fewer minutes covered than before.
-- A request may be in the past. One with no working time in it is covered, and costs nothing.
+- A request may be in the past. One with no working day in it is covered, and costs nothing.
 - An approved vacation that's already short only stops a request that makes some day shorter. The
   statement beside a covered request still lists the old shortfall.
 - A request gets a problem, and no verdict, if it's outside the employment, begins before the opening
   balance, or together with approved vacation comes to more than a day's working minutes.
+- If there's no other problem, a request gets `request_during_absence` if it has a working day and all of
+  those are in absences, paid or unpaid, even if it's for 0 minutes a day. That names the first of them.
 
 Limits:
 - A call has one spell of employment and one policy. After a rehire or a change of policy, the caller

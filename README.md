@@ -54,6 +54,11 @@ Amounts are whole minutes, and a period includes both of its dates.
   0:31 hours would be uncovered from 2027-02-02." Those minutes are never charged, so settle them
   yourself. It's still refused if any vacation is already uncovered from its first day to its last, or
   if it would leave an approved vacation less covered, or add to what's owed on leaving.
+- **Shortening an absence can uncover approved vacation,** since days of absence cost no leave. So when
+  you shorten or remove one, get a statement to the end of the last vacation, and look at its
+  `shortfalls`. A request whose working days are all in absences gets the problem
+  `request_during_absence`, with the first of them. One that's only partly in an absence is assessed on
+  its other days, however few those are.
 - **A debt is a negative balance,** in a statement's `opening` and `remaining` and on its lines. Its
   `used` includes what was `borrowed`, but a portion's `used` doesn't include what it `repaid`. A
   `borrowed` line has no `term`, so test `term.is_some`. A `repaid` line doesn't move the balance.

@@ -340,6 +340,7 @@ test "each problem says what's wrong, and counts opening portions from 1" {
     :request_outside_employment,
     :already_on_vacation(date),
     :opening_owes_and_holds,
+    :request_during_absence(date),
   ]
 
   expect problems.map(problem => problem_text(problem)) == [
@@ -355,5 +356,6 @@ test "each problem says what's wrong, and counts opening portions from 1" {
     "the request has days outside the employment",
     "the request overlaps an approved vacation on 2027-03-01",
     "the opening balance both owes and holds leave",
+    "every working day of the request is in an absence, from 2027-03-01",
   ]
 }

@@ -9,6 +9,8 @@ import ./statement { Period }
 
 pub data WorkDay {
   date: Date,
+  // Whether it has working time and is no holiday, even if the employee is away.
+  is_working_day: Bool,
   // The length of the working week that this day earns leave for. It's 0 if the day earns none.
   earning_week: Int,
   // The minutes that the employee would work if they took no vacation.
@@ -19,6 +21,7 @@ pub data WorkDay {
 pub spec fn lays_out(work: [WorkDay], history: History) -> Bool {
   every i, day in work {
     epoch_day(day.date) == epoch_day(history.hired) + i
+      and day.is_working_day == history.is_working_day(day.date)
       and day.earning_week == history.earning_week_on(day.date)
       and day.due == history.due_on(day.date)
   }
@@ -47,8 +50,13 @@ pub fn work_days(history: History, through: Date) -> List<WorkDay> fails Problem
     date = dates[at]
     proof schedule.follows(history, date)
     week = schedule.week_on(date)
-    due = if absent[at] > 0 or schedule.holidays.has(date) { 0 } else { week[date.weekday() - 1] }
-    WorkDay { date, earning_week: if earns_nothing[at] { 0 } else { week.sum() }, due }
+    minutes = if schedule.holidays.has(date) { 0 } else { week[date.weekday() - 1] }
+    WorkDay {
+      date,
+      is_working_day: minutes > 0,
+      earning_week: if earns_nothing[at] { 0 } else { week.sum() },
+      due: if absent[at] > 0 { 0 } else { minutes },
+    }
   })
 }
 

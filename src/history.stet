@@ -75,6 +75,12 @@ pub spec fn History.is_working_day(self, date: Date) -> Bool {
     and hours.week[date.weekday() - 1] > 0
 }
 
+pub spec fn History.is_first_working_day(self, date: Date, period: Period) -> Bool {
+  period.has(date) and @is_working_day(date) and every earlier: Date {
+    if period.first <= earlier < date { not @is_working_day(earlier) }
+  }
+}
+
 pub spec fn History.is_absent_on(self, date: Date) -> Bool {
   @absences.any(each => each.period.has(date))
 }

@@ -3,6 +3,7 @@ import ./history { History, Vacation }
 import ./policy { Policy }
 
 // Why there's no answer: the records contradict each other, or leave out something that's needed.
+// A new case goes last, since callers in C rely on the others' numbers.
 pub type Problem =
   | left_before_hired
   | no_hours_when_hired
@@ -17,6 +18,8 @@ pub type Problem =
   | request_outside_employment
   | already_on_vacation(Date)
   | opening_owes_and_holds
+  // This holds the request's first working day.
+  | request_during_absence(Date)
 
 Problem is Shown {
   fn text(self) -> Text {
@@ -35,6 +38,8 @@ Problem is Shown {
       :request_outside_employment => "the request has days outside the employment"
       :already_on_vacation(date) => "the request overlaps an approved vacation on {date}"
       :opening_owes_and_holds => "the opening balance both owes and holds leave"
+      :request_during_absence(date) =>
+        "every working day of the request is in an absence, from {date}"
     }
   }
 }
@@ -88,6 +93,8 @@ pub spec fn Problem.is_in_request(self, history: History, request: Vacation) -> 
       or not history.is_employed_on(request.period.last)
     :already_on_vacation(date) =>
       history.vacation_on(date) + history.cost_on(request, date) > history.due_on(date)
+    :request_during_absence(date) => history.is_absent_throughout(request.period)
+      and history.is_first_working_day(date, request.period)
     else => false
   }
 }

@@ -155,6 +155,12 @@ pub fn daily_costs(history: History, request: Vacation) -> List<Size> fails Prob
     costs.push(cost)
   }
 
+  // Such a request costs nothing only while the absences stand, so a yes would have tested nothing.
+  days = work[start..]
+  if days.all(day => day.due == 0) and days.first_where(day => day.is_working_day) is some(day) {
+    fail :request_during_absence(day.date)
+  }
+
   prove every date: Date {
     if request.period.has(date) {
       costs[epoch_day(date) - epoch_day(first)] == history.cost_on(request, date)

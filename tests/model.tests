@@ -411,8 +411,9 @@ fn expect_models_verdict(policy: Policy, history: History, request: Vacation) {
   }
 
   working = dates.filter(date => not is_day_off(history, date))
-  if not working.is_empty() and working.all(date => is_away(history, date)) {
-    expect leave.assess(policy, history, request) fails _
+  if working.first() is some(first) and working.all(date => is_away(history, date)) {
+    expect leave.assess(policy, history, request) fails :request_during_absence(named)
+      and named == first
     return
   }
 

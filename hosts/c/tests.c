@@ -73,6 +73,16 @@ static void test_verdict_numbers(void) {
   assert(leave_Verdict_owes_on_leaving == 4 && leave_Verdict_nearly_covered == 5);
 }
 
+static void test_problem_numbers(void) {
+  assert(leave_Problem_left_before_hired == 0 && leave_Problem_no_hours_when_hired == 1);
+  assert(leave_Problem_conflicting_hours == 2 && leave_Problem_no_first_allowance == 3);
+  assert(leave_Problem_conflicting_allowances == 4 && leave_Problem_opening_outside_employment == 5);
+  assert(leave_Problem_opening_not_yet_earned == 6 && leave_Problem_opening_already_expired == 7);
+  assert(leave_Problem_before_opening == 8 && leave_Problem_request_outside_employment == 9);
+  assert(leave_Problem_already_on_vacation == 10 && leave_Problem_opening_owes_and_holds == 11);
+  assert(leave_Problem_request_during_absence == 12);
+}
+
 static void test_nearly_covered(void) {
   leave_Policy tolerant = policy;
   tolerant.tolerance = 60;
@@ -224,6 +234,23 @@ static void test_most_shortfalls(void) {
   leave_drop_Assessment(&result.ok);
 }
 
+// The request and the absence both fill the calendar, whose first day is a holiday.
+static void test_longest_request_during_absence(void) {
+  leave_Vacation request = {.period = {{0, 1, 1}, {9999, 12, 31}}};
+  leave_Absence sickness = {.period = request.period, .earns_leave = true};
+  leave_History away = {
+      .hired = request.period.first,
+      .hours = history.hours,
+      .absences = {.data = &sickness, .size = 1},
+      .holidays = {.data = &request.period.first, .size = 1},
+  };
+
+  leave_AssessmentOrProblem result = leave_assess(&policy, &away, &request);
+  assert(result.kind == leave_AssessmentOrProblem_failed);
+  assert(result.failed.kind == leave_Problem_request_during_absence);
+  assert(is_date(result.failed.request_during_absence, 0, 1, 2));
+}
+
 static leave_Date day_after(leave_Date date) {
   static const int lengths[] = {31, 28, 31, 30, 31, 30, 31, 31, 30, 31, 30, 31};
   bool is_leap = date.year % 4 == 0 && (date.year % 100 != 0 || date.year % 400 == 0);
@@ -262,6 +289,7 @@ int main(void) {
   test_statement_fields();
   test_verdict_fields();
   test_verdict_numbers();
+  test_problem_numbers();
   test_nearly_covered();
   test_opening_debt();
   test_nothing_leaks();
@@ -269,5 +297,6 @@ int main(void) {
   test_longest_history();
   test_longest_debt();
   test_most_shortfalls();
+  test_longest_request_during_absence();
   test_longest_unpaid_leave();
 }
