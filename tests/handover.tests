@@ -1,0 +1,54 @@
+// Follows README.md's advice on a change of policy, for someone who is hired on 2027-01-01. Unless
+// a test says otherwise, they earn 11,520 minutes a year, which are credited in advance.
+
+import time { Date }
+import ../leave { explain }
+import ../src/fixtures { full_timer, held, on, usual_policy }
+import ../src/history { History, Opening }
+import ../src/ledger { Held }
+import ../src/policy { Allowance, Policy }
+import ../src/statement { Period }
+
+fn in_advance(minutes: Int = 11_520) -> Policy {
+  allowances = [Allowance { after_months: 0, minutes }]
+  Policy { ..usual_policy(), allowances, earning: :in_advance }
+}
+
+fn leaver(last_day: Date) -> History { History { ..full_timer("2027-01-01"), last_day } }
+
+fn eve_of(date: Date) -> Date { date.plus_days(-1) else panic("a test's dates are near") }
+
+// What's left under the old policy on the day of the change, before anything later is known.
+fn advised_opening(before: Policy, _after: Policy, _history: History, date: Date) -> Opening {
+  eve = eve_of(date)
+  portions = explain(before, full_timer("2027-01-01"), Period { first: eve, last: eve }).portions
+  Opening {
+    date,
+    held: portions
+      .filter(each => each.totals.remaining > 0)
+      .map(each => Held { term: each.term, minutes: each.totals.remaining }),
+  }
+}
+
+fn to_settle(policy: Policy, history: History, opening: Opening) -> Int {
+  last = history.last_day else panic("these tests are about leavers")
+  explain(policy, History { ..history, opening }, Period { first: last, last }).totals.remaining
+}
+
+fn after_change(before: Policy, after: Policy, history: History, date: Date) -> Int {
+  to_settle(after, history, advised_opening(before, after, history, date))
+}
+
+test "an opening balance in mid-year fixes that year's advance credit" {
+  history = leaver(on("2027-06-30"))
+  expect to_settle(in_advance(), history, Opening { date: on("2027-01-01"), held: [] }) == 5760
+
+  whole_year = [held(11_520, "2027-01-01", "2028-03-31")]
+  expect to_settle(in_advance(), history, Opening { date: on("2027-03-01"), held: whole_year })
+    == 11_520
+}
+
+test "a new borrowing limit in mid-year doesn't change what a leaver has to settle" {
+  lending = Policy { ..in_advance(), borrowing_limit: 480 }
+  expect after_change(in_advance(), lending, leaver(on("2027-06-30")), on("2027-03-01")) == 5760
+}
