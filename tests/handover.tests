@@ -1,12 +1,13 @@
 // Follows README.md's advice on a change of policy, for someone who is hired on 2027-01-01. Unless
 // a test says otherwise, they earn 11,520 minutes a year, which are credited in advance.
 
+import random { Rng }
 import time { Date }
 import ../leave { explain }
-import ../src/fixtures { full_timer, held, on, usual_policy }
+import ../src/fixtures { full_timer, held, on, usual_policy, weekdays }
 import ../src/history { History, Opening }
 import ../src/ledger { Held }
-import ../src/policy { Allowance, Policy }
+import ../src/policy { Allowance, Earning, MonthDay, Policy }
 import ../src/statement { Period }
 
 fn in_advance(minutes: Int = 11_520) -> Policy {
@@ -51,4 +52,35 @@ test "an opening balance in mid-year fixes that year's advance credit" {
 test "a new borrowing limit in mid-year doesn't change what a leaver has to settle" {
   lending = Policy { ..in_advance(), borrowing_limit: 480 }
   expect after_change(in_advance(), lending, leaver(on("2027-06-30")), on("2027-03-01")) == 5760
+}
+
+// Half of its month's leave is whole minutes too, and none expires.
+fn any_policy(edit rng: Rng) -> Policy {
+  Policy {
+    ..in_advance(24 * rng.below(1000)),
+    year: :from_date(MonthDay { month: 1 + rng.below(12), day: 1 }),
+    earning: Earning.all[rng.below(2)],
+    carry_over_months: none,
+  }
+}
+
+fn month_start(number: Int) -> Date {
+  on("2027-01-01").plus_months(number) else panic("a test's dates are near")
+}
+
+test "whatever changes, a leaver settles each month once, by the policy in force then" (seed: u64) {
+  var rng = random.new(seed)
+  (before, after) = (any_policy(edit rng), any_policy(edit rng))
+  changed = 1 + rng.below(24)
+  (left, halved) = (changed + 1 + rng.below(15), changed + rng.below(15))
+  var history = leaver(eve_of(month_start(left)))
+  history.hours.push(weekdays("{month_start(halved)}", 240))
+
+  var due = 0
+  for month in 0..left {
+    in_force = if month < changed { before } else { after }
+    due += in_force.allowances[0].minutes / if month < halved { 12 } else { 24 }
+  }
+
+  expect after_change(before, after, history, month_start(changed)) == due
 }
