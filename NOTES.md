@@ -111,7 +111,7 @@ Requests:
 
 Limits:
 - A call has one spell of employment and one policy. After a rehire or a change of policy, the caller
-  passes what remained or was owed as an opening balance. Service counts from the hire date that's
-  passed. A new borrowing limit is a change of policy too, or else it applies to past vacations.
+  passes what remained or was owed as an opening balance, corrected as README.md says if the policy
+  changed. Service counts from the hire date that's passed.
 - Hours have to be in force on the hire date, even with an opening balance.
 - A statement can't begin before the opening balance.

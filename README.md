@@ -65,16 +65,36 @@ Amounts are whole minutes, and a period includes both of its dates.
 - **Unpaid leave can be recorded whole, or by the week or the working day.** Weekends and holidays
   between two unpaid working days earn nothing. So recording an unpaid Monday can lower a credit
   that fell on the weekend before it.
-- **A call has one policy.** After a change of policy, even just of the borrowing limit, pass what
-  remained or was owed as an opening balance. Otherwise vacation that was once uncovered may now borrow.
-  **Correct that balance if the way of crediting changes in mid-year.** Otherwise a switch on July 1
-  turns a calendar year's 200 hours into 100 if it's to credit in advance, and 300 if it's to monthly.
+- **A call has one policy,** so see [Change the policy](#change-the-policy) before you change any of it.
 - Free each result with its `leave_drop_` function. Threads may call at the same time.
 
 Time and memory grow with the days since the hire date. A 40-year history takes about 4 ms, or 6 ms
 to assess with a debt. One that fills the years 0 to 9999 with vacation takes about 3 s and up to
 1.4 GB, and its text 9 s more. If a request leaves a leaver owing more, the days until that's repaid
 or they leave count too.
+
+## Change the policy
+After a change of policy, even just of the borrowing limit, pass what remained or was owed as an opening
+balance. Otherwise the new policy applies to the past, and vacation that was once uncovered may now borrow.
+If you can, make the change on a day when a leave year begins under both policies. On any other day, what
+remained may be the wrong amount, since the library never reworks an opening balance:
+- **An opening balance in mid-year fixes that year's advance credit,** whatever then changes in the last
+  day, hours, absences or allowance. Someone who is credited 192 hours on January 1 and leaves on June 30
+  has 96 to settle. With an opening balance of those 192 on March 1, they have 192.
+- **Moving the leave year can credit some months twice.** With 200 hours a year in advance, a move from
+  January 1 to April 1 credits 400 hours for 15 months, and not 250.
+- **A new way of crediting can repeat or skip months.** A switch on July 1 turns a calendar year's 200
+  hours into 300 if it's to monthly, and 100 if it's to credit in advance.
+
+So keep the old policy, and work the opening balance out like this, from the history as it now stands:
+1. Get the old policy's statement up to the day before the change, and start from what remains or is owed.
+2. For each policy, find what it has credited ahead by that day. Call `leave_explain` from the hire date
+   to that day with no opening balance, and again with that day as `last_day`. Subtract the second
+   `earned` from the first. With monthly earning, the answer is 0 or less.
+3. Take the old policy's figure off the balance, and add the new one's. Make that change in the newest
+   leave, and if the balance ends below 0, pass it as `owed`.
+4. **Do it all again whenever the last day, hours, absences or allowance change** for a leave year, old
+   or new, that the opening date falls in, and always before you settle with a leaver.
 
 ## What's proved
 The claims are in [leave.stet](leave.stet), and the terms that they use are in src/statement.stet,
@@ -153,9 +173,9 @@ These are tested by examples, and against a slow model of their own (tests/model
 - that the days after a verdict's statement wouldn't change what it says of borrowing
 
 Other tests cover that a full leave year earns the allowance however it's split up, that no other
-order of spending would cover vacations that this one doesn't (with no carry-over limit), the
-wording, and the callers in C. slow/release.sh checks that the commands above give a header that
-says "proved".
+order of spending would cover vacations that this one doesn't (with no carry-over limit), the steps
+for changing the policy, the wording, and the callers in C. slow/release.sh checks that the commands
+above give a header that says "proved".
 
 ## What's checked on every call
 A call stops if one of these fails: the ranges of what C passes in; overflow, indexes and the order

@@ -4,9 +4,8 @@
 import random { Rng }
 import time { Date }
 import ../leave { explain }
-import ../src/fixtures { full_timer, held, on, usual_policy, weekdays }
+import ../src/fixtures { full_timer, held, off, on, usual_policy, weekdays }
 import ../src/history { History, Opening }
-import ../src/ledger { Held }
 import ../src/policy { Allowance, Earning, MonthDay, Policy }
 import ../src/statement { Period }
 
@@ -19,16 +18,19 @@ fn leaver(last_day: Date) -> History { History { ..full_timer("2027-01-01"), las
 
 fn eve_of(date: Date) -> Date { date.plus_days(-1) else panic("a test's dates are near") }
 
-// What's left under the old policy on the day of the change, before anything later is known.
-fn advised_opening(before: Policy, _after: Policy, _history: History, date: Date) -> Opening {
+fn credited_ahead(policy: Policy, history: History, eve: Date) -> Int {
+  so_far = Period { first: history.hired, last: eve }
+  explain(policy, history, so_far).totals.earned
+    - explain(policy, History { ..history, last_day: eve }, so_far).totals.earned
+}
+
+// No leave expires in these tests, so one portion stands for all of it.
+fn advised_opening(before: Policy, after: Policy, history: History, date: Date) -> Opening {
   eve = eve_of(date)
-  portions = explain(before, full_timer("2027-01-01"), Period { first: eve, last: eve }).portions
-  Opening {
-    date,
-    held: portions
-      .filter(each => each.totals.remaining > 0)
-      .map(each => Held { term: each.term, minutes: each.totals.remaining }),
-  }
+  balance = explain(before, history, Period { first: eve, last: eve }).totals.remaining
+    - credited_ahead(before, history, eve)
+    + credited_ahead(after, history, eve)
+  Opening { date, held: [held(max(balance, 0), "{eve}", none)], owed: max(-balance, 0) }
 }
 
 fn to_settle(policy: Policy, history: History, opening: Opening) -> Int {
@@ -52,6 +54,27 @@ test "an opening balance in mid-year fixes that year's advance credit" {
 test "a new borrowing limit in mid-year doesn't change what a leaver has to settle" {
   lending = Policy { ..in_advance(), borrowing_limit: 480 }
   expect after_change(in_advance(), lending, leaver(on("2027-06-30")), on("2027-03-01")) == 5760
+}
+
+test "moving the leave year credits some months twice, unless the balance is corrected" {
+  (history, date) = (leaver(on("2028-03-31")), on("2027-04-01"))
+  moved = Policy { ..in_advance(12_000), year: :from_date(MonthDay { month: 4, day: 1 }) }
+  uncorrected = Opening { date, held: [held(12_000, "2027-01-01", "2028-03-31")] }
+  expect to_settle(moved, history, uncorrected) == 400 * 60
+  expect after_change(in_advance(12_000), moved, history, date) == 250 * 60
+}
+
+test "a new way of crediting in mid-month loses no day, and counts none twice" {
+  monthly = Policy { ..in_advance(), earning: :monthly }
+  (before, after) = each((monthly, in_advance()), (in_advance(), monthly))
+  expect after_change(before, after, leaver(on("2027-12-31")), on("2027-07-15")) == 11_520
+}
+
+test "advance credit that's already spent is owed after a switch to monthly" {
+  monthly = Policy { ..in_advance(), earning: :monthly }
+  history = History { ..leaver(on("2027-12-31")), vacations: [off("2027-02-01", "2027-02-05")] }
+  expect advised_opening(in_advance(), monthly, history, on("2027-03-01")).owed == 480
+  expect after_change(in_advance(), monthly, history, on("2027-03-01")) == 11_520 - 2400
 }
 
 // Half of its month's leave is whole minutes too, and none expires.
