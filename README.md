@@ -47,6 +47,9 @@ Amounts are whole minutes, and a period includes both of its dates.
   Records that contradict each other come back as a `leave_Problem`.
 - **A verdict is about the history that you passed.** Store an approval before you assess the same
   employee's next request, or both may count on the same leave.
+- **A part day that's stored twice is charged twice, with no warning.** The records can't tell a retry
+  from a morning and an afternoon, so the two add up, to at most the day's working minutes. Make sure
+  that a retry can't store an approval again, as by giving each request an id of your own.
 - **`covered`, `covered_by_borrowing` and `nearly_covered` all mean yes,** so test for all three. With
   a `borrowing_limit` of 0, nothing is borrowed. With a `tolerance` of 0, nothing is nearly covered.
 - **A request is nearly covered** if, after held leave and borrowing, it's short in all by no more than

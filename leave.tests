@@ -314,6 +314,13 @@ test "the same time can't be taken off twice" {
   expect verdict_on(history, part_day("2027-06-01", 241)) fails :already_on_vacation(_)
 }
 
+test "the same part day twice counts as a morning and an afternoon" {
+  half_day = part_day("2027-03-01", 240)
+  assessment = assess(usual_policy(), newcomer([half_day]), half_day)
+  expect assessment.verdict == :covered and assessment.cost == 240
+  expect assessment.statement.totals.used == 480
+}
+
 test "a request has to be within the employment, and after the opening balance" {
   history = History { ..newcomer([]), last_day: on("2027-06-30") }
   expect verdict_on(history, off("2027-06-30", "2027-06-30")) == :covered
