@@ -139,8 +139,8 @@ Of every verdict, which compares what happens with the request and without it:
 - If it's `covered` or `covered_by_borrowing`, the leave used goes up by the request's whole cost.
 - It's the first of these that applies:
   1. `nearly_covered`, if the request is short by at least a minute, by no more than the tolerance and
-     by less than its cost, and neither takes leave from an approved vacation nor adds to what's owed on
-     leaving. It gives just the minutes that it's short.
+     by less than its cost, nothing is uncovered on its days without it, and it neither takes leave from
+     an approved vacation nor adds to what's owed on leaving. It gives just the minutes that it's short.
   2. `not_enough_leave` or `uncovers_approved`, if the request changes what's uncovered on any day.
   3. `owes_on_leaving`, if more would be owed at the end of the last day of employment. It gives that
      day, and how much more.
@@ -149,12 +149,16 @@ Of every verdict, which compares what happens with the request and without it:
   5. `covered`.
 
 Of the tolerance:
+- It's never given to a request that has a day on which vacation is already uncovered. Just after a
+  nearly covered request is approved, all that's uncovered on its days is the minutes that its verdict gave.
 - It changes no statement, and no request's cost.
 - A verdict is the same as with a tolerance of 0, except that `not_enough_leave` may become
   `nearly_covered`, with the same day and minutes.
 
 Both calls return a problem exactly when the records or the request have one of those in
-src/problem.stet, and the one that they name is real.
+src/problem.stet, and the one that they name is real. A request that has working days, all of them in
+absences, never gets a verdict. `request_during_absence` names the first of those days, and is only
+returned if there's no other problem.
 
 Where the proofs stop:
 - A line names its portion by two dates, so opening portions that share both count as one above.

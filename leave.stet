@@ -154,12 +154,11 @@ export fn assess(policy: Policy, history: History, request: Vacation) -> Assessm
   }
 
   // **The tolerance is never given twice for the same day.** Nothing was uncovered on the days of a
-  // request that's nearly covered. Once it's approved, they have just what its verdict says.
+  // request that's nearly covered. `tolerance_is_given_once` says what is, once it's approved.
   claim if succeeds
-      and result.verdict is :nearly_covered(gap)
+      and result.verdict is :nearly_covered(_)
       and explain(policy, history, result.statement.period) returns planned {
     planned.is_covered_during(request.period)
-      and result.statement.uncovered_during(request.period) == gap.minutes
   }
 
   // Any request that's so little short is nearly covered, unless its days are short already, or it
@@ -222,6 +221,14 @@ export fn assess(policy: Policy, history: History, request: Vacation) -> Assessm
     }
   }
 
+  // Any other problem comes before that of an absence.
+  claim if fails :request_during_absence(_) {
+    every problem: Problem {
+      not problem.is_in_records(policy, history, request.period.first)
+        and (problem is :request_during_absence(_) or not problem.is_in_request(history, request))
+    }
+  }
+
   var timeline = Timeline.new(policy, history, verdict.affected_period(history, request))
   costs = verdict.daily_costs(history, request)
   planned = timeline.statement()
@@ -277,6 +284,38 @@ pub proof fn no_day_loses_leave(
 
   if assess(policy, history, request) returns _ {
     timeline.approval_adds_cost(history, request, approved, date)
+  }
+}
+
+// **The tolerance is never given twice for the same day.** Once a nearly covered request is
+// approved, all that's uncovered on its days is the minutes that its verdict gave.
+pub proof fn tolerance_is_given_once(
+  policy: Policy,
+  history: History,
+  request: Vacation,
+  approved: History,
+) {
+  require approved.adds(request, history)
+
+  claim if assess(policy, history, request) returns assessment
+      and assessment.verdict is :nearly_covered(gap)
+      and explain(policy, history, assessment.statement.period) returns _
+      and explain(policy, approved, assessment.statement.period) returns after {
+    after.uncovered_during(request.period) == gap.minutes
+  }
+
+  if assess(policy, history, request) returns assessment
+      and assessment.verdict is :nearly_covered(_)
+      and explain(policy, history, assessment.statement.period) returns before
+      and explain(policy, approved, assessment.statement.period) returns after {
+    // No day is less short than it was, and only the request's own days can be shorter.
+    timeline.approval_covers_no_more(
+      policy, history, request, approved, assessment.statement.period,
+    )
+    prove every date: Date { after.uncovered_on(date) >= before.uncovered_on(date) }
+    prove verdict.keeps_approved_covered(before, after, history, request)
+    after.only_differs_during(before, request.period)
+    prove before.uncovered_during(request.period) == 0
   }
 }
 

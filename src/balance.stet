@@ -81,6 +81,37 @@ pub spec fn left_from(held: [Held], debt: Debt, days: [Day], rank: Int) -> Int {
   min(most, at_end_of(day, usable, lasting, debt.limit))
 }
 
+// How much of a day's vacation goes uncovered, given how much of the morning's balance can be used.
+pub spec fn short_on(day: Day, usable: Int, borrowing_limit: Int) -> Int {
+  max(day.vacation - max(usable + granted_from(day, usable_on(day.date)) + borrowing_limit, 0), 0)
+}
+
+// The same for the day at `at`, after all the days before it.
+pub spec fn short_at(held: [Held], debt: Debt, days: [Day], at: Int) -> Int {
+  day = days.get(at) else return 0
+  short_on(day, left_from(held, debt, days[..at], usable_on(day.date)), debt.limit)
+}
+
+pub spec fn takes_more(more: [Day], fewer: [Day]) -> Bool {
+  ledger.only_differ_in_vacation(more, fewer)
+    and every i, day in more { day.vacation >= fewer[i].vacation }
+}
+
+// More vacation never leaves more leave.
+pub proof fn more_leaves_less(held: [Held], debt: Debt, more: [Day], fewer: [Day], rank: Int) {
+  require takes_more(more, fewer) and Int.min_value() <= rank <= Int.max_value()
+  decreases more.size
+
+  claim left_from(held, debt, more, rank) <= left_from(held, debt, fewer, rank)
+
+  if more.last() is some(day) {
+    count = more.size - 1
+    more_leaves_less(held, debt, more[..count], fewer[..count], rank)
+    more_leaves_less(held, debt, more[..count], fewer[..count], usable_on(day.date))
+    more_leaves_less(held, debt, more[..count], fewer[..count], outlasting(day.date))
+  }
+}
+
 // Stopping after the `earlier` days, and going on from what was left, changes nothing.
 pub proof fn resumes(
   held: [Held],

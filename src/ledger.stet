@@ -6,7 +6,7 @@ part proofs/ledger
 import time { Date, epoch_day }
 import ./balance {
   at_end_of, granted_from, held_from, left_from, opening_from, outlasting, rank_of, remaining_from,
-  usable_on,
+  short_at, short_on, usable_on,
 }
 import ./statement { Line, LineKind, Period, Portion, Shortfall, Statement, Term, Totals, owed_at }
 
@@ -57,6 +57,11 @@ pub fn replay(period: Period, held: [Held], days: [Day], debt: Debt = Debt {}) -
   claim shows_vacation_of(result, days)
   claim keeps_to_limits(result.lines, days)
 
+  // What each day is short by.
+  claim every i, day in days {
+    result.uncovered_on(day.date) == short_at(held, debt, days, i)
+  }
+
   // Which leave is there at the start and the end.
   claim every rank: Int {
     opening_from(result, rank) == held_from(held, rank) - debt.owed
@@ -78,6 +83,10 @@ pub fn replay(period: Period, held: [Held], days: [Day], debt: Debt = Debt {}) -
     invariant vacation_in(ledger.statement) == days[..at].sum(each => each.vacation)
     invariant shows_vacation_of(ledger.statement, days[..at])
     invariant keeps_to_limits(ledger.statement.lines, days)
+    invariant every i in 0..at {
+      ledger.statement.uncovered_on(days[i].date) == short_at(held, debt, days, i)
+    }
+
     invariant at == 0 or ends_with(ledger.statement, days[at - 1])
     invariant days.is_empty() or not is_over(ledger.next_expiry(), period.first)
     invariant at > 0 or ledger == Ledger.open(period, held, debt)
@@ -240,6 +249,10 @@ fn Ledger.pass(edit self, day: Day) {
   claim @today == day.date and @has_added(old self, day.grant?.minutes else 0, day.vacation)
   claim ends_with(@statement, day)
   claim @only_forfeits_over(old self, day.carry_over_limit)
+  claim @has_fallen_short(
+    old self,
+    short_on(day, (old self).left_from(usable_on(day.date)), @borrowing_limit),
+  )
   claim @balance() == at_end_of(
     day,
     (old self).left_from(usable_on(day.date)),
@@ -322,6 +335,7 @@ fn Ledger.spend(edit self, minutes: Size) {
   // Vacation only goes uncovered once all the leave is gone, and no more can be borrowed.
   claim @statement.totals.used
     == old @statement.totals.used + min(minutes, max(old @balance() + @borrowing_limit, 0))
+  claim @has_fallen_short(old self, max(minutes - max(old @balance() + @borrowing_limit, 0), 0))
   claim @today == old @today and @has_added(old self, 0, minutes)
   claim @only_forfeits_over(old self, none)
   claim not is_over(@next_expiry(), @today) and @has_lost_nothing_today()

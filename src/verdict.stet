@@ -132,6 +132,13 @@ pub fn daily_costs(history: History, request: Vacation) -> List<Size> fails Prob
     every problem: Problem { not problem.is_in_request(history, request) }
   }
 
+  claim if fails :request_during_absence(_) {
+    every problem: Problem {
+      problem is :request_during_absence(_) or not problem.is_in_request(history, request)
+    }
+  }
+
+  claim if succeeds { not history.is_absent_throughout(request.period) }
   claim if succeeds { are_costs_of(result, history, request) }
 
   Period { first, last } = request.period
@@ -157,7 +164,14 @@ pub fn daily_costs(history: History, request: Vacation) -> List<Size> fails Prob
 
   // Such a request costs nothing only while the absences stand, so a yes would have tested nothing.
   days = work[start..]
+  prove every date: Date {
+    if request.period.has(date) { days[epoch_day(date) - epoch_day(first)].date == date }
+  }
+
   if days.all(day => day.due == 0) and days.first_where(day => day.is_working_day) is some(day) {
+    prove request.period.has(day.date) and history.is_working_day(day.date)
+    prove history.is_first_working_day(day.date, request.period)
+    prove history.is_absent_throughout(request.period)
     fail :request_during_absence(day.date)
   }
 

@@ -18,6 +18,14 @@ spec fn Ledger.has_added(self, before: Ledger, earned: Int, vacation: Int) -> Bo
     }
 }
 
+// Whether the only shortfall since `before` is today's, of these minutes.
+spec fn Ledger.has_fallen_short(self, before: Ledger, minutes: Int) -> Bool {
+  every date: Date {
+    @statement.uncovered_on(date)
+      == before.statement.uncovered_on(date) + if date == @today { minutes } else { 0 }
+  }
+}
+
 // Whether all that's been forfeited since `before` was over `limit`, and went today.
 spec fn Ledger.only_forfeits_over(self, before: Ledger, limit: Int?) -> Bool {
   every line in @statement.lines {

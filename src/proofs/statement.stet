@@ -46,6 +46,29 @@ pub proof fn Statement.shortfalls_stay_within(self, other: Statement, count: Int
   if count > 1 { @shortfalls_stay_within(other, count - 1) }
 }
 
+// Two statements with the same shortfalls on all other days only differ in those of these `days`.
+pub proof fn Statement.only_differs_during(self, other: Statement, days: Period) {
+  require @shortfalls_are_in_order() and other.shortfalls_are_in_order()
+  require every date: Date {
+    days.has(date) or @uncovered_on(date) == other.uncovered_on(date)
+  }
+
+  claim @shortfalls.sum(short => short.minutes) - @uncovered_during(days)
+    == other.shortfalls.sum(short => short.minutes) - other.uncovered_during(days)
+
+  @shortfalls_stand()
+  other.shortfalls_stand()
+  ours = @shortfalls.filter(short => not days.has(short.date))
+  theirs = other.shortfalls.filter(short => not days.has(short.date))
+  prove every short in @shortfalls { days.has(short.date) or other.shortfalls.has(short) }
+  prove every short in other.shortfalls { days.has(short.date) or @shortfalls.has(short) }
+  same_members_sorted(ours, theirs, (a, b) => a.date < b.date)
+  prove ours.sum(short => short.minutes)
+    == @shortfalls.sum(short => short.minutes) - @uncovered_during(days)
+  prove theirs.sum(short => short.minutes)
+    == other.shortfalls.sum(short => short.minutes) - other.uncovered_during(days)
+}
+
 pub spec fn Statement.uncovered_by(self, date: Date) -> Int {
   @shortfalls.sum(short => if short.date <= date { short.minutes } else { 0 })
 }

@@ -99,6 +99,73 @@ pub proof fn approval_adds_cost(
   claim approved.vacation_on(date) == history.vacation_on(date) + history.cost_on(request, date)
 }
 
+// Approving a request makes no day less short.
+pub proof fn approval_covers_no_more(
+  policy: Policy,
+  history: History,
+  request: Vacation,
+  approved: History,
+  period: Period,
+) {
+  require approved.adds(request, history) and period.first == request.period.first
+  require every problem: Problem { not problem.is_in_request(history, request) }
+
+  claim if Timeline.new(policy, history, period) returns planned
+      and planned.statement() returns before
+      and Timeline.new(policy, approved, period) returns proposed
+      and proposed.statement() returns after {
+    every date: Date { after.uncovered_on(date) >= before.uncovered_on(date) }
+  }
+
+  prove every date: Date {
+    approved.vacation_on(date) == history.vacation_on(date) + history.cost_on(request, date)
+  } by {
+    approval_adds_cost(history, request, approved, date)
+  }
+
+  ignores_later_vacations(policy, approved, history, period)
+  if Timeline.new(policy, history, period) returns planned
+      and Timeline.new(policy, approved, period) returns proposed {
+    prove balance.takes_more(proposed.days, planned.days)
+    proposed.is_no_less_short(
+      planned,
+      max(period.first, history.hired),
+      history.last_change_by(period.last),
+    )
+  }
+}
+
+proof fn Timeline.is_no_less_short(self, other: Timeline, first: Date, last: Date) {
+  require @held == other.held and @debt == other.debt and balance.takes_more(@days, other.days)
+  require ledger.has_each_date(other.days, first, last)
+
+  claim if @statement() returns after and other.statement() returns before {
+    every date: Date { after.uncovered_on(date) >= before.uncovered_on(date) }
+  }
+
+  if @statement() returns after and other.statement() returns before {
+    prove every date: Date { after.uncovered_on(date) >= before.uncovered_on(date) } by {
+      at = epoch_day(date) - epoch_day(first)
+      if first <= date <= last {
+        prove @days[at].date == date and other.days[at].date == date
+        balance.more_leaves_less(
+          @held,
+          @debt,
+          @days[..at],
+          other.days[..at],
+          balance.usable_on(date),
+        )
+        prove after.uncovered_on(date) == balance.short_at(@held, @debt, @days, at)
+        prove before.uncovered_on(date) == balance.short_at(@held, @debt, other.days, at)
+      } else {
+        prove before.vacation_on(date) == 0
+        prove before.covered_on(date) >= 0
+        prove after.uncovered_on(date) >= 0
+      }
+    }
+  }
+}
+
 // The leave that's left after one period's days is what the next period's timeline holds or owes.
 pub proof fn joins_up(policy: Policy, history: History, earlier: Period, later: Period) {
   require epoch_day(later.first) == epoch_day(earlier.last) + 1
