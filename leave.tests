@@ -1,10 +1,11 @@
-import time { Date }
-import ./src/fixtures { full_timer, held, off, on, span, usual_policy, weekdays }
+import ./src/fixtures {
+  days_after, full_timer, gap, held, leaver, months_after, newcomer, off, on, part_days, sickness,
+  span, unpaid, usual_policy, weekdays,
+}
 import ./src/history { Absence, Hours, Opening }
 import ./src/ledger { Held }
 import ./src/policy { Allowance, Earning, MonthDay, YearMinutes }
 import ./src/statement { Totals }
-import ./src/verdict { Gap, Verdict }
 
 fn in_year(year: Int, history: History) -> Statement {
   explain(usual_policy(), history, span("{year}-01-01", "{year}-12-31"))
@@ -52,12 +53,8 @@ test "someone who leaves as the year ends carries nothing over, and so loses not
     ("2028-01-01", Totals { earned: 12_032, expired: 9600, remaining: 2432 }),
   )
 
-  history = History { ..full_timer("2027-01-01"), last_day: on(last_day) }
+  history = leaver(last_day)
   expect explain(policy, history, span("2027-01-01", "2028-12-31")).totals == totals
-}
-
-fn leaver(last_day: Str) -> History {
-  History { ..full_timer("2027-01-01"), last_day: on(last_day) }
 }
 
 test "leave that ends with its year stays to be settled, for someone who leaves by then" {
@@ -132,10 +129,6 @@ type Split =
 
 type Splits = List<(DayOfYear, Split)> where it.size <= 12
 
-fn days_after(date: Date, days: Int) -> Date {
-  date.plus_days(days) else panic("a test's dates are near")
-}
-
 test "a full year earns exactly the allowance, however it's split up" (
   minutes: YearMinutes,
   earning: Earning,
@@ -146,8 +139,8 @@ test "a full year earns exactly the allowance, however it's split up" (
   splits: Splits,
 ) {
   in_leap_year = days_after(on("2000-01-01"), year_start)
-  first = in_leap_year.plus_months(Int(year) * 12) else panic("that's long before 9999")
-  next_year = in_leap_year.plus_months(Int(year) * 12 + 12) else panic("that's long before 9999")
+  first = months_after(in_leap_year, Int(year) * 12)
+  next_year = months_after(in_leap_year, Int(year) * 12 + 12)
   dates = first.through(days_after(next_year, -1))
 
   hired = days_after(first, -Int(days_served))
@@ -195,14 +188,9 @@ test "a full year earns exactly the allowance, however it's split up" (
 
 test "half a year at half time and half at time and a half earn the full allowance" {
   hours = [weekdays("2027-01-01", 240), weekdays("2027-07-01", 720)]
-  allowances = [Allowance { after_months: 0, minutes: 12_001 }]
-  policy = Policy { ..usual_policy(), allowances, earning: each(Earning.all) }
+  policy = Policy { ..usual_policy(12_001), earning: each(Earning.all) }
   history = History { ..full_timer("2027-01-01"), hours }
   expect explain(policy, history, span("2027-01-01", "2027-12-31")).totals.earned == 12_001
-}
-
-fn unpaid(first: Str, last: Str) -> Absence {
-  Absence { period: span(first, last), earns_leave: false }
 }
 
 fn absent(absences: [Absence]) -> History { History { ..full_timer("2027-01-01"), absences } }
@@ -260,43 +248,32 @@ test "a part-timer's free days between unpaid days earn nothing" {
   expect earned_in(history, "2027-03-01", "2027-03-31") == 406
 }
 
-// Earns 1,000 minutes at the end of each month from January 2027.
-fn newcomer(vacations: [Vacation]) -> History { History { ..full_timer("2027-01-01"), vacations } }
-
-fn verdict_on(history: History, request: Vacation) -> Verdict {
-  assess(usual_policy(), history, request).verdict
-}
-
-fn part_day(date: Str, minutes: Int) -> Vacation {
-  Vacation { ..off(date, date), minutes_per_day: minutes }
-}
-
-fn gap(from: Str, minutes: Int) -> Gap { Gap { from: on(from), minutes } }
-
 test "a request can use what will be earned by each of its days, and no more" {
-  expect verdict_on(newcomer([]), off("2027-02-25", "2027-03-02")) == :covered
-  expect verdict_on(newcomer([]), off("2027-02-24", "2027-03-01"))
+  expect assess(usual_policy(), newcomer([]), off("2027-02-25", "2027-03-02")).verdict == :covered
+  expect assess(usual_policy(), newcomer([]), off("2027-02-24", "2027-03-01")).verdict
     == :not_enough_leave(gap("2027-02-26", 440))
 }
 
 test "a request is refused if a later vacation would be one minute short" {
   history = newcomer([off("2027-03-01", "2027-03-04")])
-  expect verdict_on(history, part_day("2027-02-01", 80)) == :covered
-  expect verdict_on(history, part_day("2027-02-01", 81)) == :uncovers_approved(gap("2027-03-04", 1))
+  expect assess(usual_policy(), history, part_days(80, "2027-02-01", "2027-02-01")).verdict
+    == :covered
+  expect assess(usual_policy(), history, part_days(81, "2027-02-01", "2027-02-01")).verdict
+    == :uncovers_approved(gap("2027-03-04", 1))
 }
 
 test "an approved vacation is protected however far off it is" {
   policy = Policy { ..usual_policy(), carry_over_months: none }
   var history = newcomer([off("2400-01-03", "2400-01-04"), off("2027-01-02", "2027-01-03")])
-  history.absences.push(Absence { period: span("2027-02-02", "2399-12-31"), earns_leave: false })
+  history.absences.push(unpaid("2027-02-02", "2399-12-31"))
   expect assess(policy, history, off("2027-02-01", "2027-02-01")).verdict
     == :uncovers_approved(gap("2400-01-04", 405))
 }
 
 test "leave that would expire before the approved vacation is free to use" {
   history = History { ..full_timer("2026-01-01"), vacations: [off("2027-04-01", "2027-04-08")] }
-  expect verdict_on(history, off("2027-02-01", "2027-03-05")) == :covered
-  expect verdict_on(history, off("2027-02-01", "2027-03-08"))
+  expect assess(usual_policy(), history, off("2027-02-01", "2027-03-05")).verdict == :covered
+  expect assess(usual_policy(), history, off("2027-02-01", "2027-03-08")).verdict
     == :uncovers_approved(gap("2027-04-08", 360))
 }
 
@@ -305,31 +282,32 @@ test "a vacation that's already short only stops a request that makes it shorter
   history.hours.push(weekdays("2027-01-01", 240))
   harmless = assess(usual_policy(), history, off("2027-03-31", "2027-03-31"))
   expect harmless.verdict == :covered and harmless.statement.shortfalls[0].date == on("2027-05-13")
-  expect verdict_on(history, part_day("2027-04-01", 1)) == :uncovers_approved(gap("2027-05-13", 1))
+  expect assess(usual_policy(), history, part_days(1, "2027-04-01", "2027-04-01")).verdict
+    == :uncovers_approved(gap("2027-05-13", 1))
 }
 
 test "the same time can't be taken off twice" {
-  history = newcomer([part_day("2027-06-01", 240)])
-  expect verdict_on(history, part_day("2027-06-01", 240)) == :covered
-  expect verdict_on(history, part_day("2027-06-01", 241)) fails :already_on_vacation(_)
+  half_day = part_days(240, "2027-06-01", "2027-06-01")
+  longer = part_days(241, "2027-06-01", "2027-06-01")
+  expect assess(usual_policy(), newcomer([half_day]), half_day).verdict == :covered
+  expect assess(usual_policy(), newcomer([half_day]), longer) fails :already_on_vacation(_)
 }
 
 test "the same part day twice counts as a morning and an afternoon" {
-  half_day = part_day("2027-03-01", 240)
+  half_day = part_days(240, "2027-03-01", "2027-03-01")
   assessment = assess(usual_policy(), newcomer([half_day]), half_day)
   expect assessment.verdict == :covered and assessment.cost == 240
   expect assessment.statement.totals.used == 480
 }
 
 test "a request has to be within the employment, and after the opening balance" {
-  history = History { ..newcomer([]), last_day: on("2027-06-30") }
-  expect verdict_on(history, off("2027-06-30", "2027-06-30")) == :covered
-  expect verdict_on(history, off("2027-06-30", "2027-07-01")) fails :request_outside_employment
-  expect verdict_on(history, off("2026-12-31", "2027-01-01")) fails :request_outside_employment
-  expect verdict_on(
-    opened("2027-01-05", []),
-    off("2027-01-04", "2027-01-05"),
-  ) fails :before_opening(_)
+  (policy, history) = (usual_policy(), leaver("2027-06-30"))
+  expect assess(policy, history, off("2027-06-30", "2027-06-30")).verdict == :covered
+  expect assess(policy, history, off("2027-06-30", "2027-07-01")) fails :request_outside_employment
+  expect assess(policy, history, off("2026-12-31", "2027-01-01")) fails :request_outside_employment
+
+  opened_later = opened("2027-01-05", [])
+  expect assess(policy, opened_later, off("2027-01-04", "2027-01-05")) fails :before_opening(_)
 }
 
 test "each problem says what's wrong, and counts opening portions from 1" {

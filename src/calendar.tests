@@ -1,4 +1,4 @@
-import ./fixtures { full_timer, off, on, span, weekdays }
+import ./fixtures { full_timer, off, on, part_days, sickness, unpaid, weekdays }
 import ./history { Absence, Vacation }
 
 // Hired on a Monday, and on vacation for all of that week.
@@ -24,38 +24,35 @@ test "each day follows the hours in force, whatever order they're listed in" {
 }
 
 test "an absence gives back a vacation's days, and only one that earns nothing stops the earning" {
-  sick = Absence { period: span("2027-01-05", "2027-01-06"), earns_leave: true }
-  unpaid = Absence { period: span("2027-01-06", "2027-01-07"), earns_leave: false }
-  history = History { ..away(), absences: [unpaid, sick] }
+  absences = [unpaid("2027-01-06", "2027-01-07"), sickness("2027-01-05", "2027-01-06")]
+  history = History { ..away(), absences }
   expect costs(history) == [480, 0, 0, 0, 480, 0, 0]
   expect first_week(history).map(day => day.earning_week) == [2400, 2400, 0, 0, 2400, 2400, 2400]
 }
-
-fn unpaid_on(date: Str) -> Absence { Absence { period: span(date, date), earns_leave: false } }
 
 fn weekend_earns(history: History) -> List<Int> {
   first_week(history)[5..].map(day => day.earning_week)
 }
 
 test "days off between unpaid days earn nothing, whatever other absence is recorded" {
-  sick = Absence { period: span("2027-01-08", "2027-01-11"), earns_leave: true }
-  absences = [unpaid_on("2027-01-11"), sick, unpaid_on("2027-01-08")]
+  sick = sickness("2027-01-08", "2027-01-11")
+  absences = [unpaid("2027-01-11", "2027-01-11"), sick, unpaid("2027-01-08", "2027-01-08")]
   expect weekend_earns(History { ..away(), absences }) == [0, 0]
 }
 
 test "an unpaid day off doesn't stand in for the working day on its side" {
-  absences = [unpaid_on("2027-01-08"), unpaid_on("2027-01-10")]
+  absences = [unpaid("2027-01-08", "2027-01-08"), unpaid("2027-01-10", "2027-01-10")]
   expect weekend_earns(History { ..away(), absences }) == [2400, 0]
 }
 
 test "days off at the start of the employment earn leave" {
-  absences = [unpaid_on("2027-01-08"), unpaid_on("2027-01-11")]
+  absences = [unpaid("2027-01-08", "2027-01-08"), unpaid("2027-01-11", "2027-01-11")]
   history = History { ..away(), hired: on("2027-01-09"), absences }
   expect first_week(history).map(day => day.earning_week) == [2400, 2400]
 }
 
 test "days off are followed to the next working day, however far off it is" {
-  absences = [unpaid_on("2027-01-08"), unpaid_on("9999-12-31")]
+  absences = [unpaid("2027-01-08", "2027-01-08"), unpaid("9999-12-31", "9999-12-31")]
   var history = History { ..away(), absences }
   history.hours.push(weekdays("2027-01-11", 0))
   expect weekend_earns(history) == [2400, 2400]
@@ -72,10 +69,9 @@ test "days off are followed to the next working day, however far off it is" {
 }
 
 test "parts of a day add up, but never to more than the day" {
-  part = Vacation { period: span("2027-01-04", "2027-01-06"), minutes_per_day: 200 }
   vacations = [
-    part,
-    Vacation { ..part, period: span("2027-01-05", "2027-01-06") },
+    part_days(200, "2027-01-04", "2027-01-06"),
+    part_days(200, "2027-01-05", "2027-01-06"),
     off("2027-01-06", "2027-01-07"),
   ]
   expect costs(History { ..away(), vacations }) == [200, 400, 480, 480, 0, 0, 0]

@@ -1,4 +1,4 @@
-import ./fixtures { full_timer, on, span, usual_policy, weekdays }
+import ./fixtures { days_after, full_timer, months_after, on, unpaid, usual_policy, weekdays }
 import ./history { Absence, Hours }
 import ./policy { Allowance, Earning, YearMinutes }
 
@@ -22,7 +22,7 @@ test "a month is credited on its last day, and a part of one earns its share" {
 test "shorter hours and unpaid leave earn less, also when the year is credited in advance" {
   var history = full_timer("2027-01-01")
   history.hours.push(weekdays("2027-02-15", 240))
-  history.absences.push(Absence { period: span("2027-03-01", "2027-03-31"), earns_leave: false })
+  history.absences.push(unpaid("2027-03-01", "2027-03-31"))
   expect credits(usual_policy(), history, "2027-04-30")
     == ["2027-01-31 1000", "2027-02-28 750", "2027-04-30 500"]
   expect credits(Policy { ..usual_policy(), earning: :in_advance }, history, "2027-01-01")
@@ -52,7 +52,7 @@ test "a full year earns exactly the allowance" (
   start: u16,
 ) {
   hired = Date.from_day_number(start)
-  year_end = hired.plus_months(12)?.plus_days(-1) else panic("that's long before 9999")
+  year_end = days_after(months_after(hired, 12), -1)
   policy = Policy { ..with_allowances([(0, minutes)]), year: :from_hire_date, earning }
   expect ledger_days(policy, full_timer("{hired}"), year_end).sum(day => day.grant?.minutes else 0)
     == minutes

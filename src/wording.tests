@@ -1,6 +1,5 @@
-import ./fixtures { held, on, span }
+import ./fixtures { gap, held, on, span }
 import ./ledger { Day, Debt, Grant }
-import ./verdict { Gap }
 
 test "a statement says what happened to each portion" {
   opening = [held(600, "2026-11-30", "2027-03-31")]
@@ -84,10 +83,10 @@ test "each figure of borrowing is left out if it's 0" {
 }
 
 test "a refusal says when and by how much" {
-  gap = Gap { from: on("2027-08-02"), minutes: 61 }
-  expect verdict_text(:not_enough_leave(gap))
+  short = gap("2027-08-02", 61)
+  expect verdict_text(:not_enough_leave(short))
     == "Refused: leave runs out on 2027-08-02, and 1:01 hours would be uncovered."
-  expect verdict_text(:uncovers_approved(gap))
+  expect verdict_text(:uncovers_approved(short))
     == "Refused: it takes 1:01 hours that approved vacation needs from 2027-08-02."
 }
 

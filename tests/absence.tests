@@ -1,18 +1,16 @@
 // Examples of requests during an absence. The employee earns 960 minutes a month from January 2027.
 
 import ../leave { assess, explain, problem_text, verdict_text }
-import ../src/fixtures { full_timer, off, on, span, usual_policy, weekdays }
+import ../src/fixtures {
+  full_timer, leaver, newcomer, off, on, part_days, sickness, unpaid, usual_policy, weekdays,
+}
 import ../src/history { Absence, History, Opening, Vacation }
 import ../src/policy { Allowance, Policy }
 
-fn policy() -> Policy {
-  allowances = [Allowance { after_months: 0, minutes: 11_520 }]
-  Policy { ..usual_policy(), allowances, tolerance: 60 }
-}
+fn policy() -> Policy { Policy { ..usual_policy(11_520), tolerance: 60 } }
 
 fn sick_until(last: Str) -> History {
-  sickness = Absence { period: span("2027-02-15", last), earns_leave: true }
-  History { ..full_timer("2027-01-01"), absences: [sickness] }
+  History { ..newcomer([]), absences: [sickness("2027-02-15", last)] }
 }
 
 fn sick() -> History { sick_until("9999-12-31") }
@@ -35,16 +33,12 @@ test "a request during an absence with no known end gets no verdict" {
 
 test "the problem names the request's first working day, which is no weekend or holiday" {
   history = History { ..sick(), holidays: [on("2027-07-05")] }
-  expect answer(history, Vacation { ..off("2027-07-03", "2027-07-09"), minutes_per_day: 60 })
+  expect answer(history, part_days(60, "2027-07-03", "2027-07-09"))
     == "every working day of the request is in an absence, from 2027-07-06"
 }
 
 test "several absences may share a request's working days, whether or not they're paid" {
-  absences = [
-    Absence { period: span("2027-03-01", "2027-03-05"), earns_leave: false },
-    Absence { period: span("2027-03-08", "2027-03-12"), earns_leave: true },
-  ]
-
+  absences = [unpaid("2027-03-01", "2027-03-05"), sickness("2027-03-08", "2027-03-12")]
   history = History { ..full_timer("2027-01-01"), absences }
   expect_covered(history, off("2027-03-01", "2027-03-15"), 480)
   expect answer(history, off("2027-02-27", "2027-03-14"))
@@ -66,8 +60,7 @@ test "a request that's only partly in an absence costs its other working days" {
 }
 
 test "any other problem comes before that of an absence" {
-  leaver = History { ..sick(), last_day: on("2027-07-31") }
-  expect assess(policy(), leaver, summer()) fails :request_outside_employment
+  expect assess(policy(), leaver("2027-07-31", sick()), summer()) fails :request_outside_employment
 
   opening = Opening { date: on("2027-08-01"), held: [] }
   expect assess(policy(), History { ..sick(), opening }, summer()) fails :before_opening(_)

@@ -2,7 +2,9 @@
 // each month from January 2027, and may owe 2,400.
 
 import ../leave { assess, explain, statement_text, verdict_text }
-import ../src/fixtures { full_timer, held, off, on, span, usual_policy }
+import ../src/fixtures {
+  full_timer, gap, held, leaver, newcomer, off, on, part_days, span, unpaid, usual_policy,
+}
 import ../src/history { Absence, History, Opening, Vacation }
 import ../src/policy { Policy }
 import ../src/statement { Statement, Totals }
@@ -10,11 +12,9 @@ import ../src/verdict { Borrowing, Gap, LeavingDebt, Verdict }
 
 fn lending() -> Policy { Policy { ..usual_policy(), borrowing_limit: 2400 } }
 
-fn taking(vacations: [Vacation]) -> History { History { ..full_timer("2027-01-01"), vacations } }
+fn week_in_february() -> History { newcomer([off("2027-02-15", "2027-02-19")]) }
 
-fn week_in_february() -> History { taking([off("2027-02-15", "2027-02-19")]) }
-
-fn story(statement: Statement) -> List<Text> {
+fn running_balance(statement: Statement) -> List<Text> {
   statement.lines.map(line => "{line.date} {line.kind.name} {line.minutes} ({line.balance})")
 }
 
@@ -26,7 +26,7 @@ test "a vacation borrows once the held leave is gone, and the next credits repay
   statement = explain(lending(), week_in_february(), span("2027-01-01", "2027-03-31"))
   expect statement.totals
     == Totals { earned: 3000, used: 2400, remaining: 600, borrowed: 1400, repaid: 1400 }
-  expect story(statement) == [
+  expect running_balance(statement) == [
     "2027-01-31 earned 1000 (1000)",
     "2027-02-15 used 480 (520)",
     "2027-02-16 used 480 (40)",
@@ -65,7 +65,7 @@ fn whole_allowance(borrowing_limit: Int) -> Statement {
     off("2027-07-12", "2027-07-30"),
     off("2027-12-20", "2027-12-24"),
   ]
-  explain(policy, taking(vacations), span("2027-01-01", "2027-12-31"))
+  explain(policy, newcomer(vacations), span("2027-01-01", "2027-12-31"))
 }
 
 test "someone who takes just their allowance loses none of it, if they may borrow enough" {
@@ -85,7 +85,7 @@ test "someone who takes just their allowance loses none of it, if they may borro
 
 fn last_week_of_year() -> History {
   opening = Opening { date: on("2027-12-01"), held: [] }
-  History { ..taking([off("2027-12-27", "2027-12-31")]), opening }
+  History { ..newcomer([off("2027-12-27", "2027-12-31")]), opening }
 }
 
 test "a debt passes whole into a new year, though no leave does" {
@@ -93,7 +93,7 @@ test "a debt passes whole into a new year, though no leave does" {
   december = explain(policy, last_week_of_year(), span("2027-12-01", "2027-12-31"))
   expect december.totals
     == Totals { earned: 1000, used: 2400, remaining: -1400, borrowed: 2400, repaid: 1000 }
-  expect story(december).filter(line => line.starts_with("2027-12-31")) == [
+  expect running_balance(december).filter(line => line.starts_with("2027-12-31")) == [
     "2027-12-31 earned 1000 (-920)",
     "2027-12-31 repaid 1000 (-920)",
     "2027-12-31 borrowed 480 (-1400)",
@@ -112,7 +112,7 @@ test "a credit in advance repays last year's debt" {
 }
 
 test "a leaver's debt stays to be settled" {
-  history = History { ..week_in_february(), last_day: on("2027-02-28") }
+  history = leaver("2027-02-28", week_in_february())
   expect explain(lending(), history, span("2027-01-01", "2027-12-31")).totals.remaining == -400
 
   later = explain(lending(), history, span("2028-01-01", "2028-12-31"))
@@ -120,7 +120,7 @@ test "a leaver's debt stays to be settled" {
 }
 
 fn in_june(opening: Opening) -> History {
-  History { ..taking([off("2027-06-29", "2027-07-01")]), opening }
+  History { ..newcomer([off("2027-06-29", "2027-07-01")]), opening }
 }
 
 fn owing(owed: Int) -> Opening { Opening { date: on("2027-06-01"), held: [], owed } }
@@ -154,48 +154,39 @@ test "an opening balance that owes may list empty portions" {
   expect explain(lending(), history, period) == explain(lending(), in_june(owing(3000)), period)
 }
 
-fn verdict_on(history: History, first: Str, last: Str) -> Verdict {
-  assess(lending(), history, off(first, last)).verdict
-}
-
 fn borrows(from: Str, most_owed: Int) -> Verdict {
   :covered_by_borrowing(Borrowing { from: on(from), most_owed })
 }
 
-fn gap(from: Str, minutes: Int) -> Gap { Gap { from: on(from), minutes } }
-
 test "a request may borrow up to the limit" {
-  verdict = verdict_on(taking([]), "2027-01-14", "2027-01-15")
+  verdict = assess(lending(), newcomer([]), off("2027-01-14", "2027-01-15")).verdict
   expect verdict == borrows("2027-01-14", 960)
   expect verdict_text(verdict)
     == "Covered by borrowing from 2027-01-14, with up to 16:00 hours owed."
-  expect verdict_on(taking([]), "2027-01-11", "2027-01-18")
+  expect assess(lending(), newcomer([]), off("2027-01-11", "2027-01-18")).verdict
     == :not_enough_leave(gap("2027-01-18", 480))
-  expect verdict_on(taking([]), "2027-02-01", "2027-02-02") == :covered
+  expect assess(lending(), newcomer([]), off("2027-02-01", "2027-02-02")).verdict == :covered
 }
 
 test "a request may push an approved vacation into borrowing, but not past the limit" {
-  expect verdict_on(week_in_february(), "2027-02-01", "2027-02-02") == borrows("2027-02-15", 2360)
-  expect verdict_on(week_in_february(), "2027-02-01", "2027-02-03")
+  expect assess(lending(), week_in_february(), off("2027-02-01", "2027-02-02")).verdict
+    == borrows("2027-02-15", 2360)
+  expect assess(lending(), week_in_february(), off("2027-02-01", "2027-02-03")).verdict
     == :uncovers_approved(gap("2027-02-19", 440))
 }
 
 test "a request that adds to no debt is just covered, though another vacation borrows" {
   opening = Opening { date: on("2027-03-01"), held: [held(480, "2027-02-28", "2027-03-31")] }
-  history = History { ..taking([off("2027-04-05", "2027-04-09")]), opening }
+  history = History { ..newcomer([off("2027-04-05", "2027-04-09")]), opening }
   assessment = assess(lending(), history, off("2027-03-15", "2027-03-15"))
   expect assessment.verdict == :covered and assessment.statement.totals.borrowed == 1400
 }
 
 test "a larger debt that the request adds nothing to isn't the one in its verdict" {
   policy = Policy { ..lending(), carry_over_months: 0 }
-  history = taking([off("2028-01-10", "2028-01-14")])
+  history = newcomer([off("2028-01-10", "2028-01-14")])
   expect assess(policy, history, off("2027-01-14", "2027-01-14")).verdict
     == borrows("2027-01-14", 480)
-}
-
-fn leaving(history: History, last_day: Str) -> History {
-  History { ..history, last_day: on(last_day) }
 }
 
 fn owes(last_day: Str, minutes: Int) -> Verdict {
@@ -203,8 +194,9 @@ fn owes(last_day: Str, minutes: Int) -> Verdict {
 }
 
 test "a leaver may only borrow what's repaid by their last day" {
-  history = leaving(taking([]), "2027-02-28")
-  expect verdict_on(history, "2027-01-11", "2027-01-14") == borrows("2027-01-11", 1920)
+  history = leaver("2027-02-28")
+  expect assess(lending(), history, off("2027-01-11", "2027-01-14")).verdict
+    == borrows("2027-01-11", 1920)
 
   refused = assess(lending(), history, off("2027-01-11", "2027-01-15"))
   expect refused.verdict == owes("2027-02-28", 400)
@@ -214,33 +206,37 @@ test "a leaver may only borrow what's repaid by their last day" {
 }
 
 test "a leaver's refusal has just the extra debt, and comes after one for uncovered leave" {
-  history = leaving(week_in_february(), "2027-02-28")
-  request = Vacation { ..off("2027-02-01", "2027-02-01"), minutes_per_day: 40 }
+  history = leaver("2027-02-28", week_in_february())
+  request = part_days(40, "2027-02-01", "2027-02-01")
   expect assess(lending(), history, request).verdict == owes("2027-02-28", 40)
-  expect verdict_on(history, "2027-02-22", "2027-02-24")
+  expect assess(lending(), history, off("2027-02-22", "2027-02-24")).verdict
     == :not_enough_leave(gap("2027-02-24", 440))
 }
 
 test "a leaver who will owe anyway may still use leave that would expire" {
   opening = Opening { date: on("2027-03-01"), held: [held(480, "2027-02-28", "2027-03-31")] }
-  history = leaving(History { ..taking([off("2027-04-05", "2027-04-30")]), opening }, "2027-04-08")
+  history = leaver("2027-04-08", History { ..newcomer([off("2027-04-05", "2027-04-30")]), opening })
   assessment = assess(lending(), history, off("2027-03-15", "2027-03-15"))
   expect assessment.verdict == :covered and assessment.statement.totals.remaining == -654
-  expect verdict_on(history, "2027-03-15", "2027-03-16") == owes("2027-04-08", 480)
+  expect assess(lending(), history, off("2027-03-15", "2027-03-16")).verdict
+    == owes("2027-04-08", 480)
 }
 
 test "a debt on leaving counts however far off that is" {
-  var history = taking([])
-  history.absences.push(Absence { period: span("2027-02-01", "2399-12-31"), earns_leave: false })
-  expect verdict_on(leaving(history, "2400-01-31"), "2027-01-11", "2027-01-15")
+  var history = newcomer([])
+  history.absences.push(unpaid("2027-02-01", "2399-12-31"))
+  expect assess(lending(), leaver("2400-01-31", history), off("2027-01-11", "2027-01-15")).verdict
     == owes("2400-01-31", 400)
-  expect verdict_on(leaving(history, "2400-02-29"), "2027-01-11", "2027-01-15")
+  expect assess(lending(), leaver("2400-02-29", history), off("2027-01-11", "2027-01-15")).verdict
     == borrows("2027-01-11", 2400)
 }
 
 test "a last day at the end of the calendar is like any other" {
-  expect verdict_on(leaving(taking([]), "9999-12-31"), "2027-01-11", "2027-01-15")
+  expect assess(lending(), leaver("9999-12-31"), off("2027-01-11", "2027-01-15")).verdict
     == borrows("2027-01-11", 2400)
-  expect verdict_on(leaving(full_timer("9999-12-01"), "9999-12-31"), "9999-12-06", "9999-12-08")
-    == owes("9999-12-31", 440)
+  expect assess(
+    lending(),
+    leaver("9999-12-31", full_timer("9999-12-01")),
+    off("9999-12-06", "9999-12-08"),
+  ).verdict == owes("9999-12-31", 440)
 }

@@ -4,19 +4,14 @@
 import random { Rng }
 import time { Date }
 import ../leave { explain }
-import ../src/fixtures { full_timer, held, off, on, usual_policy, weekdays }
+import ../src/fixtures { days_after, held, leaver, months_after, off, on, usual_policy, weekdays }
 import ../src/history { History, Opening }
 import ../src/policy { Allowance, Earning, MonthDay, Policy }
 import ../src/statement { Period }
 
 fn in_advance(minutes: Int = 11_520) -> Policy {
-  allowances = [Allowance { after_months: 0, minutes }]
-  Policy { ..usual_policy(), allowances, earning: :in_advance }
+  Policy { ..usual_policy(minutes), earning: :in_advance }
 }
-
-fn leaver(last_day: Date) -> History { History { ..full_timer("2027-01-01"), last_day } }
-
-fn eve_of(date: Date) -> Date { date.plus_days(-1) else panic("a test's dates are near") }
 
 fn credited_ahead(policy: Policy, history: History, eve: Date) -> Int {
   so_far = Period { first: history.hired, last: eve }
@@ -26,7 +21,7 @@ fn credited_ahead(policy: Policy, history: History, eve: Date) -> Int {
 
 // No leave expires in these tests, so one portion stands for all of it.
 fn advised_opening(before: Policy, after: Policy, history: History, date: Date) -> Opening {
-  eve = eve_of(date)
+  eve = days_after(date, -1)
   balance = explain(before, history, Period { first: eve, last: eve }).totals.remaining
     - credited_ahead(before, history, eve)
     + credited_ahead(after, history, eve)
@@ -43,7 +38,7 @@ fn after_change(before: Policy, after: Policy, history: History, date: Date) -> 
 }
 
 test "an opening balance in mid-year fixes that year's advance credit" {
-  history = leaver(on("2027-06-30"))
+  history = leaver("2027-06-30")
   expect to_settle(in_advance(), history, Opening { date: on("2027-01-01"), held: [] }) == 5760
 
   whole_year = [held(11_520, "2027-01-01", "2028-03-31")]
@@ -53,11 +48,11 @@ test "an opening balance in mid-year fixes that year's advance credit" {
 
 test "a new borrowing limit in mid-year doesn't change what a leaver has to settle" {
   lending = Policy { ..in_advance(), borrowing_limit: 480 }
-  expect after_change(in_advance(), lending, leaver(on("2027-06-30")), on("2027-03-01")) == 5760
+  expect after_change(in_advance(), lending, leaver("2027-06-30"), on("2027-03-01")) == 5760
 }
 
 test "moving the leave year credits some months twice, unless the balance is corrected" {
-  (history, date) = (leaver(on("2028-03-31")), on("2027-04-01"))
+  (history, date) = (leaver("2028-03-31"), on("2027-04-01"))
   moved = Policy { ..in_advance(12_000), year: :from_date(MonthDay { month: 4, day: 1 }) }
   uncorrected = Opening { date, held: [held(12_000, "2027-01-01", "2028-03-31")] }
   expect to_settle(moved, history, uncorrected) == 400 * 60
@@ -67,18 +62,18 @@ test "moving the leave year credits some months twice, unless the balance is cor
 test "a new way of crediting in mid-month loses no day, and counts none twice" {
   monthly = Policy { ..in_advance(), earning: :monthly }
   (before, after) = each((monthly, in_advance()), (in_advance(), monthly))
-  expect after_change(before, after, leaver(on("2027-12-31")), on("2027-07-15")) == 11_520
+  expect after_change(before, after, leaver("2027-12-31"), on("2027-07-15")) == 11_520
 }
 
 test "advance credit that's already spent is owed after a switch to monthly" {
   monthly = Policy { ..in_advance(), earning: :monthly }
-  history = History { ..leaver(on("2027-12-31")), vacations: [off("2027-02-01", "2027-02-05")] }
+  history = History { ..leaver("2027-12-31"), vacations: [off("2027-02-01", "2027-02-05")] }
   expect advised_opening(in_advance(), monthly, history, on("2027-03-01")).owed == 480
   expect after_change(in_advance(), monthly, history, on("2027-03-01")) == 11_520 - 2400
 }
 
 // Half of its month's leave is whole minutes too, and none expires.
-fn any_policy(edit rng: Rng) -> Policy {
+fn any_policy_without_rounding(edit rng: Rng) -> Policy {
   Policy {
     ..in_advance(24 * rng.below(1000)),
     year: :from_date(MonthDay { month: 1 + rng.below(12), day: 1 }),
@@ -87,16 +82,14 @@ fn any_policy(edit rng: Rng) -> Policy {
   }
 }
 
-fn month_start(number: Int) -> Date {
-  on("2027-01-01").plus_months(number) else panic("a test's dates are near")
-}
+fn month_start(number: Int) -> Date { months_after(on("2027-01-01"), number) }
 
 test "whatever changes, a leaver settles each month once, by the policy in force then" (seed: u64) {
   var rng = random.new(seed)
-  (before, after) = (any_policy(edit rng), any_policy(edit rng))
+  (before, after) = (any_policy_without_rounding(edit rng), any_policy_without_rounding(edit rng))
   changed = 1 + rng.below(24)
   (left, halved) = (changed + 1 + rng.below(15), changed + rng.below(15))
-  var history = leaver(eve_of(month_start(left)))
+  var history = leaver("{days_after(month_start(left), -1)}")
   history.hours.push(weekdays("{month_start(halved)}", 240))
 
   var due = 0

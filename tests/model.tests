@@ -4,7 +4,7 @@
 import random { Rng }
 import time { Date }
 import ../leave
-import ../src/fixtures { on }
+import ../src/fixtures { days_after, months_after, on }
 import ../src/history { Absence, History, Hours, Opening, Vacation }
 import ../src/ledger { Held }
 import ../src/policy { Allowance, Earning, MonthDay, Policy }
@@ -42,14 +42,6 @@ fn Model.remove(edit self, date: Date, kind: LineKind, minutes: Int) -> Int {
 }
 
 fn urgency(term: Term) -> (Date, Date) { (term.expires else on("9999-12-31"), term.earned_on) }
-
-fn days_after(date: Date, days: Int) -> Date {
-  date.plus_days(days) else panic("a test's dates are near")
-}
-
-fn months_after(date: Date, months: Int) -> Date {
-  date.plus_months(months) else panic("a test's dates are near")
-}
 
 fn covers(period: Period, date: Date) -> Bool { period.first <= date <= period.last }
 
