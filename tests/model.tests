@@ -41,6 +41,32 @@ fn Model.remove(edit self, date: Date, kind: LineKind, minutes: Int) -> Int {
   left
 }
 
+fn Model.earn(edit self, credit: Held) {
+  date = credit.term.earned_on
+  @pot.push(credit)
+  @note(date, :earned, credit.minutes, credit.term)
+
+  repaid = min(@owed, credit.minutes)
+  if repaid > 0 { @pot[@pot.size - 1].minutes -= repaid }
+  @owed -= repaid
+  @note(date, :repaid, repaid, credit.term)
+}
+
+fn Model.take_off(edit self, date: Date, minutes: Int, borrowing_limit: Int) {
+  rest = @remove(date, :used, minutes)
+  borrowed = if @owed < borrowing_limit { min(rest, borrowing_limit - @owed) } else { 0 }
+  @owed += borrowed
+  @note(date, :borrowed, borrowed, none)
+  if rest > borrowed {
+    @shortfalls.push(Shortfall { date, minutes: rest - borrowed })
+  }
+}
+
+fn Model.expire(edit self, date: Date) {
+  ending = @pot.sum(held => if held.term.expires == date { held.minutes } else { 0 })
+  _ = @remove(date, :expired, ending)
+}
+
 fn urgency(term: Term) -> (Date, Date) { (term.expires else on("9999-12-31"), term.earned_on) }
 
 fn covers(period: Period, date: Date) -> Bool { period.first <= date <= period.last }
@@ -101,16 +127,25 @@ fn first_year_start(policy: Policy, history: History) -> Date {
   }
 }
 
-// Returns the model at the end of `period`, with just that period's lines and shortfalls.
-fn lived(policy: Policy, history: History, period: Period) -> Model {
+// The last day of each leave year that has begun by `through`.
+fn year_ends(policy: Policy, history: History, through: Date) -> List<Date> {
+  anchor = first_year_start(policy, history)
+  var ends = List<Date>()
+  while months_after(anchor, ends.size * 12) <= through {
+    ends.push(days_after(months_after(anchor, ends.size * 12 + 12), -1))
+  }
+
+  ends
+}
+
+// All that's credited in so many leave years from `first_year_start`.
+fn credits(policy: Policy, history: History, years: Int) -> List<Held> {
   anchor = first_year_start(policy, history)
   scale = 28 * 29 * 30 * 31
   last = history.last_day else on("9999-12-31")
   unearning = unearning_days(history)
-  var credits = List<Held>(), year_ends = List<Date>()
-  for year in 0..12 {
-    if months_after(anchor, year * 12) > period.last { break }
-    year_ends.push(days_after(months_after(anchor, year * 12 + 12), -1))
+  var found = List<Held>()
+  for year in 0..years {
     expires = policy.carry_over_months.map(
       more => days_after(months_after(anchor, year * 12 + 12 + more), -1)
     )
@@ -124,52 +159,41 @@ fn lived(policy: Policy, history: History, period: Period) -> Model {
       minutes = exact / (scale * 12 * policy.full_time_week) - credited
       credited += minutes
       if policy.earning is :monthly {
-        credits.push(Held { term: Term { earned_on: end, expires }, minutes })
+        found.push(Held { term: Term { earned_on: end, expires }, minutes })
       }
     }
 
     if policy.earning is :in_advance and credited > 0 {
       earned_on = max(history.hired, months_after(anchor, year * 12))
-      credits.push(Held { term: Term { earned_on, expires }, minutes: credited })
+      found.push(Held { term: Term { earned_on, expires }, minutes: credited })
     }
   }
+
+  found
+}
+
+// Returns the model at the end of `period`, with just that period's lines and shortfalls.
+fn lived(policy: Policy, history: History, period: Period) -> Model {
+  ends = year_ends(policy, history, period.last)
+  due = credits(policy, history, ends.size)
+  last = history.last_day else on("9999-12-31")
 
   var model = Model {}
   if history.opening is some(opening) { model = Model { pot: opening.held, owed: opening.owed } }
   for date in (history.opening?.date else history.hired).through(min(last, period.last)) {
-    if credits.first_where(held => held.term.earned_on == date) is some(held) {
-      model.pot.push(held)
-      model.note(date, :earned, held.minutes, held.term)
-      repaid = min(model.owed, held.minutes)
-      if repaid > 0 { model.pot[model.pot.size - 1].minutes -= repaid }
-      model.owed -= repaid
-      model.note(date, :repaid, repaid, held.term)
-    }
-
-    rest = model.remove(date, :used, time_off(history, date))
-    borrowed = if model.owed < policy.borrowing_limit {
-      min(rest, policy.borrowing_limit - model.owed)
-    } else {
-      0
-    }
-
-    model.owed += borrowed
-    model.note(date, :borrowed, borrowed, none)
+    if due.first_where(held => held.term.earned_on == date) is some(held) { model.earn(held) }
+    model.take_off(date, time_off(history, date), policy.borrowing_limit)
     model.debts[date] = model.owed
-    short = rest - borrowed
-    if short > 0 and date >= period.first {
-      model.shortfalls.push(Shortfall { date, minutes: short })
-    }
-
     if date == last { break }
-    ending = model.pot.sum(held => if held.term.expires == date { held.minutes } else { 0 })
-    _ = model.remove(date, :expired, ending)
-    if year_ends.has(date) and policy.carry_over_limit is some(limit) {
+
+    model.expire(date)
+    if ends.has(date) and policy.carry_over_limit is some(limit) {
       _ = model.remove(date, :forfeited, model.balance() - limit)
     }
   }
 
   model.lines.retain(line => line.date >= period.first)
+  model.shortfalls.retain(short => short.date >= period.first)
   model
 }
 
