@@ -2,12 +2,13 @@
 // allowance. Each other feature has a file in tests/.
 
 import ./src/fixtures {
-  days_after, full_timer, held, months_after, off, on, sickness, span, usual_policy, weekdays,
+  days_after, full_timer, held, leaver, months_after, newcomer, off, on, sickness, span,
+  usual_policy, weekdays,
 }
 import ./src/history { Absence, Hours, Opening }
 import ./src/ledger { Held }
 import ./src/policy { Allowance, Earning, MonthDay, YearMinutes }
-import ./src/statement { Totals }
+import ./src/statement { LineKind, Totals }
 
 fn in_year(year: Int, history: History) -> Statement {
   explain(usual_policy(), history, span("{year}-01-01", "{year}-12-31"))
@@ -30,6 +31,36 @@ test "a statement includes what's lost at the end of its last day" {
   history = full_timer("2026-01-01")
   expect explain(usual_policy(), history, span("2027-03-31", "2027-03-31")).totals
     == Totals { opening: 14_000, earned: 1000, expired: 12_000, remaining: 3000 }
+}
+
+test "a statement from before the hire date has nothing but a summary" {
+  statement = in_year(2026, newcomer([]))
+  expect statement.lines.is_empty() and statement.portions.is_empty()
+  expect statement_text(statement) == """
+    Leave from 2026-01-01 to 2026-12-31, in hours and minutes
+
+    Summary
+      opening    0:00
+    + earned     0:00
+    - used       0:00
+    - expired    0:00
+    = remaining  0:00
+
+    """
+}
+
+test "a leave year from February 29 has months that end on the 28th, or the 27th if need be" {
+  policy = Policy { ..usual_policy(), year: :from_hire_date }
+  statement = explain(policy, full_timer("2028-02-29"), span("2028-02-29", "2029-05-31"))
+  var dates = List.filled_by(15, month => months_after(on("2028-03-28"), month))
+  dates[11] = on("2029-02-27")
+  expect statement.lines[..15].map(line => (line.date, line.kind, line.minutes))
+    == dates.map(date => (date, LineKind.earned, 1000))
+  expect statement.lines[15..].map(line => (line.date, line.kind, line.term?.earned_on))
+    == dates[..12].map(date => (on("2029-05-28"), LineKind.expired, some(date)))
+  expect statement.totals == Totals { earned: 15_000, expired: 12_000, remaining: 3000 }
+  expect statement.portions[12..].map(portion => (portion.totals.remaining, portion.term.expires))
+    == List.filled(3, (1000, some(on("2030-05-28"))))
 }
 
 test "a carry-over limit of zero takes all that's left, even on a first day or the calendar's last" {
@@ -137,6 +168,22 @@ test "half a year at half time and half at time and a half earn the full allowan
   policy = Policy { ..usual_policy(12_001), earning: each(Earning.all) }
   history = History { ..full_timer("2027-01-01"), hours }
   expect explain(policy, history, span("2027-01-01", "2027-12-31")).totals.earned == 12_001
+}
+
+fn expect_problem(policy: Policy, history: History, problem: Problem) {
+  expect explain(policy, history, span("2027-01-01", "2027-12-31")) fails found and found == problem
+  expect assess(policy, history, off("2027-03-01", "2027-03-01")) fails named and named == problem
+}
+
+test "records with several faults get the opening's problem, the policy's, then the employment's" {
+  policy = Policy { ..usual_policy(), allowances: [Allowance { after_months: 6, minutes: 12_000 }] }
+  no_hours = History { hired: on("2027-01-01"), hours: [] }
+  gone = leaver("2026-12-31", no_hours)
+  opening = Opening { date: on("2027-03-01"), held: [] }
+  expect_problem(policy, History { ..gone, opening }, :opening_outside_employment)
+  expect_problem(policy, gone, :no_first_allowance)
+  expect_problem(usual_policy(), gone, :left_before_hired)
+  expect_problem(usual_policy(), no_hours, :no_hours_when_hired)
 }
 
 test "each problem says what's wrong, and counts opening portions from 1" {

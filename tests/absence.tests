@@ -1,11 +1,13 @@
-// Examples of requests during an absence. The employee earns 960 minutes a month from January 2027.
+// Examples of requests during an absence. Under `policy`, the employee earns 960 minutes a month
+// from January 2027.
 
 import ../leave { assess, explain, problem_text, verdict_text }
 import ../src/fixtures {
-  full_timer, leaver, newcomer, off, on, part_days, sickness, unpaid, usual_policy, weekdays,
+  full_timer, leaver, newcomer, off, on, part_days, sickness, span, unpaid, usual_policy, weekdays,
 }
 import ../src/history { Absence, History, Opening, Vacation }
 import ../src/policy { Allowance, Policy }
+import ../src/statement { Shortfall, Totals }
 
 fn policy() -> Policy { Policy { ..usual_policy(11_520), tolerance: 60 } }
 
@@ -72,4 +74,16 @@ test "shortening an absence can uncover approved vacation" {
   history = History { ..sick_until(last), vacations: [summer()] }
   expect explain(policy(), history, summer().period).shortfalls.sum(short => short.minutes)
     == uncovered
+}
+
+test "one working day before an absence gets a long request a yes, until the absence is closed" {
+  request = off("2027-02-12", "2027-08-27")
+  assessment = assess(usual_policy(), sick(), request)
+  expect assessment.verdict == :covered and assessment.cost == 480
+
+  recovered = History { ..sick_until("2027-02-19"), vacations: [request] }
+  statement = explain(usual_policy(), recovered, span("2027-01-01", "2027-12-31"))
+  expect statement.totals == Totals { earned: 12_000, used: 7000, remaining: 5000 }
+  expect statement.shortfalls.sum(short => short.minutes) == 58_280
+  expect statement.shortfalls[0] == Shortfall { date: on("2027-02-23"), minutes: 440 }
 }

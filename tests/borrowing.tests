@@ -111,6 +111,25 @@ test "a credit in advance repays last year's debt" {
     == Totals { opening: -2400, earned: 12_000, remaining: 9600, repaid: 2400 }
 }
 
+test "someone who is hired during their vacation borrows from next year's credit in advance" {
+  policy = Policy { ..lending(), earning: :in_advance, carry_over_months: 0, borrowing_limit: 480 }
+  history = History { ..full_timer("2027-12-16"), vacations: [off("2027-12-13", "2027-12-21")] }
+  statement = explain(policy, history, span("2027-12-01", "2028-01-31"))
+  expect running_balance(statement) == [
+    "2027-12-16 earned 516 (516)",
+    "2027-12-16 used 480 (36)",
+    "2027-12-17 used 36 (0)",
+    "2027-12-17 borrowed 444 (-444)",
+    "2027-12-20 borrowed 36 (-480)",
+    "2028-01-01 earned 12000 (11520)",
+    "2028-01-01 repaid 480 (11520)",
+  ]
+
+  expect uncovered(statement) == ["2027-12-20 444", "2027-12-21 480"]
+  expect statement.totals
+    == Totals { earned: 12_516, used: 996, remaining: 11_520, borrowed: 480, repaid: 480 }
+}
+
 test "a leaver's debt stays to be settled" {
   history = leaver("2027-02-28", week_in_february())
   expect explain(lending(), history, span("2027-01-01", "2027-12-31")).totals.remaining == -400

@@ -65,3 +65,13 @@ test "a leaver keeps an opening portion that ends on their last day, but not one
   expect explain(usual_policy(), history, span("2027-06-01", "2027-12-31")).totals
     == Totals { opening: 1000, earned: 1000, expired: 300, remaining: 1700 }
 }
+
+test "an opening balance may be dated on the last day, which still earns its month" {
+  opening = Opening { date: on("2027-06-30"), held: [held(700, "2027-05-31", "2027-06-30")] }
+  history = History { ..leaver("2027-06-30"), opening }
+  expect explain(usual_policy(), history, span("2027-06-30", "2027-06-30")).totals
+    == Totals { opening: 700, earned: 1000, remaining: 1700 }
+
+  later = explain(usual_policy(), history, span("2029-01-01", "2029-12-31"))
+  expect later.totals == Totals { opening: 1700, remaining: 1700 } and later.lines.is_empty()
+}

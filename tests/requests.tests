@@ -2,10 +2,12 @@
 
 import ../leave { assess }
 import ../src/fixtures {
-  full_timer, gap, leaver, newcomer, off, on, part_days, unpaid, usual_policy, weekdays,
+  full_timer, gap, leaver, newcomer, off, on, part_days, span, unpaid, usual_policy, weekdays,
 }
 import ../src/history { History, Opening }
 import ../src/policy { Policy }
+import ../src/problem { Problem }
+import ../src/statement { Shortfall, Totals }
 
 test "a request can use what will be earned by each of its days, and no more" {
   expect assess(usual_policy(), newcomer([]), off("2027-02-25", "2027-03-02")).verdict == :covered
@@ -71,4 +73,25 @@ test "a request has to be within the employment, and after the opening balance" 
   }
 
   expect assess(policy, opened_later, off("2027-01-04", "2027-01-05")) fails :before_opening(_)
+}
+
+test "a request with several faults gets the opening's problem, the employment's, then an overlap" {
+  opening = Opening { date: on("2027-06-01"), held: [] }
+  history = History { ..leaver("2027-06-30", newcomer([off("2027-06-28", "2027-06-30")])), opening }
+  (request, problem) = each(
+    (off("2027-05-31", "2027-07-01"), Problem.before_opening(on("2027-06-01"))),
+    (off("2027-06-01", "2027-07-01"), Problem.request_outside_employment),
+    (off("2027-06-01", "2027-06-30"), Problem.already_on_vacation(on("2027-06-28"))),
+  )
+
+  expect assess(usual_policy(), history, request) fails found and found == problem
+}
+
+test "a request for no minutes is covered, even on days of a vacation that's short" {
+  history = newcomer([off("2027-03-01", "2027-03-05")])
+  assessment = assess(usual_policy(), history, part_days(0, "2027-03-01", "2027-03-02"))
+  expect assessment.verdict == :covered and assessment.cost == 0
+  expect assessment.statement.period == span("2027-03-01", "2027-03-05")
+  expect assessment.statement.totals == Totals { opening: 2000, used: 2000 }
+  expect assessment.statement.shortfalls == [Shortfall { date: on("2027-03-05"), minutes: 400 }]
 }
