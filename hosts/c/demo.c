@@ -1,12 +1,9 @@
 // A small personnel system. It prints one employee's statement for 2027 or, given two dates, its
 // verdict on a vacation between them.
-#include "leave.h"
-#include <stdio.h>
+#include "show.h"
 
 // The library reads a list in place, and keeps nothing after the call.
 #define LIST(array) {.data = (array), .size = sizeof(array) / sizeof *(array)}
-
-enum { ANSWERED, REFUSED, NO_ANSWER };
 
 // 25 days of 8 hours a year, and 30 after five years. Up to 5 days carry over, until March 31.
 static leave_Allowance allowances[] = {
@@ -45,52 +42,6 @@ static const leave_History history = {
     .holidays = LIST(holidays),
 };
 
-// The library's text has no zero byte after it.
-static void print_and_drop(FILE *file, leave_Text text, const char *end) {
-  fwrite(text.data, 1, text.size, file);
-  fputs(end, file);
-  leave_drop_Text(&text);
-}
-
-// A value that can't exist, such as February 30, stops a call. Outside leave_TRY, it would abort the
-// whole process.
-static int report_stop(void) {
-  fprintf(stderr, "%s\n", leave_stopped());
-  return NO_ANSWER;
-}
-
-static int report_problem(const leave_Problem *problem) {
-  print_and_drop(stderr, leave_problem_text(problem), "\n");
-  return NO_ANSWER;
-}
-
-static int show_statement(const leave_Period *period) {
-  leave_StatementOrProblem result;
-  if (leave_TRY(NULL, result = leave_explain(&policy, &history, period)) != leave_RETURNED) {
-    return report_stop();
-  }
-  if (result.kind == leave_StatementOrProblem_failed) return report_problem(&result.failed);
-
-  print_and_drop(stdout, leave_statement_text(&result.ok), "");
-  leave_drop_Statement(&result.ok);
-  return ANSWERED;
-}
-
-static int show_verdict(const leave_Vacation *request) {
-  leave_AssessmentOrProblem result;
-  if (leave_TRY(NULL, result = leave_assess(&policy, &history, request)) != leave_RETURNED) {
-    return report_stop();
-  }
-  if (result.kind == leave_AssessmentOrProblem_failed) return report_problem(&result.failed);
-
-  bool is_yes = result.ok.verdict.kind == leave_Verdict_covered ||
-                result.ok.verdict.kind == leave_Verdict_covered_by_borrowing ||
-                result.ok.verdict.kind == leave_Verdict_nearly_covered;
-  print_and_drop(stdout, leave_verdict_text(&result.ok.verdict), "\n");
-  leave_drop_Assessment(&result.ok);
-  return is_yes ? ANSWERED : REFUSED;
-}
-
 static bool read_date(const char *text, leave_Date *date) {
   int year, month, day;
   char extra;
@@ -100,12 +51,12 @@ static bool read_date(const char *text, leave_Date *date) {
 }
 
 int main(int argc, char **argv) {
-  if (argc == 1) return show_statement(&(leave_Period){.first = {2027, 1, 1}, .last = {2027, 12, 31}});
+  leave_Period period = {.first = {2027, 1, 1}, .last = {2027, 12, 31}};
+  if (argc == 1) return show_statement(&policy, &history, &period);
 
-  leave_Period period;
   if (argc != 3 || !read_date(argv[1], &period.first) || !read_date(argv[2], &period.last)) {
     fputs("usage: demo [YYYY-MM-DD YYYY-MM-DD]\n", stderr);
     return NO_ANSWER;
   }
-  return show_verdict(&(leave_Vacation){.period = period});
+  return show_verdict(&policy, &history, &(leave_Vacation){.period = period});
 }
