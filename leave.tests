@@ -5,8 +5,7 @@ import ./src/fixtures {
   days_after, full_timer, held, leaver, months_after, newcomer, off, on, sickness, span,
   usual_policy, weekdays,
 }
-import ./src/history { Absence, Hours, Opening }
-import ./src/ledger { Held }
+import ./src/history { Absence, Held, Hours, Opening }
 import ./src/policy { Allowance, Earning, MonthDay, YearMinutes }
 import ./src/statement { LineKind, Totals }
 

@@ -5,7 +5,8 @@
 // amount at every rank.
 
 import time { Date, epoch_day }
-import ./ledger { Day, Debt, Held }
+import ./history { Held }
+import ./ledger { Day, Debt }
 import ./statement { Statement, Term }
 
 // More days than the calendar has.

@@ -1,8 +1,7 @@
 // Short ways to write the values that tests need. A helper that two files use belongs here.
 
 import time { Date }
-import ./history { Absence, History, Hours, Vacation }
-import ./ledger { Held }
+import ./history { Absence, Held, History, Hours, Vacation }
 import ./policy { Allowance, MonthDay, Policy }
 import ./statement { Period, Term }
 import ./verdict { Gap }

@@ -1,8 +1,7 @@
 // What the personnel system knows about one employee.
 
 import time { Date }
-import ./ledger { Held }
-import ./statement { Period }
+import ./statement { Period, Term }
 
 pub const minutes_in_day = 24 * 60
 
@@ -29,6 +28,9 @@ pub data Vacation {
 
 // The most that this vacation can cost on one day.
 pub fn Vacation.daily_limit(self) -> DayMinutes { @minutes_per_day else minutes_in_day }
+
+// Leave that's left from before a statement begins.
+pub data Held { term: Term, minutes: Int } where minutes >= 0
 
 // The leave that the employee held or owed on the morning of `date`, before anything was credited
 // that day. What's owed may be over the borrowing limit.

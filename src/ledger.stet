@@ -1,5 +1,5 @@
 // Follows each portion of leave until it's used or expires. This is the only module that changes a
-// balance. It knows nothing of policies or working hours.
+// balance. It's told what each day brings, and knows nothing of earning or working hours.
 
 part proofs/ledger
 
@@ -8,12 +8,9 @@ import ./balance {
   at_end_of, granted_from, held_from, left_from, opening_from, outlasting, rank_of, remaining_from,
   short_at, short_on, usable_on,
 }
+import ./history { Held }
+import ./policy { BorrowingLimit }
 import ./statement { Line, LineKind, Period, Portion, Shortfall, Statement, Term, Totals, owed_at }
-
-// Leave that's left from before a statement begins.
-pub data Held { term: Term, minutes: Int } where minutes >= 0
-
-pub type BorrowingLimit = Int where it >= 0
 
 // What's owed from before a statement begins, and the most that borrowing may take that to.
 pub data Debt { owed: Size = 0, limit: BorrowingLimit = 0 }

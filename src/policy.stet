@@ -2,10 +2,10 @@
 
 import time { Date }
 import ./history { History, minutes_in_day }
-import ./ledger { BorrowingLimit }
 
 pub type WeekMinutes = Int where 1 <= it <= 7 * minutes_in_day
 pub type YearMinutes = Int where 0 <= it <= 366 * minutes_in_day
+pub type BorrowingLimit = Int where it >= 0
 pub type Tolerance = Int where 0 <= it <= minutes_in_day
 
 // A day of the year. February 29 stands for the 28th in a year that has none.

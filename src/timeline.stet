@@ -5,8 +5,8 @@ part proofs/timeline
 import time { Date, epoch_day }
 import ./balance { held_from, left_from }
 import ./earning
-import ./history { History, Opening, Vacation }
-import ./ledger { Day, Debt, Held }
+import ./history { Held, History, Opening, Vacation }
+import ./ledger { Day, Debt }
 import ./policy { Policy }
 import ./problem { Problem }
 import ./statement { Period, Statement, owed_at }

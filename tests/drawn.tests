@@ -3,8 +3,7 @@
 import random
 import ../leave
 import ../src/fixtures { days_after, months_after, on }
-import ../src/history { Absence, History, Opening, Vacation }
-import ../src/ledger { Held }
+import ../src/history { Absence, Held, History, Opening, Vacation }
 import ../src/policy { Allowance, Policy }
 import ../src/statement { Period, Shortfall, Term, Totals }
 import ./model { covers, first_year_start, is_away, is_day_off, lived, time_off }

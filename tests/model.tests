@@ -3,8 +3,7 @@
 
 import time { Date }
 import ../src/fixtures { days_after, months_after, on }
-import ../src/history { History }
-import ../src/ledger { Held }
+import ../src/history { Held, History }
 import ../src/policy { Policy }
 import ../src/statement { Line, LineKind, Period, Shortfall, Term }
 

@@ -3,8 +3,7 @@
 import random { Rng }
 import time { Date }
 import ../src/fixtures { days_after, on }
-import ../src/history { Absence, History, Hours, Opening, Vacation }
-import ../src/ledger { Held }
+import ../src/history { Absence, Held, History, Hours, Opening, Vacation }
 import ../src/policy { Allowance, Earning, MonthDay, Policy }
 import ../src/statement { Period, Term }
 
