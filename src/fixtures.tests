@@ -2,6 +2,7 @@
 
 import time { Date }
 import ./history { Absence, Held, History, Hours, Vacation }
+import ./ledger { Day }
 import ./policy { Allowance, MonthDay, Policy }
 import ./statement { Period, Term }
 import ./verdict { Gap }
@@ -68,3 +69,10 @@ pub fn held(minutes: Int, earned_on: Str, expires: Str?) -> Held {
 }
 
 pub fn gap(from: Str, minutes: Int) -> Gap { Gap { from: on(from), minutes } }
+
+// The ledger needs every date, so this adds the quiet ones from `first` up to the last of `days`.
+pub fn with_quiet_days(first: Str, days: [Day]) -> List<Day> {
+  on(first)
+    .through(days[days.size - 1].date)
+    .map(date => days.first_where(day => day.date == date) else Day { date })
+}

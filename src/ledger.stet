@@ -28,16 +28,13 @@ pub data Day {
   carry_over_limit: Size? = none,
 } where not is_over(grant?.expires, date)
 
-// Applies `days` to the leave that was `held`, or the `debt`, when the period began. Quiet days may
-// be left out, except for the last, since no leave expires after that one.
+// Applies `days` to the leave that was `held`, or the `debt`, when the period began. No date may be
+// skipped, even a quiet one, since leave only expires on a day that's passed in.
 pub fn replay(period: Period, held: [Held], days: [Day], debt: Debt = Debt {}) -> Statement {
   require held.all(each => each.term.earned_on < period.first)
   require days.all(day => period.has(day.date))
   require every i in 1..days.size { days[i - 1].date < days[i].date }
-  proved require days.is_empty() or every each in held {
-    each.minutes == 0 or not is_over(each.term.expires, period.first)
-  }
-
+  proved require follow_on(days, held)
   proved require debt.owed == 0 or every each in held { each.minutes == 0 }
 
   claim result.is_sound(debt.limit)
@@ -85,7 +82,7 @@ pub fn replay(period: Period, held: [Held], days: [Day], debt: Debt = Debt {}) -
     }
 
     invariant at == 0 or ends_with(ledger.statement, days[at - 1])
-    invariant days.is_empty() or not is_over(ledger.next_expiry(), period.first)
+    invariant at == days.size or not is_over(ledger.next_expiry(), days[at].date)
     invariant at > 0 or ledger == Ledger.open(period, held, debt)
     invariant every rank: Int {
       opening_from(ledger.statement, rank) == held_from(held, rank) - debt.owed
@@ -102,6 +99,17 @@ pub fn replay(period: Period, held: [Held], days: [Day], debt: Debt = Debt {}) -
   }
 
   ledger.statement
+}
+
+// Whether no leave can run out unseen: all that's `held` is still good on the first of `days`, they
+// skip no date, and none comes after the last day of employment.
+pub spec fn follow_on(days: [Day], held: [Held]) -> Bool {
+  (days.is_empty() or every each in held {
+    each.minutes == 0 or not is_over(each.term.expires, days[0].date)
+  })
+    and every i in 1..days.size {
+      epoch_day(days[i].date) == epoch_day(days[i - 1].date) + 1 and not days[i - 1].ends_employment
+    }
 }
 
 // Whether `days` has each date from `first` to `last`, in order. It's empty if `last` is earlier.
@@ -240,8 +248,7 @@ fn untouched(minutes: Int) -> Totals { Totals { opening: minutes, remaining: min
 fn Ledger.pass(edit self, day: Day) {
   proved require @today <= day.date and every line in @statement.lines { line.date < day.date }
   proved require @has_no_shortfall_from(day.date)
-  proved require @statement.period.has(day.date)
-    and not is_over(@next_expiry(), @statement.period.first)
+  proved require @statement.period.has(day.date) and not is_over(@next_expiry(), day.date)
 
   claim @today == day.date and @has_added(old self, day.grant?.minutes else 0, day.vacation)
   claim ends_with(@statement, day)
@@ -261,18 +268,9 @@ fn Ledger.pass(edit self, day: Day) {
       == min(max((old self).left_from(rank), 0) + granted_from(day, rank), @balance())
   }
 
+  proof @splits_at(usable_on(day.date))
   @today = day.date
-  @expire_overdue()
   if day.grant is some(grant) { @earn(grant) }
-
-  // What expired overnight had a lower rank than the grant, so it may as well have gone afterward.
-  prove every rank: Int {
-    @left_from(rank)
-      == min(max((old self).left_from(rank), 0) + granted_from(day, rank), @balance())
-  } by {
-    (old self).shrinks(usable_on(day.date), rank)
-  }
-
   @spend(day.vacation)
   if not day.ends_employment { @expire_todays() }
 
@@ -371,26 +369,6 @@ fn Ledger.borrow(edit self, minutes: Int) {
   @statement.lines.push(Line { date: @today, kind: :borrowed, minutes, term: none, balance })
 }
 
-// Takes off the leave that ended on the quiet days before today.
-fn Ledger.expire_overdue(edit self) {
-  proved require not is_over(@next_expiry(), @statement.period.first)
-  proved require @has_no_shortfall_from(@today)
-    and every line in @statement.lines { line.date < @today }
-
-  claim @today == old @today and @has_added(old self, 0, 0) and not is_over(@next_expiry(), @today)
-  claim @has_no_shortfall_from(@today) and every line in @statement.lines { line.date < @today }
-  claim @keeps_the_last_of(old self) and @balance() == (old self).left_from(usable_on(@today))
-  claim @only_forfeits_over(old self, none)
-
-  while @next_expiry() is some(last) and last < @today {
-    invariant @keeps_the_last_of(old self) and @balance() >= (old self).left_from(usable_on(@today))
-
-    @expire_next(last)
-  }
-
-  proof @splits_at(usable_on(@today))
-}
-
 fn Ledger.expire_todays(edit self) {
   proved require not is_over(@next_expiry(), @today)
 
@@ -399,21 +377,21 @@ fn Ledger.expire_todays(edit self) {
   claim @keeps_the_last_of(old self) and @balance() == (old self).left_from(outlasting(@today))
   claim @only_forfeits_over(old self, none)
 
-  while @next_expiry() == @today { @expire_next(@today) }
+  while @next_expiry() == @today { @expire_next() }
 
   proof @splits_at(outlasting(@today))
 }
 
-fn Ledger.expire_next(edit self, date: Date) {
-  proved require @next_expiry() == date and @statement.period.first <= date <= @today
+fn Ledger.expire_next(edit self) {
+  proved require @next_expiry() == @today
 
   claim @today == old @today and @has_added(old self, 0, 0)
-  claim not is_over(@next_expiry(), date)
-  claim @keeps_the_last_of(old self) and @balance() >= (old self).left_from(outlasting(date))
+  claim not is_over(@next_expiry(), @today)
+  claim @keeps_the_last_of(old self) and @balance() >= (old self).left_from(outlasting(@today))
   claim @only_forfeits_over(old self, none)
 
   proof @splits_at_next()
-  @draw_on_next(date, :expired, @statement.portions[@next].totals.remaining)
+  @draw_on_next(:expired, @statement.portions[@next].totals.remaining)
 }
 
 fn Ledger.draw(edit self, kind: LineKind, minutes: Int) {
@@ -437,19 +415,19 @@ fn Ledger.draw(edit self, kind: LineKind, minutes: Int) {
     invariant if kind is :used and (old self).has_lost_nothing_today() { @has_lost_nothing_today() }
 
     part = min(left, @statement.portions[@next].totals.remaining)
-    @draw_on_next(@today, kind, part)
+    @draw_on_next(kind, part)
     left -= part
   }
 }
 
 // Every minute that's used or lost from a portion goes through here.
-fn Ledger.draw_on_next(edit self, date: Date, kind: LineKind, minutes: Int) {
+fn Ledger.draw_on_next(edit self, kind: LineKind, minutes: Int) {
   proved require @statement.portions.get(@next) is some(next)
     and 0 < minutes <= next.totals.remaining
   proved require match kind {
     :earned | :borrowed | :repaid => false
-    :expired => @next_expiry() == date and @statement.period.first <= date <= @today
-    :used | :forfeited => date == @today and not is_over(@next_expiry(), date)
+    :expired => @next_expiry() == @today
+    :used | :forfeited => not is_over(@next_expiry(), @today)
   }
 
   claim @today == old @today and @has_added(old self, 0, if kind is :used { minutes } else { 0 })
@@ -469,7 +447,7 @@ fn Ledger.draw_on_next(edit self, date: Date, kind: LineKind, minutes: Int) {
   deduct(edit portion.totals, kind, minutes)
   deduct(edit @statement.totals, kind, minutes)
   balance = @statement.totals.remaining
-  @statement.lines.push(Line { date, kind, minutes, term: portion.term, balance })
+  @statement.lines.push(Line { date: @today, kind, minutes, term: portion.term, balance })
   if portion.totals.remaining == 0 { @next += 1 }
   proof still_adds_up(before, @statement, old @next, @statement.lines[before.lines.size])
   proof has_next_if_in_credit(@statement, @next)

@@ -1,7 +1,7 @@
-import ./fixtures { held, on, span }
+import ./fixtures { held, on, span, with_quiet_days }
 
 fn in_2027(opening: [Held], days: [Day]) -> Statement {
-  replay(span("2027-01-01", "2027-12-31"), opening, days)
+  replay(span("2027-01-01", "2027-12-31"), opening, with_quiet_days("2027-01-01", days))
 }
 
 fn story(statement: Statement) -> List<Text> {

@@ -19,9 +19,7 @@ pub type Timeline {
   pub readonly days: List<Day>,
 }
   claim @debt.owed == 0 or every each in @held { each.minutes == 0 }
-  claim @days.is_empty() or every each in @held {
-    each.minutes == 0 or not ledger.is_over(each.term.expires, @period.first)
-  }
+  claim ledger.follow_on(@days, @held)
 
 pub fn Timeline.new(policy: Policy, history: History, period: Period) -> Timeline fails Problem {
   spec last = history.last_change_by(period.last)

@@ -1,9 +1,9 @@
-import ./fixtures { gap, held, on, span }
+import ./fixtures { gap, held, on, span, with_quiet_days }
 import ./ledger { Day, Debt, Grant }
 
 test "a statement says what happened to each portion" {
   opening = [held(600, "2026-11-30", "2027-03-31")]
-  days = [
+  days = with_quiet_days("2027-01-01", [
     Day { date: on("2027-02-01"), vacation: 485 },
     Day { date: on("2027-06-01"), vacation: 30 },
     Day {
@@ -11,7 +11,7 @@ test "a statement says what happened to each portion" {
       grant: Grant { minutes: 90, expires: none },
       carry_over_limit: 60,
     },
-  ]
+  ])
 
   expect statement_text(ledger.replay(span("2027-01-01", "2027-12-31"), opening, days)) == """
     Leave from 2027-01-01 to 2027-12-31, in hours and minutes
@@ -39,10 +39,10 @@ test "a statement says what happened to each portion" {
 }
 
 test "a statement shows what's borrowed, repaid and owed" {
-  days = [
+  days = with_quiet_days("2027-01-01", [
     Day { date: on("2027-01-04"), vacation: 130 },
     Day { date: on("2027-01-31"), grant: Grant { minutes: 60, expires: none } },
-  ]
+  ])
 
   opening = [held(30, "2026-11-30", none)]
   statement = ledger.replay(span("2027-01-01", "2027-01-31"), opening, days, Debt { limit: 100 })

@@ -162,7 +162,3 @@ proof fn Ledger.splits_at(self, rank: Int) {
 proof fn ranks_follow_the_order(a: Term, b: Term) {
   claim (rank_of(b) < rank_of(a)) == (expires_before(b, a) or is_older_twin(b, a))
 }
-
-proof fn Ledger.shrinks(self, a: Int, b: Int) {
-  claim if a <= b { @left_from(b) <= @left_from(a) } else { @left_from(a) <= @left_from(b) }
-}
