@@ -2,7 +2,7 @@
 // nothing between calls and reads no clock, so the same records always give the same answer.
 
 import time { Date, epoch_day }
-import ./src/balance
+import ./src/proofs/balance
 import ./src/calendar
 import ./src/earning
 import ./src/history { History, Vacation }

@@ -4,12 +4,12 @@
 part proofs/ledger
 
 import time { Date, epoch_day }
-import ./balance {
-  at_end_of, granted_from, held_from, left_from, opening_from, outlasting, rank_of, remaining_from,
-  short_at, short_on, usable_on,
-}
 import ./history { Held }
 import ./policy { BorrowingLimit }
+import ./proofs/balance {
+  at_end_of, granted_from, held_from, left_from, opening_from, outlasting, rank_of, remaining_from,
+  uncovered_part, uncovered_part_at, usable_on,
+}
 import ./statement { Line, LineKind, Period, Portion, Shortfall, Statement, Term, Totals, owed_at }
 
 // What's owed from before a statement begins, and the most that borrowing may take that to.
@@ -53,7 +53,7 @@ pub fn replay(period: Period, held: [Held], days: [Day], debt: Debt = Debt {}) -
 
   // What each day is short by.
   claim every i, day in days {
-    result.uncovered_on(day.date) == short_at(held, debt, days, i)
+    result.uncovered_on(day.date) == uncovered_part_at(held, debt, days, i)
   }
 
   // Which leave is there at the start and the end.
@@ -78,7 +78,7 @@ pub fn replay(period: Period, held: [Held], days: [Day], debt: Debt = Debt {}) -
     invariant shows_vacation_of(ledger.statement, days[..at])
     invariant keeps_to_limits(ledger.statement.lines, days)
     invariant every i in 0..at {
-      ledger.statement.uncovered_on(days[i].date) == short_at(held, debt, days, i)
+      ledger.statement.uncovered_on(days[i].date) == uncovered_part_at(held, debt, days, i)
     }
 
     invariant at == 0 or ends_with(ledger.statement, days[at - 1])
@@ -255,7 +255,7 @@ fn Ledger.pass(edit self, day: Day) {
   claim @only_forfeits_over(old self, day.carry_over_limit)
   claim @has_fallen_short(
     old self,
-    short_on(day, (old self).left_from(usable_on(day.date)), @borrowing_limit),
+    uncovered_part(day, (old self).left_from(usable_on(day.date)), @borrowing_limit),
   )
   claim @balance() == at_end_of(
     day,

@@ -3,12 +3,12 @@
 part proofs/timeline
 
 import time { Date, epoch_day }
-import ./balance { held_from, left_from }
 import ./earning
 import ./history { Held, History, Opening, Vacation }
 import ./ledger { Day, Debt }
 import ./policy { Policy }
 import ./problem { Problem }
+import ./proofs/balance { held_from, left_from }
 import ./statement { Period, Statement, owed_at }
 import ./verdict
 

@@ -72,7 +72,9 @@ pub spec fn Verdict.tells_of_borrowing(self, planned: Statement, proposed: State
   }
 }
 
-// Whether this refuses just the `extra` debt on leaving that there is, unless it refuses for a gap.
+// Whether this verdict is right about a leaver, whom the request would leave owing `extra` minutes
+// more at the end of `last_day`. A yes is only right if they would owe no more. `owes_on_leaving`
+// has to give that day and those minutes. A refusal for uncovered vacation says nothing of debt.
 pub spec fn Verdict.tells_of_leaving(self, last_day: Date, extra: Int) -> Bool {
   match self {
     :covered | :covered_by_borrowing(_) | :nearly_covered(_) => extra <= 0
@@ -305,11 +307,11 @@ fn spares_approved(
   proof proposed.shortfalls_stand()
   proposed.shortfalls.all(short => {
     cost = costs.get(short.date.day_number() - request.first.day_number()) else 0
-    short.minutes - short_on(planned, short.date) <= cost
+    short.minutes - shortfall_on(planned, short.date) <= cost
   })
 }
 
-fn short_on(statement: Statement, date: Date) -> Int {
+fn shortfall_on(statement: Statement, date: Date) -> Int {
   proved require statement.shortfalls_are_in_order()
 
   claim result == statement.uncovered_on(date)

@@ -155,8 +155,8 @@ proof fn Timeline.is_no_less_short(self, other: Timeline, first: Date, last: Dat
           other.days[..at],
           balance.usable_on(date),
         )
-        prove after.uncovered_on(date) == balance.short_at(@held, @debt, @days, at)
-        prove before.uncovered_on(date) == balance.short_at(@held, @debt, other.days, at)
+        prove after.uncovered_on(date) == balance.uncovered_part_at(@held, @debt, @days, at)
+        prove before.uncovered_on(date) == balance.uncovered_part_at(@held, @debt, other.days, at)
       } else {
         prove before.vacation_on(date) == 0
         prove before.covered_on(date) >= 0
@@ -217,7 +217,7 @@ proof fn Timeline.ends_owing(self, all: [Day], history: History) {
   require @is_cut_from(all, history)
 
   claim if @statement() returns statement {
-    statement.owed_at_end() == balance.owed_after(opening.held, debt, all[first..])
+    statement.owed_at_end() == balance.debt_left(opening.held, debt, all[first..])
   }
 
   cut = days_before(all, history, @period.first)
@@ -276,8 +276,8 @@ proof fn later_days_repay(held: [Held], debt: Debt, all: [Day], first: Int, cut:
     if day.date > date { day.vacation == 0 }
   }
 
-  claim balance.owed_after(held, debt, all[first..])
-    == max(balance.owed_after(held, debt, all[first..cut]) - earning.credited_after(all, date), 0)
+  claim balance.debt_left(held, debt, all[first..])
+    == max(balance.debt_left(held, debt, all[first..cut]) - earning.credited_after(all, date), 0)
 
   balance.only_repays(held, debt, all[first..], cut - first)
   prove earning.credited_after(all[..cut], date) == 0

@@ -5,12 +5,15 @@
 // amount at every rank.
 
 import time { Date, epoch_day }
-import ./history { Held }
-import ./ledger { Day, Debt }
-import ./statement { Statement, Term }
+import ../history { Held }
+import ../ledger { Day, Debt }
+import ../statement { Statement, Term }
 
 // More days than the calendar has.
 const ranks_in_day = 4_000_000
+
+// `epoch_day` counts from 1970-01-01, which is this many days after the calendar's first.
+const days_before_1970 = 719_528
 
 // All leave is at this rank or later.
 pub const lowest_rank = -ranks_in_day * ranks_in_day
@@ -26,7 +29,7 @@ pub spec fn rank_of(term: Term) -> Int {
 spec fn days_since_year_0(date: Date) -> Int {
   claim 0 <= result < ranks_in_day
 
-  epoch_day(date) + 719_528
+  epoch_day(date) + days_before_1970
 }
 
 // The lowest rank of leave that hasn't expired before `date`, and of leave that outlasts it.
@@ -83,14 +86,14 @@ pub spec fn left_from(held: [Held], debt: Debt, days: [Day], rank: Int) -> Int {
 }
 
 // How much of a day's vacation goes uncovered, given how much of the morning's balance can be used.
-pub spec fn short_on(day: Day, usable: Int, borrowing_limit: Int) -> Int {
+pub spec fn uncovered_part(day: Day, usable: Int, borrowing_limit: Int) -> Int {
   max(day.vacation - max(usable + granted_from(day, usable_on(day.date)) + borrowing_limit, 0), 0)
 }
 
 // The same for the day at `at`, after all the days before it.
-pub spec fn short_at(held: [Held], debt: Debt, days: [Day], at: Int) -> Int {
+pub spec fn uncovered_part_at(held: [Held], debt: Debt, days: [Day], at: Int) -> Int {
   day = days.get(at) else return 0
-  short_on(day, left_from(held, debt, days[..at], usable_on(day.date)), debt.limit)
+  uncovered_part(day, left_from(held, debt, days[..at], usable_on(day.date)), debt.limit)
 }
 
 pub spec fn takes_more(more: [Day], fewer: [Day]) -> Bool {
@@ -141,7 +144,8 @@ pub proof fn resumes(
   }
 }
 
-pub spec fn owed_after(held: [Held], debt: Debt, days: [Day]) -> Int {
+// What's owed once all of `days` have passed.
+pub spec fn debt_left(held: [Held], debt: Debt, days: [Day]) -> Int {
   max(-left_from(held, debt, days, lowest_rank), 0)
 }
 
@@ -151,8 +155,8 @@ pub proof fn only_repays(held: [Held], debt: Debt, days: [Day], count: Int) {
   require 0 <= count <= days.size and every i in count..days.size { days[i].vacation == 0 }
   decreases days.size
 
-  claim owed_after(held, debt, days) == max(
-    owed_after(held, debt, days[..count]) - days[count..].sum(day => day.grant?.minutes else 0),
+  claim debt_left(held, debt, days) == max(
+    debt_left(held, debt, days[..count]) - days[count..].sum(day => day.grant?.minutes else 0),
     0,
   )
 
