@@ -7,6 +7,8 @@ import ./history { Absence, DayMinutes, History, Hours, Vacation }
 import ./problem { Problem }
 import ./statement { Period }
 
+pub const end_of_calendar = Date { year: 9999, month: 12, day: 31 }
+
 pub data WorkDay {
   date: Date,
   // Whether it has working time and is no holiday, even if the employee is away.
@@ -111,7 +113,7 @@ fn next_working_day(history: History, schedule: Schedule, after: Date) -> Date? 
       if after < day < date { not history.is_working_day(day) }
     }
 
-    decreases epoch_day(Date { year: 9999, month: 12, day: 31 }) - epoch_day(date)
+    decreases epoch_day(end_of_calendar) - epoch_day(date)
 
     proof schedule.follows(history, date)
     proof schedule.lasts(history, date)

@@ -3,14 +3,12 @@
 part proofs/earning
 
 import time { Date, epoch_day }
-import ./calendar { WorkDay }
+import ./calendar { WorkDay, end_of_calendar }
 import ./history { History }
 import ./ledger { Day, Grant }
-import ./months { LeaveMonths }
+import ./months { LeaveMonths, days_in_longest_year }
 import ./policy { Earning, MonthDay, Policy, WeekMinutes }
 import ./problem { Problem }
-
-const end_of_calendar = Date { year: 9999, month: 12, day: 31 }
 
 // The least multiple of 28, 29, 30 and 31, so that a day of any month is a whole number of parts.
 const parts_in_month = 377_580
@@ -39,14 +37,16 @@ pub fn ledger_days(policy: Policy, history: History, through: Date) -> List<Day>
   claim if succeeds { ledger.marks_last_day(result, history.last_day) }
 
   rules = Rules.new(policy, history.hired, history.last_day)
-
-  // What's credited in advance depends on the rest of its year.
-  work = calendar.work_days(history, through.plus_days(366) else end_of_calendar)
+  work = calendar.work_days(history, horizon(through))
   var days = rules.apply_to_years(work)
   days.truncate(days.partition_point(day => day.date <= through))
   book_vacations(edit days, calendar.vacation_minutes(history, work[..days.size]))
   days
 }
+
+// How far ahead the work has to be known, to say what's credited by `date`. A credit in advance
+// depends on all the rest of its leave year.
+fn horizon(date: Date) -> Date { date.plus_days(days_in_longest_year) else end_of_calendar }
 
 // Returns how much of a debt the credits after `date` would repay by the end of `last`.
 pub fn repayable(policy: Policy, history: History, owed: Int, date: Date, last: Date) -> Int
@@ -67,7 +67,8 @@ pub fn repayable(policy: Policy, history: History, owed: Int, date: Date, last: 
         and (through < last or credited == credited_after(all, date))
     }
 
-    more = max(through.day_number() - history.hired.day_number(), 366)
+    // A pass lays out a year ahead anyway, so a shorter step would save a new employee little.
+    more = max(through.day_number() - history.hired.day_number(), days_in_longest_year)
     through = min(through.plus_days(more) else last, last)
     proof credits_only_grow(policy, history, date, through, last)
     credited = ledger_days(policy, history, through)

@@ -57,6 +57,12 @@ pub fn History.is_employed_on(self, date: Date) -> Bool {
   @hired <= date <= (@last_day else date)
 }
 
+// The balance that all later ones are worked out from. If none is given, nothing is held or owed
+// on the hire date.
+pub spec fn History.starting_balance(self) -> Opening {
+  @opening else Opening { date: @hired, held: [] }
+}
+
 // The last day up to `date` on which the balance can change. A leaver's stays as it is.
 pub spec fn History.last_change_by(self, date: Date) -> Date {
   if @last_day is some(last) and last < date { last } else { date }

@@ -4,6 +4,8 @@
 import time { Date, epoch_day }
 import ./policy { MonthDay }
 
+pub const days_in_longest_year = 366
+
 pub data LeaveMonths { year_start: MonthDay }
 
 pub fn LeaveMonths.number_of(self, date: Date) -> Int {
@@ -42,9 +44,9 @@ fn LeaveMonths.start(self, number: Int) -> Start {
   Start { year, month, day: min(@year_start.day, time.days_in_month(year, month)) }
 }
 
-// No leave year is longer than 366 days.
+// No leave year has more than `days_in_longest_year`.
 pub proof fn LeaveMonths.year_is_over(self, date: Date, later: Date) {
-  require epoch_day(later) == epoch_day(date) + 366
+  require epoch_day(later) == epoch_day(date) + days_in_longest_year
 
   claim @last_in_year(date) < @last_in_year(later)
 

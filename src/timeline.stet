@@ -58,6 +58,8 @@ pub fn Timeline.new(policy: Policy, history: History, period: Period) -> Timelin
   }
 
   check_opening(history, period.first)
+
+  // This is the starting balance. The claims say what that is by themselves, so as to check it.
   opening = history.opening else Opening { date: history.hired, held: [] }
   debt = Debt { owed: opening.owed, limit: policy.borrowing_limit }
   var all = earning.ledger_days(policy, history, period.last)

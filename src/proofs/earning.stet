@@ -10,8 +10,7 @@ pub proof fn ignores_vacations(policy: Policy, a: History, b: History, through: 
     ledger.only_differ_in_vacation(in_a, in_b)
   }
 
-  horizon = through.plus_days(366) else end_of_calendar
-  calendar.ignores_vacations(a, b, horizon)
+  calendar.ignores_vacations(a, b, horizon(through))
 }
 
 pub proof fn goes_by_work(policy: Policy, a: History, b: History, through: Date) {
@@ -22,7 +21,7 @@ pub proof fn goes_by_work(policy: Policy, a: History, b: History, through: Date)
     in_a == in_b
   }
 
-  calendar.goes_by_work(a, b, through.plus_days(366) else end_of_calendar)
+  calendar.goes_by_work(a, b, horizon(through))
 }
 
 // Looking further ahead doesn't change what happens on the earlier days.
@@ -34,12 +33,10 @@ pub proof fn only_adds_days(policy: Policy, history: History, sooner: Date, late
     short.size <= long.size and short == long[..short.size]
   }
 
-  horizon = sooner.plus_days(366) else end_of_calendar
-  further = later.plus_days(366) else end_of_calendar
   count = max(0, epoch_day(history.last_change_by(sooner)) - epoch_day(history.hired) + 1)
   if Rules.new(policy, history.hired, history.last_day) returns rules
-      and calendar.work_days(history, horizon) returns some_work
-      and calendar.work_days(history, further) returns more_work
+      and calendar.work_days(history, horizon(sooner)) returns some_work
+      and calendar.work_days(history, horizon(later)) returns more_work
       and rules.apply_to_years(some_work) returns some_days
       and rules.apply_to_years(more_work) returns more_days {
     prove some_work.size <= more_work.size and some_work == more_work[..some_work.size]

@@ -183,7 +183,7 @@ pub proof fn joins_up(policy: Policy, history: History, earlier: Period, later: 
       and Timeline.new(policy, history, later) returns after
       and earning.ledger_days(policy, history, earlier.last) returns short
       and earning.ledger_days(policy, history, later.last) returns long {
-    opening = history.opening else Opening { date: history.hired, held: [] }
+    opening = history.starting_balance()
     debt = Debt { owed: opening.owed, limit: policy.borrowing_limit }
     first = days_before(short, history, opening.date)
     cut = days_before(short, history, earlier.first)
@@ -210,7 +210,7 @@ pub proof fn joins_up(policy: Policy, history: History, earlier: Period, later: 
 
 // A statement ends with the debt that all the days up to its end leave, wherever it begins.
 proof fn Timeline.ends_owing(self, all: [Day], history: History) {
-  spec opening = history.opening else Opening { date: history.hired, held: [] }
+  spec opening = history.starting_balance()
   spec debt = Debt { owed: opening.owed, limit: @debt.limit }
   spec first = days_before(all, history, opening.date)
 
@@ -256,7 +256,7 @@ pub proof fn only_repays_after(policy: Policy, history: History, period: Period,
     }
 
     prove not Problem.opening_owes_and_holds.is_in_records(policy, history, period.first)
-    opening = history.opening else Opening { date: history.hired, held: [] }
+    opening = history.starting_balance()
     prove every date: Date {
       if date > period.last { history.vacation_on(date) == 0 }
     }
@@ -291,7 +291,7 @@ spec fn days_before(days: [Day], history: History, date: Date) -> Int {
 // Whether this has the leave that's left after the days from the opening balance up to its period,
 // and the rest of the days.
 spec fn Timeline.is_cut_from(self, all: [Day], history: History) -> Bool {
-  opening = history.opening else Opening { date: history.hired, held: [] }
+  opening = history.starting_balance()
   debt = Debt { owed: opening.owed, limit: @debt.limit }
   first = days_before(all, history, opening.date)
   cut = days_before(all, history, @period.first)
