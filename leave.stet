@@ -2,13 +2,14 @@
 // nothing between calls and reads no clock, so the same records always give the same answer.
 
 import time { Date, epoch_day }
-import ./src/proofs/balance
 import ./src/calendar
 import ./src/earning
 import ./src/history { History, Vacation }
 import ./src/ledger
 import ./src/policy { Policy }
 import ./src/problem { Problem }
+import ./src/proofs/balance
+import ./src/requests
 import ./src/statement { Period, Statement }
 import ./src/timeline { Timeline }
 import ./src/verdict { Assessment, Verdict }
@@ -229,8 +230,8 @@ export fn assess(policy: Policy, history: History, request: Vacation) -> Assessm
     }
   }
 
-  var timeline = Timeline.new(policy, history, verdict.affected_period(history, request))
-  costs = verdict.daily_costs(history, request)
+  var timeline = Timeline.new(policy, history, requests.affected_period(history, request))
+  costs = requests.checked_costs(history, request)
   planned = timeline.statement()
 
   // This step keeps the proof quick.
@@ -348,12 +349,12 @@ pub proof fn tolerance_changes_no_yes(
       and before.verdict == after.verdict.without_tolerance()
   }
 
-  period = verdict.affected_period(history, request)
+  period = requests.affected_period(history, request)
   if assess(strict, history, request) returns before
       and Timeline.new(strict, history, period) returns without
       and Timeline.new(tolerant, history, period) returns same
       and without.statement() returns planned
-      and verdict.daily_costs(history, request) returns costs {
+      and requests.checked_costs(history, request) returns costs {
     // These steps keep the proof quick.
     prove same == without
     prove planned.shortfalls_are_in_order() and before.statement.shortfalls_are_in_order()

@@ -9,8 +9,8 @@ import ./ledger { Day, Debt }
 import ./policy { Policy }
 import ./problem { Problem }
 import ./proofs/balance { held_from, left_from }
+import ./requests
 import ./statement { Period, Statement, owed_at }
-import ./verdict
 
 pub type Timeline {
   pub readonly period: Period,

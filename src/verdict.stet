@@ -3,11 +3,11 @@
 part proofs/verdict
 
 import time { Date, epoch_day }
-import ./calendar
 import ./earning
 import ./history { History, Vacation }
 import ./policy { Policy }
 import ./problem { Problem }
+import ./requests { are_costs_of }
 import ./statement { Period, Statement, owed_at }
 
 // The vacation that would go uncovered because of a request.
@@ -112,88 +112,6 @@ pub data Assessment {
   cost: Int,
   // What would happen if it were approved, from its first day to the end of the last vacation.
   statement: Statement,
-}
-
-// The days on which a request can make a difference to some vacation.
-pub fn affected_period(history: History, request: Vacation) -> Period {
-  claim result.first == request.period.first and result.last >= request.period.last
-  claim every approved in history.vacations { result.last >= approved.period.last }
-
-  var last = request.period.last
-  for approved in history.vacations { last = max(last, approved.period.last) }
-  Period { first: request.period.first, last }
-}
-
-// Returns the minutes that the request takes off on each of its days.
-pub fn daily_costs(history: History, request: Vacation) -> List<Size> fails Problem {
-  claim if fails problem {
-    problem.is_in_request(history, request) or problem.is_in_employment(history)
-  }
-
-  claim if succeeds {
-    every problem: Problem { not problem.is_in_request(history, request) }
-  }
-
-  claim if fails :request_during_absence(_) {
-    every problem: Problem {
-      problem is :request_during_absence(_) or not problem.is_in_request(history, request)
-    }
-  }
-
-  claim if succeeds { not history.is_absent_throughout(request.period) }
-  claim if succeeds { are_costs_of(result, history, request) }
-
-  Period { first, last } = request.period
-  if not history.is_employed_on(first) or not history.is_employed_on(last) {
-    fail :request_outside_employment
-  }
-
-  work = calendar.work_days(history, last)
-  approved = calendar.vacation_minutes(history, work)
-  start = first.day_number() - history.hired.day_number()
-  var costs = List<Size>()
-  for at in start..work.size {
-    invariant costs.size == at - start
-    invariant every i in start..at {
-      costs[i - start] == history.cost_on(request, work[i].date)
-        and approved[i] + costs[i - start] <= work[i].due
-    }
-
-    cost = min(work[at].due, request.daily_limit())
-    if approved[at] + cost > work[at].due { fail :already_on_vacation(work[at].date) }
-    costs.push(cost)
-  }
-
-  // Such a request costs nothing only while the absences stand, so a yes would have tested nothing.
-  days = work[start..]
-  prove every date: Date {
-    if request.period.has(date) { days[epoch_day(date) - epoch_day(first)].date == date }
-  }
-
-  if days.all(day => day.due == 0) and days.first_where(day => day.is_working_day) is some(day) {
-    prove request.period.has(day.date) and history.is_working_day(day.date)
-    prove history.is_first_working_day(day.date, request.period)
-    prove history.is_absent_throughout(request.period)
-    fail :request_during_absence(day.date)
-  }
-
-  prove every date: Date {
-    if request.period.has(date) {
-      costs[epoch_day(date) - epoch_day(first)] == history.cost_on(request, date)
-        and history.vacation_on(date) + history.cost_on(request, date) <= history.due_on(date)
-    }
-  }
-
-  costs
-}
-
-pub spec fn are_costs_of(costs: [Size], history: History, request: Vacation) -> Bool {
-  first = epoch_day(request.period.first)
-  costs.size == epoch_day(request.period.last) - first + 1 and every date: Date {
-    if request.period.has(date) {
-      costs[epoch_day(date) - first] == history.cost_on(request, date)
-    }
-  }
 }
 
 // `planned` has only the approved vacations, and `proposed` has the request too. `costs` has the

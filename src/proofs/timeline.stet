@@ -70,7 +70,7 @@ pub proof fn Timeline.is_as_if_approved(
 ) {
   require Timeline.new(policy, history, @period) returns planned and planned == before
   require @adds(costs, before) and @period.first == request.period.first
-  require approved.adds(request, history) and verdict.are_costs_of(costs, history, request)
+  require approved.adds(request, history) and requests.are_costs_of(costs, history, request)
   require every problem: Problem { not problem.is_in_request(history, request) }
 
   claim if Timeline.new(policy, approved, @period) returns then { self == then }
