@@ -3,6 +3,7 @@
 
 import time { Date, epoch_day }
 import ./src/calendar
+import ./src/decision
 import ./src/earning
 import ./src/history { History, Vacation }
 import ./src/ledger
@@ -257,9 +258,9 @@ export fn assess(policy: Policy, history: History, request: Vacation) -> Assessm
   }
 
   // `decide` takes each day's cost from the list, and the claims take it from the history.
-  proof verdict.costs_match_history(planned, proposed, history, request, costs)
+  proof decision.costs_match_history(planned, proposed, history, request, costs)
   Assessment {
-    verdict: verdict.decide(policy, history, planned, proposed, request.period, costs),
+    verdict: decision.decide(policy, history, planned, proposed, request.period, costs),
     cost: costs.sum(),
     statement: proposed,
   }
@@ -358,7 +359,7 @@ pub proof fn tolerance_changes_no_yes(
     // These steps keep the proof quick.
     prove same == without
     prove planned.shortfalls_are_in_order() and before.statement.shortfalls_are_in_order()
-    verdict.tolerance_only_lifts_refusal(
+    decision.tolerance_only_lifts_refusal(
       strict, tolerant, history, planned, before.statement, request.period, costs,
     )
   }

@@ -1,14 +1,9 @@
-// Decides on a request, by comparing the statement that includes it with the one that doesn't.
+// What the answer to a request says, and the terms in which claims describe a right one. In those,
+// `planned` is the statement with only the approved vacations, and `proposed` has the request too.
 
-part proofs/verdict
-
-import time { Date, epoch_day }
-import ./earning
+import time { Date }
 import ./history { History, Vacation }
-import ./policy { Policy }
-import ./problem { Problem }
-import ./requests { are_costs_of }
-import ./statement { Period, Statement, owed_at }
+import ./statement { Statement }
 
 // The vacation that would go uncovered because of a request.
 pub data Gap {
@@ -42,6 +37,14 @@ pub type Verdict =
   | owes_on_leaving(LeavingDebt)
   // Yes, though a few of the request's own minutes stay uncovered, within the policy's tolerance.
   | nearly_covered(Gap)
+
+pub data Assessment {
+  verdict: Verdict,
+  // The working minutes that the request would take off.
+  cost: Int,
+  // What would happen if it were approved, from its first day to the end of the last vacation.
+  statement: Statement,
+}
 
 pub spec fn Verdict.is_covered(self) -> Bool { self is :covered | :covered_by_borrowing(_) }
 
@@ -104,230 +107,4 @@ pub spec fn keeps_approved_covered(
   every date: Date {
     proposed.uncovered_on(date) - planned.uncovered_on(date) <= history.cost_on(request, date)
   }
-}
-
-pub data Assessment {
-  verdict: Verdict,
-  // The working minutes that the request would take off.
-  cost: Int,
-  // What would happen if it were approved, from its first day to the end of the last vacation.
-  statement: Statement,
-}
-
-// `planned` has only the approved vacations, and `proposed` has the request too. `costs` has the
-// minutes that the request takes off on each of its days.
-pub fn decide(
-  policy: Policy,
-  history: History,
-  planned: Statement,
-  proposed: Statement,
-  request: Period,
-  costs: [Size],
-) -> Verdict fails Problem {
-  proved require planned.lines_explain_totals() and planned.lines_are_in_order()
-  proved require proposed.lines_explain_totals() and proposed.lines_are_in_order()
-  proved require planned.shortfalls_are_in_order() and proposed.shortfalls_are_in_order()
-  proved require every each in proposed.shortfalls { each.date >= request.first }
-  proved require costs.size == epoch_day(request.last) - epoch_day(request.first) + 1
-
-  spec short = extra_uncovered(planned, proposed)
-  spec is_tolerable = 1 <= short <= policy.tolerance
-    and short < costs.sum()
-    and planned.is_covered_during(request)
-    and only_uncovers_request(planned, proposed, request, costs)
-
-  claim if succeeds {
-    result.has_gap() == (proposed.shortfalls != planned.shortfalls)
-  }
-
-  claim if succeeds and result is :nearly_covered(missing) {
-    is_tolerable and missing.minutes == short
-  }
-
-  claim if succeeds and is_tolerable and history.last_day is none { result is :nearly_covered(_) }
-  claim if succeeds
-      and is_tolerable
-      and history.last_day is some(last)
-      and earning.ledger_days(policy, history, last) returns days
-      and extra_debt(planned, proposed, earning.credited_after(days, proposed.period.last)) <= 0 {
-    result is :nearly_covered(_)
-  }
-
-  claim if succeeds { result.tells_of_borrowing(planned, proposed) }
-  claim if succeeds and history.last_day is none { result is not :owes_on_leaving(_) }
-  claim if succeeds
-      and history.last_day is some(last)
-      and earning.ledger_days(policy, history, last) returns days {
-    result.tells_of_leaving(
-      last,
-      extra_debt(planned, proposed, earning.credited_after(days, proposed.period.last)),
-    )
-  }
-
-  claim if fails problem {
-    problem.is_in_policy(policy) or problem.is_in_employment(history)
-  }
-
-  if proposed.shortfalls == planned.shortfalls {
-    if leaving_debt(policy, history, planned, proposed) is some(debt) {
-      return :owes_on_leaving(debt)
-    }
-
-    borrowing = extra_borrowing(planned, proposed) else return :covered
-    return :covered_by_borrowing(borrowing)
-  }
-
-  // The request is always to blame for some of the first shortfall. If it weren't, it would be over
-  // by then, both would hold nothing and owe the same, and nothing later could differ.
-  first = proposed.shortfalls.first() else panic("more vacation never makes a shortfall go away")
-  gap = Gap { from: first.date, minutes: uncovered(proposed) - uncovered(planned) }
-  proof later_gap_is_approved(planned, proposed, request, costs)
-  if not request.has(gap.from) { return :uncovers_approved(gap) }
-
-  // Days that are short already get no tolerance, or many small requests could each add to them.
-  if planned.shortfalls.any(each => request.has(each.date)) { return :not_enough_leave(gap) }
-
-  // This is a yes, so like any other it mustn't harm approved vacation or add to a leaver's debt.
-  if 1 <= gap.minutes <= policy.tolerance
-      and gap.minutes < costs.sum()
-      and spares_approved(planned, proposed, request, costs)
-      and leaving_debt(policy, history, planned, proposed) is none {
-    return :nearly_covered(gap)
-  }
-
-  :not_enough_leave(gap)
-}
-
-// Whether each day's extra shortfall fits in the request's own minutes on that day.
-spec fn only_uncovers_request(
-  planned: Statement,
-  proposed: Statement,
-  request: Period,
-  costs: [Size],
-) -> Bool {
-  opaque
-  every date: Date {
-    proposed.uncovered_on(date) - planned.uncovered_on(date)
-      <= (costs.get(epoch_day(date) - epoch_day(request.first)) else 0)
-  }
-}
-
-fn spares_approved(
-  planned: Statement,
-  proposed: Statement,
-  request: Period,
-  costs: [Size],
-) -> Bool {
-  proved require planned.shortfalls_are_in_order() and proposed.shortfalls_are_in_order()
-
-  claim result == only_uncovers_request(planned, proposed, request, costs)
-
-  proof proposed.shortfalls_stand()
-  proposed.shortfalls.all(short => {
-    cost = costs.get(short.date.day_number() - request.first.day_number()) else 0
-    short.minutes - shortfall_on(planned, short.date) <= cost
-  })
-}
-
-fn shortfall_on(statement: Statement, date: Date) -> Int {
-  proved require statement.shortfalls_are_in_order()
-
-  claim result == statement.uncovered_on(date)
-
-  at = statement.shortfalls.partition_point(short => short.date < date)
-  if statement.shortfalls.get(at) is some(short) and short.date == date { short.minutes } else { 0 }
-}
-
-// The statements reach the end of the last vacation. After that, both debts are only repaid, and by
-// the same credits.
-fn leaving_debt(
-  policy: Policy,
-  history: History,
-  planned: Statement,
-  proposed: Statement,
-) -> LeavingDebt? fails Problem {
-  claim if fails problem {
-    problem.is_in_policy(policy) or problem.is_in_employment(history)
-  }
-
-  claim if succeeds and result is some(debt) {
-    history.last_day == debt.last_day and debt.minutes > 0
-  }
-
-  claim if succeeds
-      and history.last_day is some(last)
-      and earning.ledger_days(policy, history, last) returns days {
-    (result?.minutes else 0)
-      == max(extra_debt(planned, proposed, earning.credited_after(days, proposed.period.last)), 0)
-  }
-
-  last_day = try history.last_day
-  owed = owed_at(proposed.totals.remaining)
-  extra = owed - owed_at(planned.totals.remaining)
-  if extra <= 0 { return none }
-
-  unpaid = owed - earning.repayable(policy, history, owed, proposed.period.last, last_day)
-  if unpaid == 0 { none } else { LeavingDebt { last_day, minutes: min(extra, unpaid) } }
-}
-
-fn extra_borrowing(planned: Statement, proposed: Statement) -> Borrowing? {
-  proved require planned.lines_explain_totals() and planned.lines_are_in_order()
-  proved require proposed.lines_explain_totals() and proposed.lines_are_in_order()
-
-  claim if result is some(borrowing) {
-    Verdict.covered_by_borrowing(borrowing).tells_of_borrowing(planned, proposed)
-  } else {
-    Verdict.covered.tells_of_borrowing(planned, proposed)
-  }
-
-  if proposed.totals.opening >= 0 and proposed.lines.all(line => line.balance >= 0) {
-    prove every date: Date { proposed.owed_after(date) == 0 } by {
-      proposed.balance_stands(date, proposed.lines.partition_point(line => line.date <= date))
-    }
-
-    return none
-  }
-
-  var found: Borrowing? = none
-  spec var worst = proposed.period.first
-  for at, date in proposed.period.first.through(proposed.period.last) {
-    invariant if found is some(borrowing) {
-      proposed.owes_more_than(planned, borrowing.from)
-        and epoch_day(borrowing.from) < epoch_day(proposed.period.first) + at
-        and proposed.owes_more_than(planned, worst)
-        and proposed.owed_after(worst) == borrowing.most_owed
-    }
-
-    invariant every earlier: Date {
-      if epoch_day(earlier) < epoch_day(proposed.period.first) + at
-          and proposed.owes_more_than(planned, earlier) {
-        found is some(borrowing)
-          and borrowing.from <= earlier
-          and proposed.owed_after(earlier) <= borrowing.most_owed
-      }
-    }
-
-    owed = owed_on(proposed, date)
-    if owed > (found?.most_owed else 0) and owed > owed_on(planned, date) {
-      found = Borrowing { from: found?.from else date, most_owed: owed }
-      spec worst = date
-    }
-  }
-
-  found
-}
-
-// What's owed at the end of `date`.
-fn owed_on(statement: Statement, date: Date) -> Int {
-  proved require statement.lines_explain_totals() and statement.lines_are_in_order()
-
-  claim result == statement.owed_after(date)
-
-  count = statement.lines.partition_point(line => line.date <= date)
-  proof statement.balance_stands(date, count)
-  owed_at(statement.lines.get(count - 1)?.balance else statement.totals.opening)
-}
-
-fn uncovered(statement: Statement) -> Int {
-  statement.shortfalls.sum(shortfall => shortfall.minutes)
 }

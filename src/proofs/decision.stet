@@ -1,6 +1,6 @@
 // Lemmas about the tolerance.
 
-part of verdict
+part of decision
 
 pub proof fn tolerance_only_lifts_refusal(
   strict: Policy,
