@@ -257,10 +257,8 @@ export fn assess(policy: Policy, history: History, request: Vacation) -> Assessm
     }
   }
 
-  // `decide` takes each day's cost from the list, and the claims take it from the history.
-  proof decision.costs_match_history(planned, proposed, history, request, costs)
   Assessment {
-    verdict: decision.decide(policy, history, planned, proposed, request.period, costs),
+    verdict: decision.decide(policy, history, planned, proposed, request, costs),
     cost: costs.sum(),
     statement: proposed,
   }
@@ -360,7 +358,7 @@ pub proof fn tolerance_changes_no_yes(
     prove same == without
     prove planned.shortfalls_are_in_order() and before.statement.shortfalls_are_in_order()
     decision.tolerance_only_lifts_refusal(
-      strict, tolerant, history, planned, before.statement, request.period, costs,
+      strict, tolerant, history, planned, before.statement, request, costs,
     )
   }
 }

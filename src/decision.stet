@@ -8,7 +8,7 @@ import ./history { History, Vacation }
 import ./policy { Policy }
 import ./problem { Problem }
 import ./requests { are_costs_of }
-import ./statement { Period, Statement, owed_at }
+import ./statement { Statement, owed_at }
 import ./verdict {
   Borrowing, Gap, LeavingDebt, Verdict, extra_debt, extra_uncovered, keeps_approved_covered,
 }
@@ -20,20 +20,20 @@ pub fn decide(
   history: History,
   planned: Statement,
   proposed: Statement,
-  request: Period,
+  request: Vacation,
   costs: [Size],
 ) -> Verdict fails Problem {
   proved require planned.lines_explain_totals() and planned.lines_are_in_order()
   proved require proposed.lines_explain_totals() and proposed.lines_are_in_order()
   proved require planned.shortfalls_are_in_order() and proposed.shortfalls_are_in_order()
-  proved require every each in proposed.shortfalls { each.date >= request.first }
-  proved require costs.size == epoch_day(request.last) - epoch_day(request.first) + 1
+  proved require every each in proposed.shortfalls { each.date >= request.period.first }
+  proved require are_costs_of(costs, history, request)
 
   spec short = extra_uncovered(planned, proposed)
   spec is_tolerable = 1 <= short <= policy.tolerance
     and short < costs.sum()
-    and planned.is_covered_during(request)
-    and only_uncovers_request(planned, proposed, request, costs)
+    and planned.is_covered_during(request.period)
+    and keeps_approved_covered(planned, proposed, history, request)
 
   claim if succeeds {
     result.has_gap() == (proposed.shortfalls != planned.shortfalls)
@@ -80,50 +80,38 @@ pub fn decide(
   // by then, both would hold nothing and owe the same, and nothing later could differ.
   first = proposed.shortfalls.first() else panic("more vacation never makes a shortfall go away")
   gap = Gap { from: first.date, minutes: uncovered(proposed) - uncovered(planned) }
-  proof later_gap_is_approved(planned, proposed, request, costs)
-  if not request.has(gap.from) { return :uncovers_approved(gap) }
+  proof later_gap_is_approved(planned, proposed, history, request)
+  if not request.period.has(gap.from) { return :uncovers_approved(gap) }
 
-  // Days that are short already get no tolerance, or many small requests could each add to them.
-  if planned.shortfalls.any(each => request.has(each.date)) { return :not_enough_leave(gap) }
-
-  // This is a yes, so like any other it mustn't harm approved vacation or add to a leaver's debt.
-  if 1 <= gap.minutes <= policy.tolerance
-      and gap.minutes < costs.sum()
-      and spares_approved(planned, proposed, request, costs)
-      and leaving_debt(policy, history, planned, proposed) is none {
-    return :nearly_covered(gap)
-  }
-
-  :not_enough_leave(gap)
+  // These are all of the tolerance's conditions. Days that are short already get none, or many
+  // small requests could each add to them. And like any other yes, this mustn't harm approved
+  // vacation or add to a leaver's debt.
+  is_tolerated = 1 <= gap.minutes <= policy.tolerance
+    and gap.minutes < costs.sum()
+    and not planned.shortfalls.any(each => request.period.has(each.date))
+    and spares_approved(planned, proposed, request, costs)
+    and leaving_debt(policy, history, planned, proposed) is none
+  if is_tolerated { :nearly_covered(gap) } else { :not_enough_leave(gap) }
 }
 
 // Whether each day's extra shortfall fits in the request's own minutes on that day.
-spec fn only_uncovers_request(
-  planned: Statement,
-  proposed: Statement,
-  request: Period,
-  costs: [Size],
-) -> Bool {
-  opaque
-  every date: Date {
-    proposed.uncovered_on(date) - planned.uncovered_on(date)
-      <= (costs.get(epoch_day(date) - epoch_day(request.first)) else 0)
-  }
-}
-
 fn spares_approved(
   planned: Statement,
   proposed: Statement,
-  request: Period,
+  request: Vacation,
   costs: [Size],
 ) -> Bool {
   proved require planned.shortfalls_are_in_order() and proposed.shortfalls_are_in_order()
 
-  claim result == only_uncovers_request(planned, proposed, request, costs)
+  claim every history: History {
+    if are_costs_of(costs, history, request) {
+      result == keeps_approved_covered(planned, proposed, history, request)
+    }
+  }
 
   proof proposed.shortfalls_stand()
   proposed.shortfalls.all(short => {
-    cost = costs.get(short.date.day_number() - request.first.day_number()) else 0
+    cost = costs.get(short.date.day_number() - request.period.first.day_number()) else 0
     short.minutes - shortfall_on(planned, short.date) <= cost
   })
 }
