@@ -96,6 +96,14 @@ pub fn replay(period: Period, held: [Held], days: [Day], debt: Debt = Debt {}) -
     prove every earlier in days[..at] { earlier.date < day.date }
     prove ledger.statement.vacation_on(day.date) == 0
     ledger.pass(day)
+
+    // Nothing that's left has run out by the next day.
+    prove if days.get(at + 1) is some(next) {
+      epoch_day(next.date) == epoch_day(day.date) + 1
+        and ledger.statement.only_holds_leave_beyond(day.date)
+    }
+
+    prove if ledger.next_expiry() is some(last) and not day.ends_employment { day.date < last }
   }
 
   ledger.statement

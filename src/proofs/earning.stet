@@ -51,6 +51,11 @@ pub proof fn only_adds_days(policy: Policy, history: History, sooner: Date, late
         and ledger_days(policy, history, later) returns long {
       prove short.size == count and count <= long.size
       prove every i, day in long { day == Day { ..more_days[i], vacation: day.vacation } }
+
+      // These steps keep the proof quick.
+      prove every i, day in short { day == Day { ..some_days[i], vacation: day.vacation } }
+      prove every i, day in short { day.vacation == long[i].vacation }
+      prove every i, day in short { day == long[i] }
     }
   }
 }
