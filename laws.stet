@@ -13,22 +13,7 @@ pub proof fn periods_join_up(policy: Policy, history: History, earlier: Period, 
     after.opens_with(before)
   }
 
-  timeline.joins_up(policy, history, earlier, later)
-  if explain(policy, history, earlier) returns before
-      and explain(policy, history, later) returns after {
-    // These steps keep the proof quick.
-    first = Timeline.new(policy, history, earlier)
-    second = Timeline.new(policy, history, later)
-    prove before == first.statement() and after == second.statement()
-    prove every rank: Int {
-      balance.remaining_from(before, rank)
-          == balance.left_from(first.held, first.debt, first.days, rank)
-        and balance.opening_from(after, rank)
-          == balance.held_from(second.held, rank) - second.debt.owed
-    }
-
-    balance.ranks_settle_terms(before, after)
-  }
+  timeline.statements_join_up(policy, history, earlier, later)
 }
 
 // **Unpaid leave earns the same, however it's recorded:** as one period, working day by working
@@ -76,8 +61,8 @@ pub proof fn no_day_loses_leave(
   }
 }
 
-// **No yes adds to what's owed on leaving,** in any statement that ends on the last
-// day. One that's refused for that adds just what the verdict says.
+// **No yes adds to what's owed on leaving,** in any statement that ends on the last day. A request
+// that's refused for that adds just what the verdict says.
 pub proof fn leaver_owes_no_more(
   policy: Policy,
   history: History,
@@ -95,37 +80,9 @@ pub proof fn leaver_owes_no_more(
     assessment.verdict.tells_of_leaving(final.last, after.owed_at_end() - before.owed_at_end())
   }
 
-  has_laid_out_days(policy, history, final)
-  has_laid_out_days(policy, approved, final)
-  if assess(policy, history, request) returns assessment
-      and explain(policy, history, assessment.statement.period) returns planned
-      and explain(policy, approved, assessment.statement.period) returns proposed
-      and explain(policy, history, final) returns before
-      and explain(policy, approved, final) returns after
-      and earning.ledger_days(policy, history, final.last) returns days
-      and earning.ledger_days(policy, approved, final.last) returns new_days {
-    period = assessment.statement.period
-    credited = earning.credited_after(days, period.last)
-    prove every each in history.vacations + [request] { each.period.last <= period.last }
-    prove every each in approved.vacations { each.period.last <= period.last }
-    prove earning.credited_after(new_days, period.last) == credited by {
-      earning.ignores_vacations(policy, approved, history, final.last)
-      earning.credits_ignore_vacations(new_days, days, period.last)
-    }
-
-    prove before.owed_at_end() == max(planned.owed_at_end() - credited, 0) by {
-      only_repays_after(policy, history, period, final)
-    }
-
-    prove after.owed_at_end() == max(proposed.owed_at_end() - credited, 0) by {
-      only_repays_after(policy, approved, period, final)
-    }
-
-    prove proposed == assessment.statement
-    prove assessment.verdict.tells_of_leaving(
-      final.last,
-      verdict.extra_debt(planned, proposed, credited),
-    )
+  comes_from_timeline(policy, history, final)
+  if assess(policy, history, request) returns assessment {
+    extra_debt_lasts(policy, history, request, approved, assessment.statement.period, final)
   }
 }
 
@@ -148,18 +105,8 @@ pub proof fn tolerance_is_given_once(
     after.uncovered_during(request.period) == gap.minutes
   }
 
-  if assess(policy, history, request) returns assessment
-      and assessment.verdict is :nearly_covered(_)
-      and explain(policy, history, assessment.statement.period) returns before
-      and explain(policy, approved, assessment.statement.period) returns after {
-    // No day is less short than it was, and only the request's own days can be shorter.
-    timeline.approval_covers_no_more(
-      policy, history, request, approved, assessment.statement.period,
-    )
-    prove every date: Date { after.uncovered_on(date) >= before.uncovered_on(date) }
-    prove verdict.keeps_approved_covered(before, after, history, request)
-    after.only_differs_during(before, request.period)
-    prove before.uncovered_during(request.period) == 0
+  if assess(policy, history, request) returns assessment {
+    only_own_days_go_short(policy, history, request, approved, assessment.statement.period)
   }
 }
 
@@ -192,17 +139,5 @@ pub proof fn tolerance_changes_no_yes(
       and before.verdict == after.verdict.without_tolerance()
   }
 
-  period = requests.affected_period(history, request)
-  if assess(strict, history, request) returns before
-      and Timeline.new(strict, history, period) returns without
-      and Timeline.new(tolerant, history, period) returns same
-      and without.statement() returns planned
-      and requests.checked_costs(history, request) returns costs {
-    // These steps keep the proof quick.
-    prove same == without
-    prove planned.shortfalls_are_in_order() and before.statement.shortfalls_are_in_order()
-    decision.tolerance_only_lifts_refusal(
-      strict, tolerant, history, planned, before.statement, request, costs,
-    )
-  }
+  is_decided_alike(strict, tolerant, history, request)
 }

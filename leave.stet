@@ -14,7 +14,6 @@ import ./src/history { History, Vacation }
 import ./src/ledger
 import ./src/policy { Policy }
 import ./src/problem { Problem }
-import ./src/proofs/balance
 import ./src/requests
 import ./src/statement { Period, Statement }
 import ./src/timeline { Timeline }
@@ -216,24 +215,11 @@ export fn assess(policy: Policy, history: History, request: Vacation) -> Assessm
   prove if explain(policy, history, timeline.period) returns without { planned == without }
   spec before = timeline
   timeline.add_vacation(costs)
-  prove every approved: History {
-    if approved.adds(request, history)
-        and Timeline.new(policy, approved, timeline.period) returns then {
-      timeline == then
-    }
-  } by {
-    timeline.is_as_if_approved(before, policy, history, request, costs, approved)
-  }
-
   proposed = timeline.statement()
+  proof is_explained_once_approved(policy, history, request, costs, before, timeline)
 
-  // This step keeps the proof quick.
-  prove every approved: History {
-    if approved.adds(request, history) and explain(policy, approved, timeline.period) returns then {
-      proposed == then
-    }
-  }
-
+  // The claims about leavers count the credits from the end of this period.
+  prove proposed.period == timeline.period
   Assessment {
     verdict: decision.decide(policy, history, planned, proposed, request, costs),
     cost: costs.sum(),

@@ -166,8 +166,33 @@ proof fn Timeline.is_no_less_short(self, other: Timeline, first: Date, last: Dat
   }
 }
 
+pub proof fn statements_join_up(policy: Policy, history: History, earlier: Period, later: Period) {
+  require epoch_day(later.first) == epoch_day(earlier.last) + 1
+
+  claim if Timeline.new(policy, history, earlier) returns first
+      and first.statement() returns before
+      and Timeline.new(policy, history, later) returns second
+      and second.statement() returns after {
+    after.opens_with(before)
+  }
+
+  joins_up(policy, history, earlier, later)
+  if Timeline.new(policy, history, earlier) returns first
+      and first.statement() returns before
+      and Timeline.new(policy, history, later) returns second
+      and second.statement() returns after {
+    // This step keeps the proof quick.
+    prove every rank: Int {
+      balance.remaining_from(before, rank) == left_from(first.held, first.debt, first.days, rank)
+        and balance.opening_from(after, rank) == held_from(second.held, rank) - second.debt.owed
+    }
+
+    balance.ranks_settle_terms(before, after)
+  }
+}
+
 // The leave that's left after one period's days is what the next period's timeline holds or owes.
-pub proof fn joins_up(policy: Policy, history: History, earlier: Period, later: Period) {
+proof fn joins_up(policy: Policy, history: History, earlier: Period, later: Period) {
   require epoch_day(later.first) == epoch_day(earlier.last) + 1
 
   claim if Timeline.new(policy, history, earlier) returns before
