@@ -7,5 +7,6 @@ sed -n -E 's/^    ((stet|cc) .*)/\1/p' README.md | sh -e
 
 if grep 'not proved' dist/c/leave.h; then exit 1; fi
 test "$(grep -c '^// Claims proved' dist/c/leave.h)" = 2
+dist/example > /dev/null
 dist/demo | diff hosts/c/statement.txt -
 dist/borrowing | diff hosts/c/borrowing.txt -

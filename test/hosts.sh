@@ -20,6 +20,18 @@ expect_answer() {
   esac
 }
 
+# Prints README.md's block of code in this language.
+readme_block() {
+  sed -n "/^\`\`\`$1\$/,/^\`\`\`\$/p" README.md | sed '1d;$d'
+}
+
+# README.md shows the example, apart from its opening comment, and what it prints.
+compile example
+readme_block c > tmp/hosts/example.c
+sed 1d hosts/c/example.c | diff tmp/hosts/example.c -
+tmp/hosts/example > tmp/hosts/example.txt
+readme_block text | diff - tmp/hosts/example.txt
+
 compile demo
 tmp/hosts/demo > tmp/hosts/statement.txt
 diff hosts/c/statement.txt tmp/hosts/statement.txt
