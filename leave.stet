@@ -218,8 +218,8 @@ export fn assess(policy: Policy, history: History, request: Vacation) -> Assessm
   proposed = timeline.statement()
   proof is_explained_once_approved(policy, history, request, costs, before, timeline)
 
-  // The claims about leavers count the credits from the end of this period.
-  prove proposed.period == timeline.period
+  // The claims about expiry and leavers look at the end of this period.
+  prove proposed.period == timeline.period and proposed.holds_no_expired_leave(history.last_day)
   Assessment {
     verdict: decision.decide(policy, history, planned, proposed, request, costs),
     cost: costs.sum(),

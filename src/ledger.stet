@@ -98,12 +98,15 @@ pub fn replay(period: Period, held: [Held], days: [Day], debt: Debt = Debt {}) -
     ledger.pass(day)
 
     // Nothing that's left has run out by the next day.
-    prove if days.get(at + 1) is some(next) {
-      epoch_day(next.date) == epoch_day(day.date) + 1
-        and ledger.statement.only_holds_leave_beyond(day.date)
+    prove if at + 1 < days.size {
+      epoch_day(days[at + 1].date) == epoch_day(day.date) + 1 and not day.ends_employment
     }
 
-    prove if ledger.next_expiry() is some(last) and not day.ends_employment { day.date < last }
+    prove if ledger.next_expiry() is some(last) and at + 1 < days.size {
+      epoch_day(day.date) < epoch_day(last)
+    }
+
+    prove if at + 1 < days.size { not is_over(ledger.next_expiry(), days[at + 1].date) }
   }
 
   ledger.statement

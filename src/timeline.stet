@@ -101,6 +101,7 @@ pub fn Timeline.new(policy: Policy, history: History, period: Period) -> Timelin
 
   owed = owed_at(past.totals.remaining)
   prove owed == 0 or every each in held { each.minutes == 0 } by {
+    // Beside a debt, the portions come to 0, and none of them is negative.
     ledger.each_is_within_sum(past.portions)
   }
 

@@ -38,7 +38,6 @@ proof fn later_gap_is_approved(
       and keeps_approved_covered(planned, proposed, history, request) {
     extra_uncovered(planned, proposed) <= 0
   } by {
-    prove every short in proposed.shortfalls { short.date > request.period.last }
     proposed.shortfalls_stay_within(planned, proposed.shortfalls.size)
   }
 }

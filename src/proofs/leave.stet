@@ -73,7 +73,6 @@ proof fn only_own_days_go_short(
     timeline.approval_covers_no_more(policy, history, request, approved, period)
     prove every date: Date { after.uncovered_on(date) >= before.uncovered_on(date) }
     after.only_differs_during(before, request.period)
-    prove before.uncovered_during(request.period) == 0
   }
 }
 
@@ -123,7 +122,6 @@ proof fn extra_debt_lasts(
       == verdict.extra_debt(planned, proposed, earning.credited_after(days, period.last))
   }
 
-  prove every each in history.vacations + [request] { each.period.last <= period.last }
   prove every each in approved.vacations { each.period.last <= period.last }
 
   comes_from_timeline(policy, approved, final)
@@ -136,17 +134,16 @@ proof fn extra_debt_lasts(
     credited = earning.credited_after(days, period.last)
     prove earning.credited_after(new_days, period.last) == credited by {
       earning.ignores_vacations(policy, approved, history, final.last)
+
+      // Days that only differ in vacation have the same credits.
       earning.credits_ignore_vacations(new_days, days, period.last)
     }
 
     prove before.owed_at_end() == max(planned.owed_at_end() - credited, 0) by {
-      comes_from_timeline(policy, history, period)
-      comes_from_timeline(policy, history, final)
       timeline.only_repays_after(policy, history, period, final)
     }
 
     prove after.owed_at_end() == max(proposed.owed_at_end() - credited, 0) by {
-      comes_from_timeline(policy, approved, period)
       timeline.only_repays_after(policy, approved, period, final)
     }
   }

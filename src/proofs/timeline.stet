@@ -247,7 +247,6 @@ proof fn Timeline.ends_owing(self, all: [Day], history: History) {
 
   cut = days_before(all, history, @period.first)
   balance.resumes(opening.held, debt, all[first..cut], @held, @debt, @days, balance.lowest_rank)
-  prove all[first..] == all[first..cut] + @days
   if @statement() returns statement {
     prove balance.remaining_from(statement, balance.lowest_rank) == statement.totals.remaining
   }
