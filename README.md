@@ -204,13 +204,13 @@ or they leave count too.
 [laws.stet](laws.stet) has those that compare calls. In short, these are proved:
 - **No minute goes missing.** Opening plus earned leave equals used, expired and remaining leave. The
   lines, the portions and the debt agree with those totals. A period opens with what the one before it
-  left, or with the opening balance if it begins on that date.
+  left, or with the opening balance's total if it begins on that date.
 - **The leave that expires soonest is spent first,** and none before it's earned or after it expires. No
   expired leave remains while someone is employed. Leave is only forfeited on the way into a new leave
   year, and never to below the carry-over limit.
 - **Each day is charged the vacation that the history has on it.** Leave is only borrowed when none is
   held, and never so as to take the debt over the limit. A day is only uncovered when no more can be
-  borrowed, and every credit first repays what's owed.
+  borrowed. Every credit first repays what's owed, so nobody both owes and holds leave.
 - **A leaver loses nothing on their last day,** and their balance doesn't change after it.
 - **No yes takes leave from an approved vacation,** or adds to what's owed on leaving.
 - **The verdict follows the table above,** apart from the details that are listed as tested below. Its
@@ -228,11 +228,11 @@ These are only tested, by examples and against a slow model (tests/model.tests):
   the proofs. Finding the unpaid days and the rounding are each proved alone, but it isn't proved that
   unpaid leave earns nothing, that a year earns its allowance, or that no year's end skips the carry-over limit.
 - **Some details of a verdict.** These are the choice between `not_enough_leave` and `uncovers_approved`,
-  their date and amount, the date in `nearly_covered`, and that the days after a verdict's statement
-  wouldn't change what it says of borrowing.
+  their amount, that the date in those and in `nearly_covered` is the first that's really worse off, and
+  that the days after a verdict's statement wouldn't change what it says of borrowing.
 
-Other tests cover that no other order of spending would cover more vacations (with no carry-over limit),
-the steps for changing the policy, the wording, and the callers in C, with the example above.
+With no carry-over limit, it's also tested that no other order of spending would cover vacations that this
+one doesn't. So are the steps for changing the policy, the wording, and the callers in C, with the example above.
 `stet test --scripts` runs all the tests, and slow/release.sh runs this page's build commands.
 
 The proofs are about the Stet source, and the calls that return. They trust the code that passes values to
