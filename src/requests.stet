@@ -42,17 +42,19 @@ pub fn checked_costs(history: History, request: Vacation) -> List<Size> fails Pr
   approved = calendar.vacation_minutes(history, work)
   start = request.period.first.day_number() - history.hired.day_number()
   days = work[start..]
-  costs = daily_costs(request, days)
   prove every date: Date {
     if request.period.has(date) {
       at = epoch_day(date) - epoch_day(request.period.first)
       days[at].date == date
-        and costs[at] == history.cost_on(request, date)
+        and cost_of(request, days[at]) == history.cost_on(request, date)
         and approved[start..][at] == history.vacation_on(date)
     }
   }
 
-  if first_overlap(days, approved[start..], costs) is some(date) { fail :already_on_vacation(date) }
+  if first_overlap(request, days, approved[start..]) is some(date) {
+    fail :already_on_vacation(date)
+  }
+
   if first_day_if_all_absent(days) is some(date) {
     prove request.period.has(date) and history.is_working_day(date)
     prove history.is_first_working_day(date, request.period)
@@ -60,7 +62,7 @@ pub fn checked_costs(history: History, request: Vacation) -> List<Size> fails Pr
     fail :request_during_absence(date)
   }
 
-  costs
+  days.map(day => cost_of(request, day))
 }
 
 pub spec fn are_costs_of(costs: [Size], history: History, request: Vacation) -> Bool {
@@ -72,20 +74,18 @@ pub spec fn are_costs_of(costs: [Size], history: History, request: Vacation) -> 
   }
 }
 
-fn daily_costs(request: Vacation, days: [WorkDay]) -> List<Size> {
-  days.map(day => Size(min(day.due, request.daily_limit())))
-}
+fn cost_of(request: Vacation, day: WorkDay) -> Size { min(day.due, request.daily_limit()) }
 
 fn is_within_employment(period: Period, history: History) -> Bool {
   history.is_employed_on(period.first) and history.is_employed_on(period.last)
 }
 
-// The first day whose working time has no room for both its `approved` vacation and its cost.
-fn first_overlap(days: [WorkDay], approved: [Size], costs: [Size]) -> Date? {
-  require approved.size == days.size and costs.size == days.size
+// The first day whose working time has no room for both its `approved` vacation and the request.
+fn first_overlap(request: Vacation, days: [WorkDay], approved: [Size]) -> Date? {
+  require approved.size == days.size
 
   for at, day in days {
-    if approved[at] + costs[at] > day.due { return day.date }
+    if approved[at] + cost_of(request, day) > day.due { return day.date }
   }
 
   none
